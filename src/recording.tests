@@ -1,0 +1,54 @@
+const header = `{"how_often":1,"started":"2027-01-08T01:00:00Z","spacing_us":1000}`
+
+fn parsed(text: Str) -> Recording {
+  lines = text.lines()
+  var next = 0
+  parse(() => {
+    next += 1
+    copy (try lines.get(next - 1)).bytes
+  })
+}
+
+// Process 7 is replaced by another with the same ID, somewhere in a gap.
+const reused_id = [
+  header,
+  `{"at_us":10,"changes":[{"began":[7,"sh"]},{"set":[7,"fds",3]}]}`,
+  `{"at_us":1020}`,
+  `{"at_us":2000,"changes":[{"renamed":[7,"sort"]},{"set":[7,"fds",null]}]}`,
+  `{"at_us":5400,"changes":[{"ended":7},{"began":[7,"gzip"]},{"set":[7,"fds",9]}]}`,
+  `{"at_us":6000}`,
+].join("\n")
+
+test "values last until they're set again, and a reused ID is another process" {
+  recording = parsed(reused_id)
+  [first, second] = recording.processes else panic("there are two processes")
+  expect first.names == ["sh", "sort"] and second.name() == "gzip"
+  expect recording.values(first, :fds) == [3, 3, none]
+  expect recording.values(second, :fds) == [9, 9]
+  expect recording.values(second, :cpu) == [none, none]
+  expect recording.possible_life(first) == Span { first: -far, last: 4 }
+  expect recording.possible_life(second) == Span { first: 3, last: far }
+}
+
+test "a tick with no sample is a gap" {
+  recording = parsed(reused_id)
+  expect recording.length() == 7
+  expect recording.gaps() == [Span { first: 3, last: 4 }]
+  expect List.filled_by(9, n => recording.sample_at(n - 1))
+    == [none, 0, 1, 2, none, none, 3, 4, none]
+}
+
+test "damage is reported with its line" {
+  expect parsed("") fails Unreadable { line: 1, .. }
+  expect parsed(header.replace(":1,", ":2,")) fails Unreadable { line: 1, .. }
+  bad = each(
+    `{"at_us":6999}`,
+    `{"at_us":7000,"changes":[{"ended":8}]}`,
+    `{"at_us":7000,"changes":[{"began":[7,"twin"]}]}`,
+    `{"at_us":7000,"changes":[{"began":[8,"ghost"]},{"ended":8}]}`,
+    `{"at_us":7000,"changes":[{"set":[7,"fds",-1]}]}`,
+    `{"at_us":7000,"chanqes":[]}`,
+    `{"at_us":70`,
+  )
+  expect parsed("{reused_id}\n{bad}") fails Unreadable { line: 7, .. }
+}
