@@ -1,0 +1,79 @@
+test "each part of a rule is read" {
+  text = """
+    # Overnight trouble
+    spike: fds > 100
+
+    stuck: state is stopped for 1.5s in Ledger Worker
+    fat: memory >= 2G in sort
+    idle: cpu < 5%
+    flood: written <= 50M/m
+    """
+  expect parse(text) == [
+    Rule { name: "spike", metric: :fds, test: :look(:level(:above, 100)) },
+    Rule {
+      name: "stuck",
+      metric: :state,
+      test: :look(:state(:stopped)),
+      min_duration: 1500ms,
+      process: "Ledger Worker",
+    },
+    Rule { name: "fat", metric: :memory, test: :look(:level(:at_least, 2 << 30)), process: "sort" },
+    Rule {
+      name: "idle",
+      metric: :cpu,
+      test: :rate(RateTest { comparison: :below, amount: 5, per_us: 100 }),
+    },
+    Rule {
+      name: "flood",
+      metric: :written,
+      test: :rate(RateTest { comparison: :at_most, amount: 50 << 20, per_us: 60_000_000 }),
+    },
+  ]
+}
+
+fn mistake_in(line: Str) -> Mistake? {
+  _ = parse("first: fds > 1\n{line}") catch BadRule { line: 2, mistake } { return mistake }
+  none
+}
+
+test mistake_in {
+  "fds > 1"                       => :no_name
+  "two words: fds > 1"            => :no_name
+  "first: fds > 2"                => :repeated_name
+  "a: fds>1"                      => :incomplete
+  "a: files > 1"                  => :unknown_metric
+  "a: state > stopped"            => :bad_state
+  "a: state is tired"             => :bad_state
+  "a: fds = 1"                    => :bad_comparison
+  "a: fds > -1"                   => :bad_count
+  "a: fds > 99999999999999999999" => :bad_count
+  "a: memory > lots"              => :bad_size
+  "a: cpu > 80"                   => :bad_percent
+  "a: read > 5M"                  => :bad_rate
+  "a: fds > 1 for ever"           => :bad_duration
+  "a: fds > 1 for -1s"            => :bad_duration
+  "a: fds > 1 in"                 => :trailing_words
+  "a: fds > 1 in sort for 1s"     => :trailing_words
+  "a: fds > 1 in sort # why"      => :trailing_words
+  "a: faults > 0/s"               => none
+}
+
+test "each comparison below, at and above its limit" {
+  outcomes = Comparison.all.map(each => [4, 5, 6].filter(n => LookTest.level(each, 5).is_met(n)))
+  expect outcomes == [[6], [5, 6], [4], [4, 5]]
+}
+
+test "a rate is compared exactly, however large the counter" {
+  busy = RateTest { comparison: :above, amount: 80, per_us: 100 }
+  expect not busy.is_met(80_000, 100_000) and busy.is_met(80_001, 100_000)
+  expect busy.is_met(Int.max_value(), Int.max_value())
+}
+
+test "a process that a debugger stopped is stopped" {
+  expect LookTest.state(:stopped).is_met(Int('t')) and not LookTest.state(:stopped).is_met(Int('S'))
+}
+
+test "a long name matches what the kernel kept of it" {
+  rule = parse("a: fds > 1 in overnight-settlement")[0]
+  expect rule.covers(["sh", "overnight-settl"]) and not rule.covers(["overnight"])
+}
