@@ -2,6 +2,7 @@
 import cli
 import io
 import system
+import ./episodes
 import ./recording { Recording }
 import ./report
 import ./rules { Rule }
@@ -60,8 +61,9 @@ fn print(text: Str) {
 }
 
 fn list_episodes(recording_file: cli.File, rules_file: cli.File) -> u8 {
-  _ = load_rules(rules_file)
-  print(report.coverage(load_recording(recording_file)))
+  defined = load_rules(rules_file)
+  recorded = load_recording(recording_file)
+  print(report.episode_list(recorded, defined.map(rule => episodes.find(recorded, rule))))
   succeeded
 }
 

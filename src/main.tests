@@ -42,6 +42,34 @@ test "a report begins with what was recorded" with scenarios {
   })
 }
 
+test "episodes are listed by rule" with scenarios {
+  listing = """
+
+    spike: 1 episode
+    stuck: 1 episode
+    busy: 1 episode
+
+    Rule   Process  PID  First seen                Length
+    spike  worker     7  2027-01-08T01:00:00.100Z   100ms
+    stuck  worker     7  2027-01-08T01:00:00.300Z  300ms+
+    busy   worker     7  2027-01-08T01:00:00.900Z   100ms
+    A + marks an episode that touches unrecorded time, and may have been longer.
+
+    """
+  with_tool(() => {
+    expect run_command("episodes night rules") == CommandResult { stdout: coverage + listing }
+  })
+}
+
+test "a rule that had nothing to go on says so" with scenarios {
+  with_tool(() => {
+    write_file("blind", "typo: fds > 1 in wroker\nflood: written > 1M/s")
+    expect run_command("episodes night blind").stdout
+      == coverage
+        + "\ntypo: no process matches this rule\nflood: 0 episodes (written couldn't be read 10 times)\n"
+  })
+}
+
 test "a torn last line is left out, with a warning" with scenarios {
   with_tool(() => {
     write_file("torn", night + `{"at_us":12`)

@@ -1,0 +1,79 @@
+// Applies the rules to a recording.
+import ./extents { Extent, Mark, Status }
+import ./recording { Process, Recording }
+import ./rules { RateTest, Rule }
+import ./samples { Amount }
+
+// One unbroken spell of one rule's trouble in one process. `process` is a position in the
+// recording's list.
+pub data Episode { process: Size, extent: Extent }
+
+// What one rule found. `unreadable` counts the samples of its processes that lack its metric.
+pub data Finding {
+  rule: Rule,
+  episodes: List<Episode> = [],
+  processes: Int = 0,
+  unreadable: Int = 0,
+}
+
+// The episodes are in the order that they began.
+pub fn find(recording: Recording, rule: Rule) -> Finding {
+  var finding = Finding { rule }
+  for index, process in recording.processes {
+    if not rule.covers(process.names) { continue }
+    values = recording.values(process, rule.metric)
+    finding.processes += 1
+    finding.unreadable += values.count(value => value is none)
+    marks = mark_samples(recording, rule, process, values)
+    for extent in take extents.find(marks, recording.possible_life(process)) {
+      if recording.duration_of(extent.seen_ticks()) >= rule.min_duration {
+        finding.episodes.push(Episode { process: index, extent })
+      }
+    }
+  }
+
+  finding.episodes.sort_by(episode => episode.extent.first())
+  finding
+}
+
+fn mark_samples(
+  recording: Recording,
+  rule: Rule,
+  process: Process,
+  values: [Amount?],
+) -> List<Mark> {
+  List.filled_by(values.size, at => {
+    sample = process.first + at
+    tick = recording.tick_of(sample)
+    status: Status = match rule.test {
+      :look(test) => if values[at] is some(value) {
+        status_of(test.is_met(value))
+      } else {
+        :unknown
+      }
+
+      // Growth across a gap says nothing about this tick.
+      :rate(test) => if at > 0 and recording.tick_of(sample - 1) == tick - 1 {
+        elapsed_us = recording.times[sample] - recording.times[sample - 1]
+        rate_status(test, values[at - 1], values[at], elapsed_us)
+      } else {
+        :unknown
+      }
+    }
+
+    Mark { tick, status }
+  })
+}
+
+fn status_of(is_met: Bool) -> Status {
+  if is_met { :met } else { :clear }
+}
+
+// A counter that has gone down was reset, and nobody knows how much it had grown by then.
+fn rate_status(test: RateTest, before: Amount?, after: Amount?, elapsed_us: Amount) -> Status {
+  if before is some(low) and after is some(high) and low <= high {
+    status_of(test.is_met(high - low, elapsed_us))
+  } else {
+    :unknown
+  }
+}

@@ -1,0 +1,42 @@
+import ./samples { Header, Metric, Sample }
+import ./sketches { finding_of, sketch }
+
+// The first tick and the recorded length of each episode.
+fn found(metric: Metric, picture: Str, definition: Str) -> Text {
+  finding_of(sketch(metric, picture), definition).episodes
+    .map(episode => "{episode.extent.first()}+{episode.extent.seen_ticks()}")
+    .join(" ")
+}
+
+test found {
+  :fds, "0990590", "fds > 5"            => "1+2 5+1"
+  :fds, "0990590", "fds > 5 for 2s"     => "1+2"
+  :fds, "0990590", "fds > 5 for 2001ms" => ""
+  :fds, "0990590", "fds > 5 in worker"  => "1+2 5+1"
+  :fds, "0990590", "fds > 5 in sort"    => ""
+  // A gap doesn't count toward an episode's length.
+  :fds, "09   90", "fds > 5"            => "1+2"
+  :fds, "09   90", "fds > 5 for 3s"     => ""
+  // The second process has the same ID, and an episode of its own.
+  :fds, "099-99", "fds > 5"             => "1+2 4+2"
+  // A rate needs the sample before, so there's none at the start or just after a gap.
+  :faults, "90990 90", "faults > 5/s"   => "2+2"
+  :faults, "0?90990", "faults > 5/s"    => "4+2"
+  :faults, "5500055", "faults < 1/s"    => "2+3"
+}
+
+test "samples that lack the metric are counted" {
+  finding = finding_of(sketch(:fds, "0??0-?"), "fds > 5")
+  expect finding.processes == 2 and finding.unreadable == 3
+}
+
+test "a rate uses the samples' real times, and a counter that went down has none" {
+  var drawn = Recording.new(Header { how_often: 1, started: Moment.epoch(), spacing_us: 1000 })
+  drawn.add(Sample { at_us: 0, changes: [:began(7, "worker"), :set(7, :cpu, 0)] })
+  for (at_us, cpu) in [(1400, 700), (2000, 1100), (3000, 0)] {
+    drawn.add(Sample { at_us, changes: [:set(7, :cpu, cpu)] })
+  }
+
+  expect finding_of(drawn, "cpu > 60%").episodes.map(each => each.extent.first()) == [2]
+  expect finding_of(drawn, "cpu < 10%").episodes.is_empty()
+}
