@@ -1,12 +1,17 @@
 // Applies the rules to a recording.
 import ./extents { Extent, Mark, Status }
+import ./grid { Span }
 import ./recording { Process, Recording }
 import ./rules { RateTest, Rule }
 import ./samples { Amount }
 
+// A process's counter, kept so that a slower sampler can read it too. `totals` begins at the sample
+// with the number `first_sample`.
+pub data Counter { test: RateTest, life: Span, first_sample: Size, totals: List<Amount?> }
+
 // One unbroken spell of one rule's trouble in one process. `process` is a position in the
 // recording's list.
-pub data Episode { process: Size, extent: Extent }
+pub data Episode { process: Size, extent: Extent, counter: Frozen<Counter>? }
 
 // What one rule found. `unreadable` counts the samples of its processes that lack its metric.
 pub data Finding {
@@ -25,9 +30,16 @@ pub fn find(recording: Recording, rule: Rule) -> Finding {
     finding.processes += 1
     finding.unreadable += values.count(value => value is none)
     marks = mark_samples(recording, rule, process, values)
-    for extent in take extents.find(marks, recording.possible_life(process)) {
+    life = recording.possible_life(process)
+    counter = if rule.test is :rate(test) {
+      Frozen.of(Counter { test, life, first_sample: process.first, totals: values })
+    } else {
+      none
+    }
+
+    for extent in take extents.find(marks, life) {
       if recording.duration_of(extent.seen_ticks()) >= rule.min_duration {
-        finding.episodes.push(Episode { process: index, extent })
+        finding.episodes.push(Episode { process: index, extent, counter })
       }
     }
   }
@@ -76,4 +88,14 @@ fn rate_status(test: RateTest, before: Amount?, after: Amount?, elapsed_us: Amou
   } else {
     :unknown
   }
+}
+
+// What a sampler concludes from reading the counter at these two ticks.
+pub fn Counter.status_between(self, recording: Recording, earlier: Int, later: Int) -> Status {
+  // A process's totals come and go with it, so a sampler has to meet it twice.
+  if not @life.has(earlier) or not @life.has(later) { return :clear }
+  before = recording.sample_at(earlier) else return :unknown
+  after = recording.sample_at(later) else return :unknown
+  elapsed_us = recording.times[after] - recording.times[before]
+  rate_status(@test, @totals[before - @first_sample], @totals[after - @first_sample], elapsed_us)
 }
