@@ -1,0 +1,72 @@
+// Replays a schedule from each of its starts.
+import parallel
+import ./detection { outcome }
+import ./episodes { Episode, Finding }
+import ./recording { Recording }
+import ./schedule { Run, Schedule, Trials }
+
+// How many of one rule's episodes were caught from each start.
+pub data Score { episodes: Size, caught: List<Size> } where caught.size > 0
+
+// There's a score for each rule, in the rules' order.
+pub data Replay { schedule: Schedule, scores: List<Score> }
+
+// The first of the starts that catch the fewest.
+pub fn Score.worst_start(self) -> Size {
+  @caught.find_min_by(count => count) else panic("a schedule has a start")
+}
+
+pub fn Score.worst(self) -> Size {
+  claim @caught.has(result)
+  claim every count in @caught { result <= count }
+
+  @caught[@worst_start()]
+}
+
+pub fn Score.best(self) -> Size { @caught.max() else panic("a schedule has a start") }
+
+pub fn Score.mean(self) -> F64 { F64(@caught.sum()) / F64(@caught.size) }
+
+fn count_caught(recording: Recording, episodes: [Episode], run: Run) -> Size {
+  episodes.count(episode => outcome(recording, episode, run) is :caught)
+}
+
+fn score(recording: Recording, episodes: [Episode], schedule: Schedule, trials: Trials) -> Score {
+  caught = parallel.filled_by(
+    schedule.start_count(trials),
+    start => count_caught(recording, episodes, schedule.run(start, trials)),
+  )
+  Score { episodes: episodes.size, caught }
+}
+
+pub fn replay(
+  recording: Recording,
+  findings: [Finding],
+  schedule: Schedule,
+  trials: Trials,
+) -> Replay {
+  Replay {
+    schedule,
+    scores: findings.map(finding => score(recording, finding.episodes, schedule, trials)),
+  }
+}
+
+// An episode that isn't caught from every start, and from how many it's missed or unknown.
+// `episode` is a position in its rule's list.
+pub data Miss { episode: Size, missed: Size, unknown: Size }
+
+pub fn misses(
+  recording: Recording,
+  episodes: [Episode],
+  schedule: Schedule,
+  trials: Trials,
+) -> List<Miss> {
+  runs = List.filled_by(schedule.start_count(trials), start => schedule.run(start, trials))
+  parallel
+    .filled_by(episodes.size, at => Miss {
+      episode: at,
+      missed: runs.count(run => outcome(recording, episodes[at], run) is :missed),
+      unknown: runs.count(run => outcome(recording, episodes[at], run) is :unknown),
+    })
+    .filter(miss => miss.missed + miss.unknown > 0)
+}
