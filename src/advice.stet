@@ -3,7 +3,7 @@ import ./recording { Recording }
 import ./replay { Replay, Score }
 import ./schedule { Period, Schedule }
 
-type Percent = Decimal(2)
+pub type Percent = Decimal(2)
 pub type Target = Percent where 0 < it <= 100, "has to be a percentage above 0, up to 100"
 pub type JitterPercent = Int where 0 <= it <= 100
 

@@ -2,20 +2,41 @@
 import cli
 import io
 import system
+import time
+import ./advice
 import ./episodes
 import ./recording { Recording }
+import ./replay
 import ./report
 import ./rules { Rule }
+import ./schedule { Period, Trials }
 
 // Records a job's processes in fine detail, then replays slower sampling schedules to show which
 // short events each one would miss.
 type Command =
   | episodes(recording: cli.File, rules: cli.File)  // list the episodes that the rules define
+  | replay(recording: cli.File, rules: cli.File, ReplayOptions)  // compare slower schedules
+
+data ReplayOptions {
+  // the percentage of each rule's episodes to catch from the worst start
+  target: advice.Target = 95,
+  periods: List<Duration>,  // a period to try, in place of the usual ones
+  jitter: advice.JitterPercent = 50,  // the longest random delay, as a percentage of the period
+  seed: Int = 1,  // chooses the random delays
+  all_misses: Bool,  // list what every schedule misses, and not just the recommended one
+}
 
 Command is cli.Cli
 
+ReplayOptions is cli.Cli {
+  target as "--target PERCENT", periods as "--every PERIOD", jitter as "--jitter PERCENT"
+}
+
+const jitter_trials = 200
+
 // The exit codes.
 const succeeded: u8 = 0
+const no_recommendation: u8 = 1
 const bad_input: u8 = 2
 const output_lost: u8 = 3
 
@@ -67,9 +88,37 @@ fn list_episodes(recording_file: cli.File, rules_file: cli.File) -> u8 {
   succeeded
 }
 
+fn periods_to_try(recorded: Recording, asked: [Duration]) -> List<Period> {
+  if asked.is_empty() { return advice.default_periods(recorded) }
+  asked.map(every => advice.period_of(recorded, every) catch problem {
+    fail refusal("--every {time.format_duration(every)} {problem.message}")
+  })
+}
+
+fn compare_schedules(recording_file: cli.File, rules_file: cli.File, options: ReplayOptions) -> u8 {
+  defined = load_rules(rules_file)
+  recorded = load_recording(recording_file)
+  schedules = advice.schedules(periods_to_try(recorded, options.periods), options.jitter)
+  findings = defined.map(rule => episodes.find(recorded, rule))
+  if findings.all(finding => finding.episodes.is_empty()) {
+    print(report.overview(recorded, findings))
+    print("\nThere are no episodes to judge a schedule by, so none is recommended.\n")
+    return no_recommendation
+  }
+
+  trials = Trials { count: jitter_trials, seed: options.seed }
+  replays = schedules.map(each => replay.replay(recorded, findings, each, trials))
+  chosen = advice.cheapest(replays, options.target)
+  study = report.Study { recording: recorded, findings, replays, trials, target: options.target }
+  print(study.text(chosen, options.all_misses))
+  if chosen is none { no_recommendation } else { succeeded }
+}
+
 fn run(command: Command) -> u8 {
   match command {
     :episodes(recording_file, rules_file) => list_episodes(recording_file, rules_file)
+    :replay(recording_file, rules_file, options) =>
+      compare_schedules(recording_file, rules_file, options)
   }
 }
 

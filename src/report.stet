@@ -1,8 +1,12 @@
 // What the operators read.
 import time
 import unicode
+import ./advice { Target }
+import ./detection
 import ./episodes { Episode, Finding }
 import ./recording { Recording }
+import ./replay { Miss, Replay, Score }
+import ./schedule { Schedule, Trials }
 
 fn length_text(recording: Recording, ticks: Int) -> Text {
   time.format_duration(recording.duration_of(ticks))
@@ -38,7 +42,7 @@ fn rule_summary(finding: Finding) -> Text {
   text
 }
 
-fn overview(recording: Recording, findings: [Finding]) -> Text {
+pub fn overview(recording: Recording, findings: [Finding]) -> Text {
   "{coverage(recording)}\n{findings.map(rule_summary).join("\n")}\n"
 }
 
@@ -74,6 +78,144 @@ pub fn episode_list(recording: Recording, findings: [Finding]) -> Text {
 
   if findings.any(finding => finding.episodes.any(episode => not episode.extent.is_exact())) {
     text += inexact_legend
+  }
+
+  text
+}
+
+// Everything that `replay` has worked out.
+pub data Study {
+  recording: read Recording,
+  findings: [Finding],
+  replays: [Replay],
+  trials: Trials,
+  target: Target,
+}
+
+fn Study.schedule_text(self, schedule: Schedule) -> Text {
+  every = "every {length_text(@recording, schedule.period)}"
+  if schedule.is_fixed() { return "{every} without jitter" }
+  "{every} with up to {length_text(@recording, schedule.jitter)} of jitter"
+}
+
+fn Study.looks_per_hour(self, schedule: Schedule) -> Text {
+  (3600.0 / @recording.duration_of(schedule.period).float_seconds()).to_fixed(2)
+    .without_trailing_zeros()
+}
+
+fn Study.target_text(self) -> Text { "{@target.text().without_trailing_zeros()}%" }
+
+fn score_cell(score: Score) -> Text {
+  if score.episodes == 0 { return "-" }
+  "{score.worst()} / {score.mean().to_fixed(1)} / {score.best()}"
+}
+
+fn Study.comparison(self) -> Text {
+  var rows: List<List<Text>> = [["Every", "Jitter", "Looks/h", "Starts"]]
+  for finding in @findings {
+    rows[0].push("{finding.rule.name} ({finding.episodes.size})")
+  }
+
+  rows[0].push("Meets {@target_text()}")
+  for replayed in @replays {
+    schedule = replayed.schedule
+    var row: List<Text> = [
+      length_text(@recording, schedule.period),
+      if schedule.is_fixed() { "none" } else { length_text(@recording, schedule.jitter) },
+      @looks_per_hour(schedule),
+      "{schedule.start_count(@trials)}",
+    ]
+    row.append(replayed.scores.map(score_cell))
+    row.push(if advice.meets(replayed, @target) { "yes" } else { "no" })
+    rows.push(row)
+  }
+
+  "\nEpisodes caught from the worst / average / best start:\n"
+    + unicode.format_table(rows, List.filled(rows[0].size, unicode.Align.right))
+}
+
+fn Study.recommendation(self, chosen: Schedule) -> Text {
+  var text =
+    "\nRecommended: look {@schedule_text(chosen)} ({@looks_per_hour(chosen)} looks an hour).\n"
+  text += "It's the cheapest tested schedule that catches {@target_text()} of each rule's episodes"
+  if chosen.is_fixed() {
+    text += " from every starting offset.\n"
+  } else {
+    text += " in all {chosen.start_count(@trials)} of its random runs. Another run could do worse.\n"
+    fixed = @replays.filter(replayed => replayed.schedule.is_fixed())
+    if advice.cheapest(fixed, @target) is some(at) {
+      text += "The cheapest sure choice is to look {@schedule_text(fixed[at].schedule)}.\n"
+    }
+  }
+
+  if chosen.period == 1 {
+    text += "That's the recording's own spacing, which sees every recorded episode by definition."
+    text += " Record more finely to judge it.\n"
+  }
+
+  for finding in @findings {
+    if finding.episodes.is_empty() {
+      text += "This says nothing about {finding.rule.name}, which has no episodes.\n"
+    }
+  }
+
+  text
+}
+
+fn Study.miss_cells(self, finding: Finding, miss: Miss, worst: schedule.Run) -> List<Text> {
+  episode = finding.episodes[miss.episode]
+  var cells = episode_cells(@recording, finding, episode)
+  cells.push("{miss.missed}")
+  cells.push("{miss.unknown}")
+  cells.push(detection.outcome(@recording, episode, worst).name)
+  cells
+}
+
+const unknown_legend =
+  "Unknown means that a look fell in unrecorded time. It never counts as caught.\n"
+
+// Lists each episode that this schedule doesn't catch from every start.
+fn Study.miss_list(self, replayed: Replay) -> Text {
+  tried = replayed.schedule
+  var rows: List<List<Text>> = [episode_headings + ["Missed", "Unknown", "At worst start"]]
+  var worst_starts = "", has_inexact = false, has_unknown = false
+  for at, finding in @findings {
+    misses = replay.misses(@recording, finding.episodes, tried, @trials)
+    if misses.is_empty() { continue }
+    score = replayed.scores[at]
+    worst = tried.run(score.worst_start(), @trials)
+    worst_starts += "The worst start for {finding.rule.name} is at offset"
+    worst_starts += " {length_text(@recording, worst.offset)}, and catches {score.worst()} of {score.episodes}.\n"
+    for miss in misses {
+      rows.push(@miss_cells(finding, miss, worst))
+      if not finding.episodes[miss.episode].extent.is_exact() { has_inexact = true }
+      if miss.unknown > 0 { has_unknown = true }
+    }
+  }
+
+  if rows.size == 1 {
+    return "\nNothing is missed from any tested start when looking {@schedule_text(tried)}.\n"
+  }
+
+  var text = "\nStill missed when looking {@schedule_text(tried)}, out of {tried.start_count(@trials)} starts:\n"
+  text += unicode.format_table(rows, episode_alignments + [:right, :right]) + worst_starts
+  if has_inexact { text += inexact_legend }
+  if has_unknown { text += unknown_legend }
+  text
+}
+
+// `chosen` is the recommended replay's position. If there's none, the misses that are shown are
+// those of the first, which looks most often.
+pub fn Study.text(self, chosen: Size?, shows_all_misses: Bool) -> Text {
+  var text = overview(@recording, @findings) + @comparison()
+  if chosen is some(at) {
+    text += @recommendation(@replays[at].schedule)
+  } else {
+    text += "\nNo tested schedule catches {@target_text()} of each rule's episodes from every start.\n"
+  }
+
+  for at, replayed in @replays {
+    if shows_all_misses or at == (chosen else 0) { text += @miss_list(replayed) }
   }
 
   text

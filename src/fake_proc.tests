@@ -1,0 +1,34 @@
+// Puts a /proc on a test's disk.
+import io
+
+pub data FakeProcess {
+  pid: Int,
+  parent: Int = 1,
+  group: Int = 1,
+  name: Text = "worker",
+  state: Text = "S",
+  start_time: Int = 500,
+  reaped_faults: Int = 0,
+  written: Int = 0,
+}
+
+pub fn FakeProcess.stat(self) -> Text {
+  "{@pid} ({@name}) {@state} {@parent} {@group} 1 0 -1 4194304 84 {@reaped_faults} 6 0 20 5 0 0 20 0"
+    + " 1 0 {@start_time} 475136 35 18446744073709551615 0\n"
+}
+
+pub fn FakeProcess.install(self) {
+  io.make_folders("/proc/{@pid}/fd")
+  io.save("/proc/{@pid}/io", "rchar: 3980\nwchar: {@written}\nread_bytes: 1\nwrite_bytes: 2\n")
+  io.save("/proc/{@pid}/stat", @stat())
+}
+
+pub fn remove_process(pid: Int) { io.remove_tree("/proc/{pid}") }
+
+// Pages have 16 KiB here, and there are 100 clock ticks in a second.
+pub fn install_kernel() {
+  var vector = List<u8>()
+  for word in [33, 6, 6, 16384, 17, 100, 0, 0] { vector.put_le64(u64(word)) }
+  io.make_folders("/proc/self/fd")
+  io.save("/proc/self/auxv", vector)
+}

@@ -1,0 +1,150 @@
+// Reads processes from Linux's /proc.
+import io
+import ./samples { Amount, Metric, Pid }
+
+// What /proc/PID/stat says, in the kernel's own units. `start_time` tells apart two processes that
+// have had the same ID.
+pub data Stat {
+  name: Text,
+  state: u8,
+  parent: Amount,
+  group: Int,
+  session: Int,
+  reaped_faults: Amount,
+  major_faults: Amount,
+  cpu_ticks: Amount,
+  threads: Amount,
+  start_time: Amount,
+  resident_pages: Amount,
+}
+
+// A process whose first thread has ended is shown as a zombie, even while its others are working.
+pub fn Stat.has_exited(self) -> Bool { @state is 'Z' | 'X' and @threads <= 1 }
+
+// A process chooses its own name, which may have spaces, parentheses and any other bytes.
+fn parse_stat(line: [u8]) -> Stat? {
+  (start, rest) = line.cut_last(')')
+  name = try start.cut('(').1
+  fields = (try rest).words().list()
+  Stat {
+    name: name.utf8_lossy(),
+    state: try (try fields.first()).first(),
+    parent: try stat_field(fields, 4),
+    group: try (try fields.get(2)).to_int(),  // These two are -1 while a process is being removed.
+    session: try (try fields.get(3)).to_int(),
+    reaped_faults: try stat_field(fields, 11),
+    major_faults: try stat_field(fields, 12),
+    cpu_ticks: try (try stat_field(fields, 14)).checked_add(try stat_field(fields, 15)),
+    threads: try stat_field(fields, 20),
+    start_time: try stat_field(fields, 22),
+    resident_pages: try stat_field(fields, 24),
+  }
+}
+
+// `number` is the field's in proc(5), where the first after the name is 3.
+fn stat_field(fields: [[u8]], number: Int) -> Amount? { parse_amount(try fields.get(number - 3)) }
+
+fn parse_amount(digits: [u8]) -> Amount? { Amount.of(try digits.parse_digits(10)) }
+
+fn io_field(text: [u8], label: Str) -> Amount? {
+  for line in text.split('\n') {
+    if line.strip_prefix(label) is some(value) { return parse_amount(value.trim()) }
+  }
+
+  none
+}
+
+type Unit = Int where 1 <= it
+
+// Since Linux 6.2, the size of a process's fd folder is its count of descriptors. That's worth
+// using, since listing a huge spike could take so long that it fell in a gap.
+pub data Kernel { page_bytes: Unit, ticks_per_second: Unit, counts_descriptors: Bool }
+
+// The keys AT_PAGESZ and AT_CLKTCK in a process's auxiliary vector, which is pairs of 64-bit words.
+const page_size_key = 6
+const clock_tick_key = 17
+
+fn auxiliary_value(vector: [u8], key: Int) -> Unit? {
+  for pair in vector.chunks(16) {
+    if pair.le64(0) is some(found) and found == key { return Unit.of(try Int.of(try pair.le64(8))) }
+  }
+
+  none
+}
+
+pub fn read_kernel() -> Kernel {
+  path: Path = "/proc/self/auxv"
+  vector = io.read(path)
+  own_folder = io.stat("/proc/self/fd")
+  Kernel {
+    page_bytes: auxiliary_value(vector, page_size_key) else fail io.error(path, :unsupported),
+    ticks_per_second: auxiliary_value(vector, clock_tick_key)
+      else fail io.error(path, :unsupported),
+    counts_descriptors: own_folder is some(folder)
+      and 0 < folder.size <= io.list_names("/proc/self/fd").size,
+  }
+}
+
+pub fn list_pids() -> List<Pid> {
+  io.list_names("/proc").filter_map(name => Pid.of(try name.parse_digits(10)))
+}
+
+pub type Lookup = found(Stat) | gone | unreadable
+
+pub fn read_stat(pid: Pid) -> Lookup {
+  line = io.read("/proc/{pid}/stat") catch _ {
+    return if is_gone(pid) { :gone } else { :unreadable }
+  }
+
+  if parse_stat(line) is some(stat) { :found(stat) } else { :unreadable }
+}
+
+// A process that ends during a read gives an error other than :missing, so this asks again.
+fn is_gone(pid: Pid) -> Bool {
+  (io.stat("/proc/{pid}") is none) catch _ { false }
+}
+
+fn count_descriptors(pid: Pid, kernel: Kernel) -> Amount? {
+  folder: Path = "/proc/{pid}/fd"
+  if not kernel.counts_descriptors {
+    return io.list_names(folder).size catch _ { none }
+  }
+
+  stat = io.stat(folder) catch _ { none }
+  Amount.of((try stat).size)
+}
+
+// A metric that's none couldn't be read, usually because the process is another user's.
+pub data Reading { stat: Stat, fds: Amount?, read: Amount?, written: Amount? }
+
+pub type Visit = seen(Reading) | gone | unreadable
+
+// Reads the process that started at this time. Its stat comes last, to show that the other files
+// weren't those of a newer process with the same ID.
+pub fn visit(pid: Pid, start_time: Int, kernel: Kernel) -> Visit {
+  fds = count_descriptors(pid, kernel)
+  traffic = io.read("/proc/{pid}/io") catch _ { [] }
+  match take read_stat(pid) {
+    :found(stat) if stat.start_time == start_time => :seen(Reading {
+      fds: if stat.has_exited() { 0 } else { fds },
+      read: io_field(traffic, "rchar:"),
+      written: io_field(traffic, "wchar:"),
+      stat,
+    })
+    :found(_) | :gone => :gone
+    :unreadable => :unreadable
+  }
+}
+
+pub fn Reading.value(self, metric: Metric, kernel: Kernel) -> Amount? {
+  match metric {
+    :state => Int(@stat.state)
+    :fds => @fds
+    :threads => @stat.threads
+    :memory => try @stat.resident_pages.checked_mul(kernel.page_bytes)
+    :cpu => try @stat.cpu_ticks.mul_div(1_000_000, kernel.ticks_per_second, :down)
+    :faults => @stat.major_faults
+    :read => @read
+    :written => @written
+  }
+}

@@ -1,0 +1,51 @@
+import system { FakeDisk }
+import ./fake_proc { FakeProcess, install_kernel }
+
+with Fs, Disk, FileInfo, FileControl = FakeDisk.new()
+
+test "a name can't pass for other fields" {
+  name = each("sort", "a) T 9 (b", "two\nlines", "")
+  expect parse_stat(FakeProcess { pid: 7, parent: 3, group: 2, name }.stat()) == Stat {
+    name,
+    state: 'S',
+    parent: 3,
+    group: 2,
+    session: 1,
+    reaped_faults: 0,
+    major_faults: 6,
+    cpu_ticks: 25,
+    threads: 1,
+    start_time: 500,
+    resident_pages: 35,
+  }
+
+  expect parse_stat("7 (sort) S 1 1") is none
+}
+
+fn values_of(pid: Pid) -> List<Amount?> {
+  :seen(reading) = visit(pid, 500, read_kernel()) else panic("the process is there")
+  Metric.all.map(metric => reading.value(metric, read_kernel()))
+}
+
+test "each metric is read in the machine's units" {
+  install_kernel()
+  FakeProcess { pid: 7, written: 12 }.install()
+  for fd in 0..3 { io.save("/proc/7/fd/{fd}", "") }
+  expect list_pids() == [7]
+  expect values_of(7) == [83, 3, 1, 35 * 16384, 250_000, 6, 3980, 12]
+}
+
+test "what's denied is unknown, and not zero" {
+  install_kernel()
+  FakeProcess { pid: 7 }.install()
+  Fs.denied = ["/proc/7/fd", "/proc/7/io"]
+  expect values_of(7) == [83, none, 1, 35 * 16384, 250_000, 6, none, none]
+  Fs.denied = ["/proc/7/stat"]
+  expect visit(7, 500, read_kernel()) is :unreadable
+}
+
+test "a process is gone if its ID is free or has been reused" {
+  install_kernel()
+  FakeProcess { pid: 7, start_time: 900 }.install()
+  expect visit(7, 500, read_kernel()) is :gone and visit(8, 500, read_kernel()) is :gone
+}
