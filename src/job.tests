@@ -1,0 +1,72 @@
+import system { FakeDisk }
+import ./fake_proc { FakeProcess, install_kernel, remove_process }
+
+with Fs, Disk, FileInfo, FileControl = FakeDisk.new()
+
+// The job is process 10, the recorder is its child 11, and 20 is somebody else's.
+fn attached() -> Job {
+  install_kernel()
+  FakeProcess { pid: 10, group: 10 }.install()
+  FakeProcess { pid: 11, parent: 10 }.install()
+  FakeProcess { pid: 20 }.install()
+  var job = Job.attach([10], 11, procfs.read_kernel())
+  expect job.pids() == [10]
+  job
+}
+
+fn Job.pids(edit self) -> List<Pid> { @sweep().keys().sorted() }
+
+test "descendants join at once in any order, and stay when they're orphaned" {
+  var job = attached()
+  FakeProcess { pid: 3, parent: 30 }.install()
+  FakeProcess { pid: 30, parent: 10 }.install()
+  FakeProcess { pid: 31, parent: 20 }.install()
+  expect job.pids() == [3, 10, 30]
+
+  remove_process(10)
+  remove_process(30)
+  FakeProcess { pid: 3 }.install()
+  expect job.pids() == [3] and not job.is_over()
+
+  FakeProcess { pid: 3, state: "Z" }.install()
+  expect job.pids().is_empty() and job.is_over()
+}
+
+test "a worker that was orphaned before it was seen is found by its group" {
+  var job = attached()
+  remove_process(10)
+  FakeProcess { pid: 40, group: 10 }.install()
+  expect job.pids() == [40]
+}
+
+test "a stranger with a member's old ID doesn't join, and nor do its children" {
+  var job = attached()
+  FakeProcess { pid: 10, start_time: 900 }.install()
+  FakeProcess { pid: 40, parent: 10 }.install()
+  expect job.pids().is_empty()
+}
+
+test "a child with an outsider's old ID is found in the end" {
+  var job = attached()
+  FakeProcess { pid: 20, parent: 10, start_time: 900 }.install()
+  for _ in 1..recheck_sweeps { _ = job.sweep() }
+  expect job.pids() == [10, 20]
+}
+
+test "a member that can't be read hasn't ended" {
+  var job = attached()
+  Fs.denied = ["/proc/10/stat"]
+  expect job.sweep()[10].values.is_empty() and not job.is_over()
+}
+
+test "what a reaped child wrote doesn't appear as a step in its parent's counter" {
+  var job = attached()
+  FakeProcess { pid: 10, reaped_faults: 70, written: 5000 }.install()
+  expect job.sweep()[10].values.get(:written) is none
+  expect job.sweep()[10].values.get(:written) == 5000
+}
+
+test "there has to be a process to attach to" {
+  _ = attached()
+  expect Job.attach([10, 99], 11, procfs.read_kernel()) fails NoSuchProcess { pid: 99 }
+}
