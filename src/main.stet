@@ -1,21 +1,36 @@
 // The command line, and the files that it names.
 import cli
 import io
+import sockets
 import system
 import time
+import unix
 import ./advice
 import ./episodes
+import ./job { Job }
+import ./procfs
+import ./recorder
 import ./recording { Recording }
 import ./replay
 import ./report
 import ./rules { Rule }
+import ./samples { Pid, Spacing }
 import ./schedule { Period, Trials }
 
 // Records a job's processes in fine detail, then replays slower sampling schedules to show which
 // short events each one would miss.
 type Command =
+  | record(pids: Pids, RecordOptions)  // record these processes and their descendants
   | episodes(recording: cli.File, rules: cli.File)  // list the episodes that the rules define
   | replay(recording: cli.File, rules: cli.File, ReplayOptions)  // compare slower schedules
+
+type Pids = List<Pid> where it.size > 0
+
+data RecordOptions {
+  out: cli.File,            // the recording, which mustn't exist yet
+  every: Duration = 100ms,  // the time between samples
+  limit: Duration?,         // stop after this long, if the job hasn't ended
+} where (limit else forever) > 0s, "--for has to be longer than 0s"
 
 data ReplayOptions {
   // the percentage of each rule's episodes to catch from the worst start
@@ -27,6 +42,10 @@ data ReplayOptions {
 }
 
 Command is cli.Cli
+
+RecordOptions is cli.Cli {
+  out as "-o --out", every as "--every SPACING", limit as "--for"
+}
 
 ReplayOptions is cli.Cli {
   target as "--target PERCENT", periods as "--every PERIOD", jitter as "--jitter PERCENT"
@@ -44,7 +63,7 @@ data Failure { exit_code: u8, message: Text }
 
 fn refusal(message: Str) -> Failure { Failure { exit_code: bad_input, message } }
 
-fn warn(message: Str) { Log.line("how-often: {system.unquoted_line(message)}") }
+fn note(message: Str) { Log.line("how-often: {system.unquoted_line(message)}") }
 
 fn load_rules(file: cli.File) -> List<Rule> {
   text = io.read_text(file.path()) catch e { fail refusal("{e}") }
@@ -61,7 +80,7 @@ fn next_whole_line(edit reader: io.Reader) -> List<u8>? {
   start = reader.position()
   line = try reader.read_until('\n')
   if reader.position() > start + line.size { return line }
-  warn("the recording's last line is incomplete, and was left out")
+  note("the recording's last line is incomplete, and was left out")
   none
 }
 
@@ -79,6 +98,35 @@ fn print(text: Str) {
   io.with_stdout(add => add(text)) catch e {
     fail Failure { exit_code: output_lost, message: "the output is incomplete: {e}" }
   }
+}
+
+fn attach(pids: [Pid]) -> Job {
+  kernel = procfs.read_kernel() catch e { fail refusal("{e}") }
+  Job.attach(pids, Process.pid(), kernel) catch e {
+    fail refusal("there's no running process with the ID {e.pid} that can be recorded")
+  }
+}
+
+fn record_job(pids: [Pid], options: RecordOptions) -> u8 {
+  spacing =
+    Spacing.of(options.every.micros()) else fail refusal("--every has to be from 1ms to 35 years")
+  var followed = attach(pids)
+  file = io.create_new(options.out.path(), replacing: none) catch e { fail refusal("{e}") }
+
+  // A signal is the usual way to end the recording of a job that keeps running, so it isn't an
+  // error.
+  (tally, _) = sockets.until_signal([:int, :term, :hup], 5s, () => {
+    recorder.record(edit followed, file, spacing, options.limit else forever)
+  }) catch e {
+    fail Failure { exit_code: output_lost, message: "the recording stopped early: {e}" }
+  }
+
+  note("recorded {tally.samples} of {tally.ticks.with_noun("tick", "ticks")}")
+  if tally.is_patchy() {
+    note("over a tenth of the recording is gaps, so try a longer --every")
+  }
+
+  succeeded
 }
 
 fn list_episodes(recording_file: cli.File, rules_file: cli.File) -> u8 {
@@ -116,6 +164,7 @@ fn compare_schedules(recording_file: cli.File, rules_file: cli.File, options: Re
 
 fn run(command: Command) -> u8 {
   match command {
+    :record(pids, options) => record_job(pids, options)
     :episodes(recording_file, rules_file) => list_episodes(recording_file, rules_file)
     :replay(recording_file, rules_file, options) =>
       compare_schedules(recording_file, rules_file, options)
@@ -125,7 +174,7 @@ fn run(command: Command) -> u8 {
 fn main() -> u8 {
   command = cli.read<Command>("how-often") catch e { return cli.report(e) }
   run(command) catch failure {
-    warn(failure.message)
+    note(failure.message)
     failure.exit_code
   }
 }

@@ -1,5 +1,8 @@
 // These tests run the real main on a simulated machine.
-import server/scenarios { CommandResult, run_command, start_command, write_file }
+import server/scenarios {
+  CommandResult, main_host, read_file, run_command, set_disk_fault, start_command, wait, write_file,
+}
+import ./fake_proc { FakeProcess, install_kernel }
 
 // A worker has a spike at 0.1s, is stopped from 0.3s to 0.7s with a gap in between, and is busy in
 // the tick before 0.9s.
@@ -205,5 +208,114 @@ test "a reader that goes away ends the tool with 141" with scenarios {
     process = start_command("episodes night rules")
     process.close_output()
     expect process.wait_for_exit(1m) == 141
+  })
+}
+
+fn with_job(scene: fn()) {
+  with_tool(() => {
+    main_host().run_function(() => {
+      {
+        install_kernel()
+        FakeProcess { pid: 7 }.install()
+      } catch _ {
+        panic("the disk works")
+      }
+    })
+
+    scene()
+  })
+}
+
+fn set_state(state: Str) {
+  write_file("/proc/7/stat", FakeProcess { pid: 7, state }.stat())
+}
+
+test "a stop is recorded, and the recording ends with the job" with scenarios {
+  with_job(() => {
+    process = start_command("record 7 -o new --every 1s")
+    wait(2500ms)
+    set_state("T")
+    wait(3s)
+    set_state("S")
+    wait(2s)
+    set_state("Z")
+    expect process.wait_for_exit(1m) == 0
+    expect process.stderr() == "how-often: recorded 9 of 9 ticks\n"
+    listing = run_command("episodes new rules").stdout
+    expect listing.contains("It has no gaps.") and listing.contains("stuck: 1 episode\n")
+    expect listing.ends_with("  3s\n")
+  })
+}
+
+test "a recorder that's held up leaves a gap, and drops a sweep that's late in its tick"
+    with scenarios {
+  with_job(() => {
+    process = start_command("record 7 -o new --every 1s --for 20s")
+    wait(2500ms)
+    main_host().pause(4200ms)
+    expect process.wait_for_exit(1m) == 0
+    expect process.stderr()
+      .starts_with("how-often: recorded 16 of 20 ticks\nhow-often: over a tenth")
+    expect run_command("episodes new rules").stdout.contains("It has 1 gap: 4s in all")
+  })
+}
+
+test "a recorder that falls behind says so once, while it's still running" with scenarios {
+  with_job(() => {
+    process = start_command("record 7 -o new --every 1s")
+    wait(500ms)
+    main_host().pause(59700ms)
+    wait(65s)
+    expect process.stderr() == "how-often: only 2 of 61 ticks so far were sampled in time\n"
+    process.signal(:int)
+    expect process.wait_for_exit(1s) == 0
+  })
+}
+
+test "whatever stops the recorder, what it has recorded can be used" with scenarios {
+  with_job(() => {
+    process = start_command("record 7 -o new --every 1s")
+    wait(2500ms)
+    match each("interrupt", "terminate", "kill", "full disk") {
+      "interrupt" => {
+        process.signal(:int)
+        expect process.wait_for_exit(1s) == 0
+      }
+      "terminate" => {
+        process.signal(:term)
+        expect process.wait_for_exit(1s) == 0
+      }
+      "kill" => {
+        process.signal(:kill)
+        expect process.wait_for_exit(1s) == 137
+      }
+      else => {
+        set_disk_fault(:full)
+        expect process.wait_for_exit(1s) == 3
+      }
+    }
+
+    expect run_command("episodes new rules").stdout
+      .starts_with("Recorded 1 process every 1s for 3s,")
+  })
+}
+
+test "of two recorders with one file, the second is refused" with scenarios {
+  with_job(() => {
+    processes = [0, 1].map(_ => start_command("record 7 -o new --every 1s --for 3s"))
+    expect Set.of(processes.map(process => process.wait_for_exit(1m) else -1)) == Set.of([0, 2])
+    expect run_command("episodes new rules").stdout
+      .starts_with("Recorded 1 process every 1s for 3s,")
+  })
+}
+
+test "a recording that's refused leaves the files as they were" with scenarios {
+  with_job(() => {
+    expect run_command("record 7 -o night --for 1s") == refused("\"night\": it already exists")
+    expect run_command("record 8 -o new")
+      == refused("there's no running process with the ID 8 that can be recorded")
+    expect run_command("record 7 -o new --every 999us --for 1s").exit_code == 2
+    expect run_command("record 7 -o new --for 0s").exit_code == 2
+    expect read_file("night") == night and read_file("new") is none
   })
 }

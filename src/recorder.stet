@@ -1,0 +1,79 @@
+// Sweeps the job once in each tick, and writes what it finds.
+import io
+import json
+import tasks
+import unix
+import ./job { Job }
+import ./samples { Header, Micros, Sample, Spacing }
+import ./snapshot { Snapshot }
+
+// A sweep has to begin and end in the first half of one tick. A later one would stand for a moment
+// that it didn't see, or be so near the next that the rate between them was noise.
+fn is_punctual(begun: Micros, finished: Micros, spacing: Spacing) -> Bool {
+  claim if result { begun / spacing == finished / spacing }
+
+  begun / spacing == finished / spacing and finished % spacing <= spacing / 2
+}
+
+// This clock keeps going while the machine is suspended, so that shows as a gap.
+fn clock_nanos() -> Int { Process.read_clock(:since_boot) }
+
+fn micros_since(origin: Int) -> Micros { (clock_nanos() - origin) / 1000 }
+
+// How many ticks have passed, and how many of them have a sample.
+pub data Tally { ticks: Int = 0, samples: Int = 0 }
+
+pub fn Tally.is_patchy(self) -> Bool { @samples * 10 < @ticks * 9 }
+
+// An operator shouldn't have to wait for the morning to learn that the spacing is too fine.
+const ticks_before_warning = 50
+
+// Records until the job ends, the limit is reached or the task is canceled.
+fn record_samples(edit job: Job, file: io.File, spacing: Spacing, limit: Duration) -> Tally {
+  origin = clock_nanos()
+  header = Header { how_often: samples.version, started: Clock.now(), spacing_us: spacing }
+  file.add(json.encode(header) + "\n")
+
+  var tally = Tally {}, written: Snapshot = Map(), has_warned = false
+  loop {
+    begun = micros_since(origin)
+    if begun * 1us >= limit { break }
+    if begun / spacing >= tally.ticks {
+      swept = job.sweep() catch e {
+        if tasks.is_canceled() { break } else { fail e }
+      }
+
+      // A cancel makes reads fail, and that mustn't be recorded as a fact about the job.
+      if tasks.is_canceled() { break }
+      tally.ticks = begun / spacing + 1
+      if is_punctual(begun, micros_since(origin), spacing) {
+        file.add(
+          json.encode(Sample { at_us: begun, changes: snapshot.changes(written, swept) }) + "\n"
+        )
+        written = swept
+        tally.samples += 1
+      }
+
+      if job.is_over() { break }
+      if not has_warned and tally.ticks >= ticks_before_warning and tally.is_patchy() {
+        Log.line(
+          "how-often: only {tally.samples} of {tally.ticks} ticks so far were sampled in time"
+        )
+        has_warned = true
+      }
+    }
+
+    wait = min(tally.ticks * spacing * 1us, limit) - micros_since(origin) * 1us
+    if Timer.sleep(max(wait, 0s)) is not :woke { break }
+  }
+
+  tally
+}
+
+pub fn record(edit job: Job, file: io.File, spacing: Spacing, limit: Duration) -> Tally {
+  // The first sweep reads every process on the machine, so it's made before the clock starts.
+  _ = job.sweep()
+  tally = record_samples(edit job, file, spacing, limit)
+  as_cleanup(() => file.sync())
+  tally
+}
