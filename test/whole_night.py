@@ -1,0 +1,41 @@
+#!/usr/bin/env python3
+"""Replays eight hours of 20 busy processes at 100ms, and checks the spikes' scores by brute force."""
+import os, random, re, subprocess, time
+
+TICKS, PROCESSES = 8 * 36000, 20
+chance = random.Random(1)
+spikes, spike_ends, cpu = [], [0] * PROCESSES, [0] * PROCESSES
+with open("night", "w") as night:
+    night.write('{"how_often":1,"started":"2027-01-08T22:00:00Z","spacing_us":100000}\n')
+    for tick in range(TICKS):
+        changes = []
+        for index in range(PROCESSES):
+            pid = 1000 + index
+            if tick == 0:
+                changes.append(f'{{"began":[{pid},"worker"]}}')
+            if tick == spike_ends[index]:
+                changes.append(f'{{"set":[{pid},"fds",8]}}')
+            elif spike_ends[index] < tick < TICKS - 1000 and chance.random() < 0.0002:
+                spike_ends[index] = tick + chance.randint(1, 300)
+                spikes.append(range(tick, spike_ends[index]))
+                changes.append(f'{{"set":[{pid},"fds",500]}}')
+            # One tick in a hundred is busy, which makes tens of thousands of counter episodes.
+            cpu[index] += 100_000 if chance.random() < 0.01 else 20_000
+            changes.append(f'{{"set":[{pid},"cpu",{cpu[index]}]}}')
+        night.write(f'{{"at_us":{tick * 100_000 + 80},"changes":[{",".join(changes)}]}}\n')
+
+open("rules", "w").write("spike: fds > 100\nbusy: cpu > 90%\n")
+began = time.monotonic()
+report = subprocess.run([os.environ["PROGRAM"], "replay", "night", "rules"],
+                        capture_output=True, text=True, check=True).stdout
+print(f"replay took {time.monotonic() - began:.1f}s")
+os.remove("night")
+
+assert f"spike: {len(spikes):,} episodes" in report, report
+for every, period in [("1s", 10), ("10s", 100), ("1m0s", 600)]:
+    caught = [0] * period
+    for spike in spikes:
+        for offset in {tick % period for tick in spike}:
+            caught[offset] += 1
+    row = re.search(rf"^ *{every} +none +\d+ +{period} +(\d+) / ([\d.]+) / (\d+)", report, re.M)
+    assert row.groups() == (str(min(caught)), f"{sum(caught) / period:.1f}", str(max(caught))), row.group()
