@@ -62,18 +62,37 @@ pub fn schedules(periods: [Period], jitter_percent: JitterPercent) -> List<Sched
   found
 }
 
+// From every start, each rule has at least the target's share of its episodes caught.
+spec fn is_good_enough(replayed: Replay, target: Target) -> Bool {
+  every score in replayed.scores {
+    every caught in score.caught { caught * 100 * 100 >= target.units * score.episodes }
+  }
+}
+
 fn score_meets(score: Score, target: Target) -> Bool {
+  claim result
+    == every caught in score.caught { caught * 100 * 100 >= target.units * score.episodes }
+
   i128(score.worst()) * 10_000 >= i128(target.units) * score.episodes
 }
 
 // Each rule has to meet the target by itself, from its own worst start.
 pub fn meets(replayed: Replay, target: Target) -> Bool {
+  claim result == is_good_enough(replayed, target)
+
   replayed.scores.all(score => score_meets(score, target))
 }
 
 // The position of the schedule that takes the fewest looks and meets the target. Of two that cost
 // the same, the fixed one is better, since its worst case is certain.
 pub fn cheapest(replays: [Replay], target: Target) -> Size? {
+  claim (result is none) == every replayed in replays { not is_good_enough(replayed, target) }
+  claim if result is some(chosen) {
+    chosen < replays.size and is_good_enough(replays[chosen], target) and every other in replays {
+      if is_good_enough(other, target) { other.schedule.period <= replays[chosen].schedule.period }
+    }
+  }
+
   var best: Size? = none
   for at, replayed in replays {
     if not meets(replayed, target) { continue }

@@ -16,7 +16,19 @@ pub fn outcome(recording: Recording, episode: Episode, run: Run) -> Outcome {
   }
 }
 
+spec fn is_due_during(run: Run, span: Span) -> Bool {
+  any tick in span.first..=span.last { run.is_due(tick) }
+}
+
 fn look_outcome(extent: Extent, run: Run) -> Outcome {
+  // A fixed schedule catches an episode if, and only if, it looks at a tick where that was seen.
+  claim if run.schedule.jitter == 0 {
+    (result is :caught) == any span in extent.seen { is_due_during(run, span) }
+  }
+
+  // It isn't said to miss one if it looks at any tick where that may have been going on.
+  claim if run.schedule.jitter == 0 and result is :missed { not is_due_during(run, extent.reach) }
+
   if extent.seen.any(span => run.looks_during(span)) { return :caught }
   if run.looks_during(extent.reach) { :unknown } else { :missed }
 }

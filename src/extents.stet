@@ -16,11 +16,27 @@ pub fn Extent.seen_ticks(self) -> Int { @seen.sum(span => span.size()) }
 
 pub fn Extent.is_exact(self) -> Bool { @seen[0] == @reach }
 
+spec fn was_met(tick: Int, marks: [Mark]) -> Bool {
+  any mark in marks { mark.tick == tick and mark.status is :met }
+}
+
+spec fn were_all_met(spans: [Span], marks: [Mark]) -> Bool {
+  every span in spans {
+    every tick in span.first..=span.last { was_met(tick, marks) }
+  }
+}
+
 // An episode ends only when a sample shows that it has, so a gap doesn't make two out of one. The
 // marks are in order, and inside `life`.
 pub fn find(marks: [Mark], life: Span) -> List<Extent> {
+  // Trouble is never made up for a tick that's unknown, or in a gap.
+  claim every extent in result { were_all_met(extent.seen, marks) }
+
   var extents = List<Extent>(), seen = List<Span>(), earliest = life.first
   for mark in marks {
+    invariant were_all_met(seen, marks)
+    invariant every extent in extents { were_all_met(extent.seen, marks) }
+
     match mark.status {
       :met => add_tick(edit seen, mark.tick)
       :clear => {

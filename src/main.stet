@@ -51,6 +51,10 @@ ReplayOptions is cli.Cli {
   target as "--target PERCENT", periods as "--every PERIOD", jitter as "--jitter PERCENT"
 }
 
+// The job is only watched, and the only file that's ever changed is one that didn't exist before.
+claim never uses programs
+claim never uses files except [files.read, io.create_new, io.File.add, io.File.sync]
+
 const jitter_trials = 200
 
 // The exit codes.

@@ -28,10 +28,22 @@ pub fn Score.best(self) -> Size { @caught.max() else panic("a schedule has a sta
 pub fn Score.mean(self) -> F64 { F64(@caught.sum()) / F64(@caught.size) }
 
 fn count_caught(recording: Recording, episodes: [Episode], run: Run) -> Size {
+  claim result <= episodes.size
+
   episodes.count(episode => outcome(recording, episode, run) is :caught)
 }
 
 fn score(recording: Recording, episodes: [Episode], schedule: Schedule, trials: Trials) -> Score {
+  // No offset of a fixed schedule is left out, and each is scored by what it catches.
+  claim result.episodes == episodes.size
+  claim if schedule.jitter == 0 { result.caught.size == schedule.period }
+  claim every start in 0..result.caught.size {
+    result.caught[start] == count_caught(recording, episodes, schedule.run(start, trials))
+  }
+
+  // Looking more often can't make more episodes than there were.
+  claim every count in result.caught { count <= episodes.size }
+
   caught = parallel.filled_by(
     schedule.start_count(trials),
     start => count_caught(recording, episodes, schedule.run(start, trials)),
@@ -61,6 +73,13 @@ pub fn misses(
   schedule: Schedule,
   trials: Trials,
 ) -> List<Miss> {
+  // An episode that's left out is caught from every start.
+  claim every at in 0..episodes.size {
+    result.any(miss => miss.episode == at) or every start in 0..schedule.start_count(trials) {
+      outcome(recording, episodes[at], schedule.run(start, trials)) is :caught
+    }
+  }
+
   runs = List.filled_by(schedule.start_count(trials), start => schedule.run(start, trials))
   parallel
     .filled_by(episodes.size, at => Miss {
