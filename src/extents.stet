@@ -26,14 +26,31 @@ spec fn were_all_met(spans: [Span], marks: [Mark]) -> Bool {
   }
 }
 
+spec fn includes(spans: [Span], tick: Int) -> Bool {
+  any span in spans { span.first <= tick <= span.last }
+}
+
 // An episode ends only when a sample shows that it has, so a gap doesn't make two out of one. The
 // marks are in order, and inside `life`.
 pub fn find(marks: [Mark], life: Span) -> List<Extent> {
   // Trouble is never made up for a tick that's unknown, or in a gap.
   claim every extent in result { were_all_met(extent.seen, marks) }
 
+  // No recorded trouble is lost.
+  claim every mark in marks {
+    if mark.status is :met {
+      any extent in result { includes(extent.seen, mark.tick) }
+    }
+  }
+
   var extents = List<Extent>(), seen = List<Span>(), earliest = life.first
-  for mark in marks {
+  for at, mark in marks {
+    invariant every done in marks[..at] {
+      if done.status is :met {
+        includes(seen, done.tick) or any extent in extents { includes(extent.seen, done.tick) }
+      }
+    }
+
     invariant were_all_met(seen, marks)
     invariant every extent in extents { were_all_met(extent.seen, marks) }
 
@@ -59,6 +76,10 @@ pub fn find(marks: [Mark], life: Span) -> List<Extent> {
 }
 
 fn add_tick(edit spans: List<Span>, tick: Tick) {
+  claim every other: Int {
+    includes(spans, other) == (other == tick or includes(old spans, other))
+  }
+
   if edit spans.last() is some(span) and span.last + 1 == tick {
     span.last = tick
   } else {

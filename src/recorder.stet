@@ -28,8 +28,15 @@ pub fn Tally.is_patchy(self) -> Bool { @samples * 10 < @ticks * 9 }
 // An operator shouldn't have to wait for the morning to learn that the spacing is too fine.
 const ticks_before_warning = 50
 
+fn write_sample(file: io.File, at_us: Micros, before: Snapshot, after: Snapshot) {
+  file.add(json.encode(Sample { at_us, changes: snapshot.changes(before, after) }) + "\n")
+}
+
 // Records until the job ends, the limit is reached or the task is canceled.
 fn record_samples(edit job: Job, file: io.File, spacing: Spacing, limit: Duration) -> Tally {
+  // A sweep is written only if it was made within one tick.
+  claim before write_sample(_, at_us, _, _) { last is_punctual(begun: at_us) returned true }
+
   origin = clock_nanos()
   header = Header { how_often: samples.version, started: Clock.now(), spacing_us: spacing }
   file.add(json.encode(header) + "\n")
@@ -47,9 +54,7 @@ fn record_samples(edit job: Job, file: io.File, spacing: Spacing, limit: Duratio
       if tasks.is_canceled() { break }
       tally.ticks = begun / spacing + 1
       if is_punctual(begun, micros_since(origin), spacing) {
-        file.add(
-          json.encode(Sample { at_us: begun, changes: snapshot.changes(written, swept) }) + "\n"
-        )
+        write_sample(file, begun, written, swept)
         written = swept
         tally.samples += 1
       }
