@@ -59,7 +59,7 @@ const jitter_trials = 200
 
 // The exit codes.
 const succeeded: u8 = 0
-const no_recommendation: u8 = 1
+const no_result: u8 = 1
 const bad_input: u8 = 2
 const output_lost: u8 = 3
 
@@ -125,12 +125,14 @@ fn record_job(pids: [Pid], options: RecordOptions) -> u8 {
     fail Failure { exit_code: output_lost, message: "the recording stopped early: {e}" }
   }
 
-  note("recorded {tally.samples} of {tally.ticks.with_noun("tick", "ticks")}")
+  note("recorded {tally.samples.with_commas()} of {tally.ticks.with_noun("tick", "ticks")}")
   if tally.is_patchy() {
     note("over a tenth of the recording is gaps, so try a longer --every")
   }
 
-  succeeded
+  if tally.has_seen_job { return succeeded }
+  note("none of the job's processes was sampled")
+  no_result
 }
 
 fn list_episodes(recording_file: cli.File, rules_file: cli.File) -> u8 {
@@ -155,7 +157,7 @@ fn compare_schedules(recording_file: cli.File, rules_file: cli.File, options: Re
   if findings.all(finding => finding.episodes.is_empty()) {
     print(report.overview(recorded, findings))
     print("\nThere are no episodes to judge a schedule by, so none is recommended.\n")
-    return no_recommendation
+    return no_result
   }
 
   trials = Trials { count: jitter_trials, seed: options.seed }
@@ -163,7 +165,7 @@ fn compare_schedules(recording_file: cli.File, rules_file: cli.File, options: Re
   chosen = advice.cheapest(replays, options.target)
   study = report.Study { recording: recorded, findings, replays, trials, target: options.target }
   print(study.text(chosen, options.all_misses))
-  if chosen is none { no_recommendation } else { succeeded }
+  if chosen is none { no_result } else { succeeded }
 }
 
 fn run(command: Command) -> u8 {

@@ -272,6 +272,17 @@ test "a recorder that falls behind says so once, while it's still running" with 
   })
 }
 
+test "a recording that never saw the job isn't a success" with scenarios {
+  with_job(() => {
+    set_disk_fault(:stalled("/proc/7/io"))
+    process = start_command("record 7 -o new --every 1s")
+    wait(1s)
+    set_state("Z")
+    set_disk_fault(:ok)
+    expect process.wait_for_exit(1m) == 1
+  })
+}
+
 test "whatever stops the recorder, what it has recorded can be used" with scenarios {
   with_job(() => {
     process = start_command("record 7 -o new --every 1s")

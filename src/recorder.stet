@@ -20,8 +20,9 @@ fn clock_nanos() -> Int { Process.read_clock(:since_boot) }
 
 fn micros_since(origin: Int) -> Micros { (clock_nanos() - origin) / 1000 }
 
-// How many ticks have passed, and how many of them have a sample.
-pub data Tally { ticks: Int = 0, samples: Int = 0 }
+// How many ticks have passed, and how many of them have a sample. The sample that says that the job
+// has ended has no process in it.
+pub data Tally { ticks: Int = 0, samples: Int = 0, has_seen_job: Bool = false }
 
 pub fn Tally.is_patchy(self) -> Bool { @samples * 10 < @ticks * 9 }
 
@@ -55,6 +56,7 @@ fn record_samples(edit job: Job, file: io.File, spacing: Spacing, limit: Duratio
       tally.ticks = begun / spacing + 1
       if is_punctual(begun, micros_since(origin), spacing) {
         write_sample(file, begun, written, swept)
+        if not swept.is_empty() { tally.has_seen_job = true }
         written = swept
         tally.samples += 1
       }
