@@ -18,3 +18,23 @@
 5. Every episode that the recommended schedule can miss is shown to us.
 6. Recording never disturbs the job, and never overwrites an earlier recording.
 7. A sample is never filed under a tick at which it wasn't taken.
+
+## Other rules that a user would notice
+- A process joins the job if its parent, its group's leader or its session's leader is in it, and
+  stays until it ends. One that's orphaned before any sweep sees it is found only by those leaders.
+- The recorder leaves itself out, and stops when only zombies are left.
+- A sweep that doesn't end in the first half of its tick is dropped, which leaves a gap.
+- Time before and after the recording, and a metric that couldn't be read, count as gaps do.
+- An episode's length is its recorded ticks times the spacing, so one sample counts as one tick.
+- `in` matches a process that had the name at any time, or its first 15 bytes, which is all that the
+  kernel keeps. Reports show a process's last name.
+- A process's state is that of its first thread. One that a debugger has stopped is stopped.
+- A rate needs two samples of the same process, and a slower sampler needs two looks at it. What a
+  process did before the first look or after the last is lost.
+- One high average catches every episode of its rule and process between those two looks.
+- The kernel counts CPU time in steps of 10ms, so `cpu` rules are noisy at a spacing near that.
+- The kernel adds a reaped child's `read` and `written` to its parent's. They count as unreadable in
+  that sample, so that the parent gets no false burst.
+- The usual periods are rounded down to the recording's grid. One from `--every` has to be on it.
+- If no schedule meets the target, the misses of the most frequent one are shown.
+- A recording's incomplete last line is left out with a warning. Any other damage is an error.
