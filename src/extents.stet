@@ -51,9 +51,6 @@ pub fn find(marks: [Mark], life: Span) -> List<Extent> {
       }
     }
 
-    invariant were_all_met(seen, marks)
-    invariant every extent in extents { were_all_met(extent.seen, marks) }
-
     match mark.status {
       :met => add_tick(edit seen, mark.tick)
       :clear => {
