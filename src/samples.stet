@@ -38,5 +38,5 @@ pub type Change =
 // `at_us` counts from the header's `started`. A tick that has no sample is a gap.
 pub data Sample { at_us: Micros, changes: List<Change> = [] }
 
-pub Header is Json
-pub Sample is Json
+pub Header is Json { is_saved = true }
+pub Sample is Json { is_saved = true }
