@@ -1,8 +1,10 @@
 // These tests run the real main on a simulated machine.
+import json
 import server/scenarios {
   CommandResult, main_host, read_file, run_command, set_disk_fault, start_command, wait, write_file,
 }
 import ./fake_proc { FakeProcess, install_kernel }
+import ./samples { Sample }
 
 // A worker has a spike at 0.1s, is stopped from 0.3s to 0.7s with a gap in between, and is busy in
 // the tick before 0.9s.
@@ -257,6 +259,34 @@ test "a recorder that's held up leaves a gap, and drops a sweep that's late in i
     expect process.stderr()
       .starts_with("how-often: recorded 16 of 20 ticks\nhow-often: over a tenth")
     expect run_command("episodes new rules").stdout.contains("It has 1 gap: 4s in all")
+  })
+}
+
+// When each sample of the recording named new was taken, in seconds and whole tenths.
+fn sample_times() -> Text {
+  text = read_file("new") else panic("there's a recording")
+  samples = text.lines()[1..].map(line => json.decode<Sample>(line)) catch e { panic("{e}") }
+  samples.map(sample => "{sample.at_us / 1_000_000}.{sample.at_us / 100_000 % 10}").join(" ")
+}
+
+test "a sweep that begins on time is dropped if it ends late, in its own tick or a later one"
+    with scenarios {
+  with_job(() => {
+    // The sweep that begins at 2s stalls. The fake disk takes a little while to notice that a stall
+    // has ended.
+    (ends, sampled) = each(
+      (2200ms, "0.0 1.0 2.0 3.0 4.0 5.0"),
+      (2600ms, "0.0 1.0 3.0 4.0 5.0"),
+      (3200ms, "0.0 1.0 3.2 4.0 5.0"),
+      (4200ms, "0.0 1.0 4.2 5.0"),
+    )
+    process = start_command("record 7 -o new --every 1s --for 6s")
+    wait(1500ms)
+    set_disk_fault(:stalled("/proc/7/io"))
+    wait(ends - 1500ms)
+    set_disk_fault(:ok)
+    expect process.wait_for_exit(1m) == 0
+    expect sample_times() == sampled
   })
 }
 

@@ -18,7 +18,33 @@ fn is_punctual(begun: Micros, finished: Micros, spacing: Spacing) -> Bool {
 // This clock keeps going while the machine is suspended, so that shows as a gap.
 fn clock_nanos() -> Int { Process.read_clock(:since_boot) }
 
-fn micros_since(origin: Int) -> Micros { (clock_nanos() - origin) / 1000 }
+fn micros_since(origin: Int) -> Micros {
+  claim last Process.read_clock(:since_boot) returned nanos and result == (nanos - origin) / 1000
+
+  (clock_nanos() - origin) / 1000
+}
+
+// Makes a sweep that begins now, and returns what it found unless it ran late.
+fn sweep_in_time(edit job: Job, origin: Int, begun: Micros, spacing: Spacing) -> Snapshot? {
+  claim if succeeds and result is some(found) {
+    last Job.sweep returned swept and identical(swept, found)
+  }
+
+  // The clock is read again once the sweep is over, and it still shows the same tick.
+  claim after Job.sweep returned _ { micros_since called }
+  claim if succeeds and result is not none {
+    last micros_since(origin) returned finished and finished / spacing == begun / spacing
+  }
+
+  // A sweep that ends in the first half of its tick is never dropped.
+  claim if succeeds and result is none {
+    last micros_since(origin) returned finished
+      and not (0 <= finished - begun / spacing * spacing <= spacing / 2)
+  }
+
+  swept = job.sweep()
+  if is_punctual(begun, micros_since(origin), spacing) { swept } else { none }
+}
 
 // How many ticks have passed, and how many of them have a sample. The sample that says that the job
 // has ended has no process in it.
@@ -29,32 +55,45 @@ pub fn Tally.is_patchy(self) -> Bool { @samples * 10 < @ticks * 9 }
 // An operator shouldn't have to wait for the morning to learn that the spacing is too fine.
 const ticks_before_warning = 50
 
+fn write_header(file: io.File, spacing: Spacing) {
+  header = Header { how_often: samples.version, started: Clock.now(), spacing_us: spacing }
+  file.add(json.encode(header) + "\n")
+}
+
 fn write_sample(file: io.File, at_us: Micros, before: Snapshot, after: Snapshot) {
+  claim before json.encode<Sample>(sample) { sample.at_us == at_us }
+
   file.add(json.encode(Sample { at_us, changes: snapshot.changes(before, after) }) + "\n")
 }
 
 // Records until the job ends, the limit is reached or the task is canceled.
 fn record_samples(edit job: Job, file: io.File, spacing: Spacing, limit: Duration) -> Tally {
-  // A sweep is written only if it was made within one tick.
-  claim before write_sample(_, at_us, _, _) { last is_punctual(begun: at_us) returned true }
+  // A sweep's time is what the clock showed just before it began.
+  claim before sweep_in_time(_, since, begun, tick_us) {
+    last micros_since(since) returned begun and tick_us == spacing
+  }
+
+  // A sample is what a sweep found within one tick, and it's filed under that sweep's time.
+  claim before write_sample(_, at_us, _, sample) {
+    last sweep_in_time(begun: at_us) returned some(found) and identical(found, sample)
+  }
 
   origin = clock_nanos()
-  header = Header { how_often: samples.version, started: Clock.now(), spacing_us: spacing }
-  file.add(json.encode(header) + "\n")
+  write_header(file, spacing)
 
   var tally = Tally {}, written: Snapshot = Map(), has_warned = false
   loop {
     begun = micros_since(origin)
     if begun * 1us >= limit { break }
     if begun / spacing >= tally.ticks {
-      swept = job.sweep() catch e {
+      timely = sweep_in_time(edit job, origin, begun, spacing) catch e {
         if tasks.is_canceled() { break } else { fail e }
       }
 
       // A cancel makes reads fail, and that mustn't be recorded as a fact about the job.
       if tasks.is_canceled() { break }
       tally.ticks = begun / spacing + 1
-      if is_punctual(begun, micros_since(origin), spacing) {
+      if take timely is some(swept) {
         write_sample(file, begun, written, swept)
         if not swept.is_empty() { tally.has_seen_job = true }
         written = swept
@@ -78,6 +117,9 @@ fn record_samples(edit job: Job, file: io.File, spacing: Spacing, limit: Duratio
 }
 
 pub fn record(edit job: Job, file: io.File, spacing: Spacing, limit: Duration) -> Tally {
+  claim never uses io.File.add except [write_header, write_sample]
+  claim never uses write_sample except [record_samples]
+
   // The first sweep reads every process on the machine, so it's made before the clock starts.
   _ = job.sweep()
   tally = record_samples(edit job, file, spacing, limit)
