@@ -40,3 +40,16 @@ test "a rate uses the samples' real times, and a counter that went down has none
   expect finding_of(drawn, "cpu > 60%").episodes.map(each => each.extent.first()) == [2]
   expect finding_of(drawn, "cpu < 10%").episodes.is_empty()
 }
+
+test "a slower sampler's average uses the real times of its two looks" {
+  var drawn = Recording.new(Header { how_often: 1, started: Moment.epoch(), spacing_us: 1000 })
+  drawn.add(Sample { at_us: 0, changes: [:began(7, "worker"), :set(7, :cpu, 0)] })
+  for (at_us, cpu) in [(1000, 1000), (2500, 1100), (3000, 1600), (4000, 2000)] {
+    drawn.add(Sample { at_us, changes: [:set(7, :cpu, cpu)] })
+  }
+
+  // By the grid, these would be 55% and 45%. They're really 44% and 60%.
+  counter = finding_of(drawn, "cpu > 50%").episodes[0].counter else panic("cpu is a counter")
+  expect counter.status_between(drawn, 0, 2) == :clear
+  expect counter.status_between(drawn, 2, 4) == :met
+}

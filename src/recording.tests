@@ -1,13 +1,6 @@
-const header = `{"how_often":1,"started":"2027-01-08T01:00:00Z","spacing_us":1000}`
+import ./sketches { parsed }
 
-fn parsed(text: Str) -> Recording {
-  lines = text.lines()
-  var next = 0
-  parse(() => {
-    next += 1
-    copy (try lines.get(next - 1)).bytes
-  })
-}
+const header = `{"how_often":1,"started":"2027-01-08T01:00:00Z","spacing_us":1000}`
 
 // Process 7 is replaced by another with the same ID, somewhere in a gap.
 const reused_id = [

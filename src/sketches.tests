@@ -32,3 +32,12 @@ pub fn finding_of(drawn: Recording, definition: Str) -> Finding {
   defined = rules.parse("trouble: {definition}") catch _ { panic("the test's rule is wrong") }
   episodes.find(drawn, defined[0])
 }
+
+pub fn parsed(text: Str) -> Recording {
+  lines = text.lines()
+  var next = 0
+  recording.parse(() => {
+    next += 1
+    copy (try lines.get(next - 1)).bytes
+  })
+}

@@ -1,0 +1,238 @@
+// A slow model of the whole analysis, written from NOTES.md, which tries every tick and lists every
+// look. It calls only `Run.look` of the code's, and that only for the luck of a jittered schedule.
+import json
+import ./samples { Change, Sample }
+import ./schedule { Schedule, Trials }
+
+// What one process ID shows in one sample. `amount` is its descriptors, and also how many faults it
+// has had since the sample before. It's stopped if that's 9.
+pub table Cell | amount: Int {
+  idle         | 0
+  little       | 3
+  much         | 9
+  renamed      | 9  // from worker to sort, or back
+  replaced     | 3  // by a new process with the same ID
+  reset        | 0  // Its faults go back to zero.
+  unreadable   | 0
+  gone         | 0
+}
+
+// When in its second a sample was taken.
+pub table Timing | late_us: Int? {
+  on_time        | 0
+  late           | 250_000
+  later          | 500_000
+  last_moment    | 999_999
+  gap            | none
+}
+
+pub data Second { timing: Timing, cells: [Cell; 2] }
+pub type Seconds = List<Second> where it.size <= 24
+
+pub type Subject = fds | faults | state
+
+pub table Sign | text: Str {
+  above        | ">"
+  at_least     | ">="
+  below        | "<"
+  at_most      | "<="
+}
+
+pub table Limit | amount: Int {
+  zero          | 0
+  two           | 2
+  three         | 3
+  six           | 6
+}
+
+pub table Length | ms: Int {
+  brief          | 0
+  one_tick       | 1000
+  over_one_tick  | 1001
+  three_ticks    | 3000
+}
+
+pub type Name = worker | sort
+pub data Trouble { subject: Subject, sign: Sign, limit: Limit, length: Length, name: Name? }
+pub type Troubles = List<Trouble> where 1 <= it.size <= 3
+
+// The rules are named r0, r1 and r2.
+pub fn rules_text(troubles: [Trouble]) -> Text {
+  var text = ""
+  for at, trouble in troubles {
+    text += match trouble.subject {
+      :fds => "r{at}: fds {trouble.sign.text} {trouble.limit.amount}"
+      :faults => "r{at}: faults {trouble.sign.text} {trouble.limit.amount}/s"
+      :state => "r{at}: state is stopped"
+    }
+
+    if trouble.length.ms > 0 { text += " for {trouble.length.ms}ms" }
+    if trouble.name is some(name) { text += " in {name.name}" }
+    text += "\n"
+  }
+
+  text
+}
+
+data Reading { fds: Int, faults: Int, is_stopped: Bool }
+
+// One process. `names` has an entry for each tick at which it was sampled, and `readings` for those
+// at which it could be read too.
+pub data Life { pid: Int, names: Map<Int, Name> = Map(), readings: Map<Int, Reading> = Map() }
+
+// `times` has each tick that was sampled, and the lives are in the order that they began.
+pub data Night { times: Map<Int, Int> = Map(), lives: List<Life> = [] }
+
+pub fn Night.new(seconds: [Second]) -> Night {
+  var night = Night {}, living = Map<Int, Int>()
+  for tick, second in seconds {
+    late_us = second.timing.late_us else continue
+    night.times[tick] = tick * 1_000_000 + late_us
+    for slot, cell in second.cells {
+      if cell is :gone | :replaced { living.swap_remove(slot) }
+      if cell is :gone { continue }
+      if not living.has(slot) {
+        living[slot] = night.lives.size
+        night.lives.push(Life { pid: 7 + slot })
+      }
+
+      night.lives[living[slot]].show(tick, cell)
+    }
+  }
+
+  night
+}
+
+pub fn Life.last_name(self) -> Name { @names.values().last() else :worker }
+
+fn Life.show(edit self, tick: Int, cell: Cell) {
+  @names[tick] = if (@last_name() is :worker) == (cell is :renamed) { :sort } else { :worker }
+  if cell is :unreadable { return }
+  faults = if cell is :reset { 0 } else { (@readings.values().last()?.faults else 0) + cell.amount }
+  @readings[tick] = Reading { fds: cell.amount, faults, is_stopped: cell.amount == 9 }
+}
+
+// The night as a recorder might have written it.
+pub fn Night.recording_text(self) -> Text {
+  var text = `{"how_often":1,"started":"2027-01-08T01:00:00Z","spacing_us":1000000}` + "\n"
+  var previous = -1
+  for tick, at_us in @times {
+    changes = @lives.flat_map(life => life.changes(previous, tick))
+    text += json.encode(Sample { at_us, changes }) + "\n"
+    previous = tick
+  }
+
+  text
+}
+
+fn Life.changes(self, previous: Int, tick: Int) -> List<Change> {
+  name = @names.get(tick) else return if @names.has(previous) { [:ended(@pid)] } else { [] }
+  var changes = List<Change>()
+  match @names.get(previous) {
+    none => changes.push(:began(@pid, name.name))
+    some(earlier) => if earlier != name { changes.push(:renamed(@pid, name.name)) }
+  }
+
+  reading = @readings.get(tick)
+  if reading == @readings.get(previous) { return changes }
+  changes.push(:set(@pid, :fds, reading?.fds))
+  changes.push(:set(@pid, :faults, reading?.faults))
+  changes.push(:set(@pid, :state, reading.map(each => if each.is_stopped { 84 } else { 83 })))
+  changes
+}
+
+pub type Seen = yes | no | cant_tell
+
+fn seen_if(is_trouble: Bool) -> Seen {
+  if is_trouble { :yes } else { :no }
+}
+
+fn Sign.holds(self, value: Int, limit: Int) -> Bool {
+  (value > limit and self is :above | :at_least)
+    or (value < limit and self is :below | :at_most)
+    or (value == limit and self is :at_least | :at_most)
+}
+
+// A process can't have existed on the far side of a sample that lacks it.
+fn Night.may_exist(self, life: Life, tick: Int) -> Bool {
+  born = life.names.keys()[0]
+  @times.all((at, _) => life.names.has(at) or not (min(tick, born) <= at <= max(tick, born)))
+}
+
+// Whether reading the counter at these two ticks raises the alarm.
+fn Night.alarm(self, life: Life, trouble: Trouble, earlier: Int, later: Int) -> Seen {
+  if not @may_exist(life, earlier) or not @may_exist(life, later) { return :no }
+  before = life.readings.get(earlier) else return :cant_tell
+  after = life.readings.get(later) else return :cant_tell
+  if after.faults < before.faults { return :cant_tell }
+  allowed = trouble.limit.amount * (@times[later] - @times[earlier])
+  seen_if(trouble.sign.holds((after.faults - before.faults) * 1_000_000, allowed))
+}
+
+fn Night.is_in_trouble(self, life: Life, trouble: Trouble, tick: Int) -> Seen {
+  if not @may_exist(life, tick) { return :no }
+  reading = life.readings.get(tick) else return :cant_tell
+  match trouble.subject {
+    :fds => seen_if(trouble.sign.holds(reading.fds, trouble.limit.amount))
+    :state => seen_if(reading.is_stopped)
+    :faults => if life.readings.has(tick - 1) {
+      @alarm(life, trouble, tick - 1, tick)
+    } else {
+      :cant_tell
+    }
+  }
+}
+
+// The ticks between two that are known to be free of trouble, and those of them that showed it.
+pub data Spell { life: Life, trouble: Trouble, ticks: List<Int>, seen: List<Int> }
+
+// Far enough past each end of a night for any of the tests' schedules to look there.
+const first_tick = -20
+const last_tick = 44
+
+pub fn Night.spells(self, trouble: Trouble) -> List<Spell> {
+  all_ticks = List.filled_by(last_tick - first_tick + 1, n => first_tick + n)
+  var spells = List<Spell>()
+  for life in @lives {
+    if trouble.name is some(name) and not life.names.values().has(name) { continue }
+    for ticks in all_ticks.split_where(tick => @is_in_trouble(life, trouble, tick) is :no) {
+      seen = ticks.filter(tick => @is_in_trouble(life, trouble, tick) is :yes)
+      if seen.size > 0 and seen.size * 1000 >= trouble.length.ms {
+        spells.push(Spell { life, trouble, ticks: copy ticks, seen })
+      }
+    }
+  }
+
+  spells.sorted_by(spell => spell.seen[0])
+}
+
+fn Night.catches(self, spell: Spell, looks: [Int]) -> Seen {
+  var answers = List<Seen>()
+  for tick in spell.ticks {
+    sighting: Seen = if spell.seen.has(tick) { :yes } else { :cant_tell }
+    next = looks.find_where(look => look >= tick) else panic("the looks go on past the night")
+    if spell.trouble.subject is :faults {
+      alarm = @alarm(spell.life, spell.trouble, looks[next - 1], looks[next])
+      answers.push(if alarm is :yes { sighting } else { alarm })
+    } else if looks[next] == tick {
+      answers.push(sighting)
+    }
+  }
+
+  if answers.has(:yes) { :yes } else if answers.has(:cant_tell) { :cant_tell } else { :no }
+}
+
+// Whether each spell is caught, in a row for each start.
+pub fn Night.answers(self, spells: [Spell], tried: Schedule, trials: Trials) -> List<List<Seen>> {
+  var starts = tried.period
+  while tried.jitter > 0 and starts < trials.count { starts += tried.period }
+  List.filled_by(starts, start => {
+    run = tried.run(start, trials)
+    looks = List.filled_by((last_tick - first_tick) / tried.period + 6, n => {
+      number = first_tick / tried.period - 3 + n
+      if tried.jitter == 0 { start + number * tried.period } else { run.look(number) }
+    })
+
+    spells.map(spell => @catches(spell, looks))
+  })
+}
