@@ -2,7 +2,7 @@
 // number is less than its tick.
 import json
 import ./grid { Span, Tick, far }
-import ./samples { Amount, Change, Header, Metric, Micros, Pid, Sample }
+import ./samples { Amount, Change, Header, Metric, Micros, Pid, Sample, Spacing }
 
 data Step { sample: Size, value: Amount? }
 
@@ -26,6 +26,53 @@ pub type Recording {
   stretches: List<Stretch> = [],
   living: Map<Pid, Size> = Map(),
 }
+  // Each sample is at a later tick than the one before, and the stretches have just those ticks.
+  claim are_rising(@times, @header.spacing_us)
+  claim every stretch in @stretches { stretch.matches(@times, @header.spacing_us) }
+  claim every sample in 0..@times.size {
+    any stretch in @stretches { stretch.first_sample <= sample < stretch.end_sample() }
+  }
+  claim every at, stretch in @stretches {
+    every later in at + 1..@stretches.size { stretch.ticks.last < @stretches[later].ticks.first }
+  }
+  claim if @stretches.last() is some(stretch) { stretch.end_sample() == @times.size }
+
+  // Nothing is filed under a process after it has ended.
+  claim every pid, index in @living {
+    index < @processes.size and @processes[index].pid == pid and @processes[index].end is none
+  }
+  claim every process in @processes { process.is_within(@times.size) }
+
+spec fn are_rising(times: [Micros], spacing: Spacing) -> Bool {
+  every sample, time in times {
+    every later in sample + 1..times.size { time / spacing < times[later] / spacing }
+  }
+}
+
+spec fn Stretch.end_sample(self) -> Int { @first_sample + @ticks.last - @ticks.first + 1 }
+
+spec fn Stretch.matches(self, times: [Micros], spacing: Spacing) -> Bool {
+  @end_sample() <= times.size and every sample in @first_sample..@end_sample() {
+    times[sample] / spacing == @ticks.first + sample - @first_sample
+  }
+}
+
+spec fn Process.is_within(self, samples: Int) -> Bool {
+  end = @end else samples
+  @first <= end <= samples and every _, steps in @steps {
+    every step in steps { step.sample <= end }
+  }
+}
+
+// Whether the sample with this number has the process.
+pub spec fn Process.is_in(self, sample: Int) -> Bool {
+  @first <= sample and not (@end is some(end) and end <= sample)
+}
+
+// Whether the sample with this number was taken during this tick.
+pub spec fn Recording.was_taken(self, sample: Int, tick: Int) -> Bool {
+  0 <= sample < @times.size and @times[sample] / @header.spacing_us == tick
+}
 
 pub table Damage  | message: Str {
   out_of_order    | "this sample isn't at a later tick than the one before it"
@@ -39,6 +86,8 @@ pub data Unreadable { line: Int, reason: Text }
 pub fn Recording.new(header: Header) -> Recording { Recording { header } }
 
 pub fn Recording.add(edit self, sample: Sample) {
+  claim @times == if succeeds { old @times + [sample.at_us] } else { old @times }
+
   tick = sample.at_us / @header.spacing_us
   if tick < @length() { fail Damage.out_of_order }
 
@@ -53,6 +102,8 @@ pub fn Recording.add(edit self, sample: Sample) {
 }
 
 fn Recording.apply(edit self, change: Change, sample: Size) {
+  proved require sample == @times.size
+
   match change {
     :began(pid, name) => {
       if @living.has(pid) { fail Damage.began_twice }
@@ -114,12 +165,25 @@ pub fn Recording.tick_of(self, sample: Int) -> Tick { @times[sample] / @header.s
 
 // Returns none in a gap, and before or after the recording.
 pub fn Recording.sample_at(self, tick: Int) -> Int? {
+  claim if result is some(sample) { @was_taken(sample, tick) }
+  claim every sample in 0..@times.size {
+    if @was_taken(sample, tick) { result == sample }
+  }
+
   stretch = try @stretches.get(@stretches.partition_point(each => each.ticks.last < tick))
   if stretch.ticks.has(tick) { stretch.first_sample + tick - stretch.ticks.first } else { none }
 }
 
 // The ticks at which the process may have existed: all those between two samples that lack it.
 pub fn Recording.possible_life(self, process: Process) -> Span {
+  // It has the samples that have the process and no others, and stops only at one that lacks it.
+  claim every sample, time in @times {
+    result.has(time / @header.spacing_us) == process.is_in(sample)
+  }
+
+  claim result.first == -far or @was_taken(process.first - 1, result.first - 1)
+  claim result.last == far or (process.end is some(end) and @was_taken(end, result.last + 1))
+
   Span {
     first: if process.first == 0 { -far } else { @tick_of(process.first - 1) + 1 },
     last: if process.end is some(end) { @tick_of(end) - 1 } else { far },
@@ -128,6 +192,12 @@ pub fn Recording.possible_life(self, process: Process) -> Span {
 
 // The metric's value in each sample that has the process, starting with `process.first`.
 pub fn Recording.values(self, process: Process, metric: Metric) -> List<Amount?> {
+  claim if any known in @processes { identical(known, process) } {
+    process.first + result.size <= @times.size and every sample in 0..@times.size {
+      process.is_in(sample) == (0 <= sample - process.first < result.size)
+    }
+  }
+
   var values = List<Amount?>(), latest: Amount? = none
   if process.steps.get(metric) is some(steps) {
     for step in steps {
