@@ -54,6 +54,9 @@ fn mark_samples(
   process: Process,
   values: [Amount?],
 ) -> List<Mark> {
+  claim result.size == values.size
+  claim every at, mark in result { recording.was_taken(process.first + at, mark.tick) }
+
   List.filled_by(values.size, at => {
     sample = process.first + at
     tick = recording.tick_of(sample)

@@ -30,9 +30,45 @@ spec fn includes(spans: [Span], tick: Int) -> Bool {
   any span in spans { span.first <= tick <= span.last }
 }
 
-// An episode ends only when a sample shows that it has, so a gap doesn't make two out of one. The
-// marks are in order, and inside `life`.
+spec fn are_in_order(marks: [Mark], life: Span) -> Bool {
+  every at, mark in marks {
+    life.has(mark.tick) and every later in at + 1..marks.size { mark.tick < marks[later].tick }
+  }
+}
+
+spec fn was_clear(tick: Int, marks: [Mark]) -> Bool {
+  any mark in marks { mark.tick == tick and mark.status is :clear }
+}
+
+// Each tick is listed once, and there's an unknown tick between one span and the next.
+spec fn are_apart(spans: [Span], first: Int, last: Int) -> Bool {
+  every at, span in spans {
+    first <= span.first
+      and span.last <= last
+      and every later in at + 1..spans.size { span.last + 1 < spans[later].first }
+  }
+}
+
+// No sample shows the trouble ending inside the extent's reach, and the reach goes on each way
+// until a sample does or the life ends.
+spec fn is_whole_spell(extent: Extent, marks: [Mark], life: Span) -> Bool {
+  reach = extent.reach
+  (every mark in marks { not (mark.status is :clear and reach.has(mark.tick)) })
+    and (reach.first == life.first or was_clear(reach.first - 1, marks))
+    and (reach.last == life.last or was_clear(reach.last + 1, marks))
+    and are_apart(extent.seen, reach.first, reach.last)
+}
+
+spec fn are_in_turn(extents: [Extent]) -> Bool {
+  every at, extent in extents {
+    every later in at + 1..extents.size { extent.reach.last < extents[later].reach.first }
+  }
+}
+
+// An episode ends only when a sample shows that it has, so a gap doesn't make two out of one.
 pub fn find(marks: [Mark], life: Span) -> List<Extent> {
+  proved require are_in_order(marks, life)
+
   // Trouble is never made up for a tick that's unknown, or in a gap.
   claim every extent in result { were_all_met(extent.seen, marks) }
 
@@ -43,6 +79,10 @@ pub fn find(marks: [Mark], life: Span) -> List<Extent> {
     }
   }
 
+  // One spell is one episode, so no tick is in two.
+  claim every extent in result { is_whole_spell(extent, marks, life) }
+  claim are_in_turn(result)
+
   var extents = List<Extent>(), seen = List<Span>(), earliest = life.first
   for at, mark in marks {
     invariant every done in marks[..at] {
@@ -50,6 +90,23 @@ pub fn find(marks: [Mark], life: Span) -> List<Extent> {
         includes(seen, done.tick) or any extent in extents { includes(extent.seen, done.tick) }
       }
     }
+
+    invariant earliest == life.first or was_clear(earliest - 1, marks)
+    invariant every done in marks[..at] {
+      if done.status is :clear { done.tick < earliest }
+    }
+
+    invariant if at == 0 {
+      seen.size == 0 and earliest == life.first
+    } else {
+      earliest <= marks[at - 1].tick + 1 and are_apart(seen, earliest, marks[at - 1].tick)
+    }
+
+    invariant every extent in extents {
+      is_whole_spell(extent, marks, life) and extent.reach.last < earliest
+    }
+
+    invariant are_in_turn(extents)
 
     match mark.status {
       :met => add_tick(edit seen, mark.tick)
