@@ -21,31 +21,105 @@ pub data Finding {
   unreadable: Int = 0,
 }
 
-// The episodes are in the order that they began.
-pub fn find(recording: Recording, rule: Rule) -> Finding {
-  var finding = Finding { rule }
-  for index, process in recording.processes {
-    if not rule.covers(process.names) { continue }
-    values = recording.values(process, rule.metric)
-    finding.processes += 1
-    finding.unreadable += values.count(value => value is none)
-    marks = mark_samples(recording, rule, process, values)
-    life = recording.possible_life(process)
-    counter = if rule.test is :rate(test) {
-      Frozen.of(Counter { test, life, first_sample: process.first, totals: values })
-    } else {
-      none
-    }
-
-    for extent in take extents.find(marks, life) {
-      if recording.duration_of(extent.seen_ticks()) >= rule.min_duration {
-        finding.episodes.push(Episode { process: index, extent, counter })
+// No moment of a process's trouble is in two episodes.
+pub spec fn are_distinct(episodes: [Episode]) -> Bool {
+  every at, one in episodes {
+    every other_at, other in episodes {
+      if at != other_at and one.process == other.process {
+        one.extent.reach.last < other.extent.reach.first
+          or other.extent.reach.last < one.extent.reach.first
       }
     }
+  }
+}
+
+// The episodes are in the order that they began.
+pub fn find(recording: Recording, rule: Rule) -> Finding {
+  // It has each process's episodes once, and no others.
+  claim every episode in result.episodes {
+    episode.process < recording.processes.size
+      and find_in_process(recording, rule, episode.process).episodes.has(episode)
+  }
+
+  claim every index in 0..recording.processes.size {
+    every episode in find_in_process(recording, rule, index).episodes {
+      result.episodes.has(episode)
+    }
+  }
+
+  claim are_distinct(result.episodes)
+
+  var finding = Finding { rule }
+  for index in 0..recording.processes.size {
+    invariant every episode in finding.episodes {
+      episode.process < index
+        and find_in_process(recording, rule, episode.process).episodes.has(episode)
+    }
+
+    invariant every done in 0..index {
+      every episode in find_in_process(recording, rule, done).episodes {
+        finding.episodes.has(episode)
+      }
+    }
+
+    invariant are_distinct(finding.episodes)
+
+    found = find_in_process(recording, rule, index)
+    finding.processes += found.processes
+    finding.unreadable += found.unreadable
+    finding.episodes.append(take found.episodes)
   }
 
   finding.episodes.sort_by(episode => episode.extent.first())
   finding
+}
+
+fn find_in_process(recording: Recording, rule: Rule, index: Size) -> Finding {
+  require index < recording.processes.size
+  spec chosen = recording.processes[index]
+  spec readings = recording.values(chosen, rule.metric)
+
+  // The episodes are the spells of trouble that are long enough, if the rule is about this process.
+  claim if rule.covers(chosen.names) {
+    result.episodes.map(episode => episode.extent)
+      == extents.find(
+        mark_samples(recording, rule, chosen, readings),
+        recording.possible_life(chosen),
+      ).filter(extent => recording.duration_of(extent.seen_ticks()) >= rule.min_duration)
+  } else {
+    result.episodes.is_empty()
+  }
+
+  claim are_distinct(result.episodes)
+
+  // A slower sampler reads the same process's counter, by the same test.
+  claim every episode in result.episodes {
+    episode.process == index and match rule.test {
+      :look(_) => episode.counter is none
+      :rate(test) => episode.counter is some(counter)
+        and counter.test == test
+        and counter.life == recording.possible_life(chosen)
+        and counter.first_sample == chosen.first
+        and counter.totals == readings
+    }
+  }
+
+  process = recording.processes[index]
+  if not rule.covers(process.names) { return Finding { rule } }
+  values = recording.values(process, rule.metric)
+  unreadable = values.count(value => value is none)
+  marks = mark_samples(recording, rule, process, values)
+  life = recording.possible_life(process)
+  counter = if rule.test is :rate(test) {
+    Frozen.of(Counter { test, life, first_sample: process.first, totals: values })
+  } else {
+    none
+  }
+
+  episodes = extents.find(marks, life)
+    .filter(extent => recording.duration_of(extent.seen_ticks()) >= rule.min_duration)
+    .map(extent => Episode { process: index, extent, counter })
+  Finding { rule, episodes, processes: 1, unreadable }
 }
 
 fn mark_samples(
