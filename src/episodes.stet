@@ -122,6 +122,21 @@ fn find_in_process(recording: Recording, rule: Rule, index: Size) -> Finding {
   Finding { rule, episodes, processes: 1, unreadable }
 }
 
+// Whether this is the right conclusion from two readings of a counter.
+spec fn is_verdict(
+  status: Status,
+  test: RateTest,
+  before: Amount?,
+  after: Amount?,
+  elapsed_us: Int,
+) -> Bool {
+  if before is some(low) and after is some(high) and low <= high {
+    status is not :unknown and (status is :met) == test.is_met_by(high - low, elapsed_us)
+  } else {
+    status is :unknown
+  }
+}
+
 fn mark_samples(
   recording: Recording,
   rule: Rule,
@@ -130,6 +145,34 @@ fn mark_samples(
 ) -> List<Mark> {
   claim result.size == values.size
   claim every at, mark in result { recording.was_taken(process.first + at, mark.tick) }
+
+  // A mark is unknown just if the metric wasn't read.
+  claim if rule.test is :look(test) {
+    every at, mark in result {
+      mark.status == match values[at] {
+        some(value) => if test.is_met(value) { :met } else { :clear }
+        none => :unknown
+      }
+    }
+  }
+
+  // A rate is the growth since the tick before, and is unknown if that wasn't recorded.
+  claim if rule.test is :rate(test) {
+    every at, mark in result {
+      sample = process.first + at
+      if at > 0 and recording.was_taken(sample - 1, mark.tick - 1) {
+        is_verdict(
+          mark.status,
+          test,
+          values[at - 1],
+          values[at],
+          recording.times[sample] - recording.times[sample - 1],
+        )
+      } else {
+        mark.status is :unknown
+      }
+    }
+  }
 
   List.filled_by(values.size, at => {
     sample = process.first + at
@@ -169,6 +212,29 @@ fn rate_status(test: RateTest, before: Amount?, after: Amount?, elapsed_us: Amou
 
 // What a sampler concludes from reading the counter at these two ticks.
 pub fn Counter.status_between(self, recording: Recording, earlier: Int, later: Int) -> Status {
+  spec is_alive = @life.has(earlier) and @life.has(later)
+  claim if not is_alive { result is :clear }
+
+  // The average is over the time that really passed between the two samples.
+  claim every one in 0..recording.times.size {
+    every other in 0..recording.times.size {
+      if is_alive and recording.was_taken(one, earlier) and recording.was_taken(other, later) {
+        is_verdict(
+          result,
+          @test,
+          @totals[one - @first_sample],
+          @totals[other - @first_sample],
+          recording.times[other] - recording.times[one],
+        )
+      }
+    }
+  }
+
+  // Nothing is concluded from a look that wasn't recorded.
+  claim if is_alive and not (recording.has_tick(earlier) and recording.has_tick(later)) {
+    result is :unknown
+  }
+
   // A process's totals come and go with it, so a sampler has to meet it twice.
   if not @life.has(earlier) or not @life.has(later) { return :clear }
   before = recording.sample_at(earlier) else return :unknown

@@ -74,6 +74,10 @@ pub spec fn Recording.was_taken(self, sample: Int, tick: Int) -> Bool {
   0 <= sample < @times.size and @times[sample] / @header.spacing_us == tick
 }
 
+pub spec fn Recording.has_tick(self, tick: Int) -> Bool {
+  any sample in 0..@times.size { @was_taken(sample, tick) }
+}
+
 pub table Damage  | message: Str {
   out_of_order    | "this sample isn't at a later tick than the one before it"
   unknown_process | "this sample changes a process that isn't running"

@@ -53,7 +53,17 @@ pub fn LookTest.is_met(self, value: Amount) -> Bool {
   }
 }
 
+// Whether growth / elapsed_us compares with amount / per_us as the test says.
+pub spec fn RateTest.is_met_by(self, growth: Int, elapsed_us: Int) -> Bool {
+  excess = growth * @per_us - @amount * elapsed_us
+  (excess > 0 and @comparison is :above | :at_least)
+    or (excess == 0 and @comparison is :at_least | :at_most)
+    or (excess < 0 and @comparison is :below | :at_most)
+}
+
 pub fn RateTest.is_met(self, growth: Amount, elapsed_us: Amount) -> Bool {
+  claim result == @is_met_by(growth, elapsed_us)
+
   @comparison.holds(i128(growth) * @per_us, i128(@amount) * elapsed_us)
 }
 
