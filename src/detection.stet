@@ -8,7 +8,45 @@ import ./schedule { Run }
 // It's `unknown` if the answer depends on a moment that wasn't recorded.
 pub type Outcome = caught | missed | unknown
 
+spec fn is_looked_at(span: Span, run: Run) -> Bool {
+  any number: Int { span.first <= run.tick_of(number) <= span.last }
+}
+
+// Whether some of the span's growth is between this look and the one before it.
+spec fn holds_growth(run: Run, number: Int, span: Span) -> Bool {
+  run.tick_of(number - 1) < span.last and span.first <= run.tick_of(number)
+}
+
+spec fn status_at(recording: Recording, counter: Counter, run: Run, number: Int) -> Status {
+  counter.status_between(recording, run.tick_of(number - 1), run.tick_of(number))
+}
+
+pub spec fn is_caught(recording: Recording, episode: Episode, run: Run) -> Bool {
+  any span in episode.extent.seen {
+    match episode.counter {
+      none => is_looked_at(span, run)
+      some(counter) => any number: Int {
+        holds_growth(run, number, span) and status_at(recording, counter, run, number) is :met
+      }
+    }
+  }
+}
+
+spec fn may_be_caught(recording: Recording, episode: Episode, run: Run) -> Bool {
+  reach = episode.extent.reach
+  match episode.counter {
+    none => is_looked_at(reach, run)
+    some(counter) => any number: Int {
+      holds_growth(run, number, reach) and status_at(recording, counter, run, number) is not :clear
+    }
+  }
+}
+
 pub fn outcome(recording: Recording, episode: Episode, run: Run) -> Outcome {
+  claim (result is :caught) == is_caught(recording, episode, run)
+  claim (result is :missed)
+    == (not is_caught(recording, episode, run) and not may_be_caught(recording, episode, run))
+
   if episode.counter is some(counter) {
     counter_outcome(recording, counter, episode.extent, run)
   } else {
@@ -54,12 +92,37 @@ fn any_interval(
   run: Run,
   is_wanted: fn(Status) -> Bool,
 ) -> Bool {
+  claim result == any look: Int {
+    holds_growth(run, look, span) and is_wanted(status_at(recording, counter, run, look))
+  }
+
   var number = run.first_from(span.first), earlier = run.look(number - 1)
+  prove every look: Int {
+    if look < number { run.tick_of(look) < span.first }
+  } by {
+    schedule.looks_are_in_order(run, look, number - 1)
+  }
+
   while earlier < span.last {
+    invariant earlier == run.tick_of(number - 1) and span.first <= run.tick_of(number)
+    invariant every look: Int {
+      if look < number and holds_growth(run, look, span) {
+        not is_wanted(status_at(recording, counter, run, look))
+      }
+    }
+
+    proof schedule.looks_are_in_order(run, number, number + 1)
     later = run.look(number)
+    prove holds_growth(run, number, span)
     if is_wanted(counter.status_between(recording, earlier, later)) { return true }
     earlier = later
     number += 1
+  }
+
+  prove every look: Int {
+    if look >= number { not holds_growth(run, look, span) }
+  } by {
+    schedule.looks_are_in_order(run, number - 1, look - 1)
   }
 
   false

@@ -42,8 +42,24 @@ fn Run.delay(self, number: Int) -> Int {
   rng.below(@schedule.jitter + 1)
 }
 
+// The tick of the look with this number, for claims.
+pub spec fn Run.tick_of(self, number: Int) -> Int {
+  claim 0 <= result - (@offset + number * @schedule.period) <= @schedule.jitter
+
+  @offset + number * @schedule.period + @delay(Int.of(number) else 0)
+}
+
 // The tick of the look with this number.
-pub fn Run.look(self, number: Int) -> Int { @offset + number * @schedule.period + @delay(number) }
+pub fn Run.look(self, number: Int) -> Int {
+  claim result == @tick_of(number)
+
+  @offset + number * @schedule.period + @delay(number)
+}
+
+// Jitter never reorders the looks.
+pub proof fn looks_are_in_order(run: Run, one: Int, other: Int) {
+  claim if one < other { run.tick_of(one) < run.tick_of(other) }
+}
 
 // The number of the first look that's at this tick or later.
 pub fn Run.first_from(self, tick: Tick) -> Int {
@@ -60,6 +76,8 @@ pub fn Run.looks_during(self, span: Span) -> Bool {
   claim if @schedule.jitter == 0 {
     result == any tick in span.first..=span.last { @is_due(tick) }
   }
+
+  claim result == any number: Int { span.first <= @tick_of(number) <= span.last }
 
   // Whatever its start and its luck, a schedule can't step over something this long.
   claim if span.last - span.first + 1 >= @schedule.period + @schedule.jitter { result }
