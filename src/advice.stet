@@ -53,6 +53,10 @@ pub fn default_periods(recording: Recording) -> List<Period> {
 
 // Each period without jitter and then with it, from the most frequent to the least.
 pub fn schedules(periods: [Period], jitter_percent: JitterPercent) -> List<Schedule> {
+  // Every period is tried as a fixed schedule, and nothing else is tried but those periods.
+  claim every period in periods { result.has(Schedule { period }) }
+  claim every each in result { periods.has(each.period) }
+
   var found = List<Schedule>()
   for period in periods.sorted() {
     found.push_unique(Schedule { period })
@@ -90,6 +94,15 @@ pub fn cheapest(replays: [Replay], target: Target) -> Size? {
   claim if result is some(chosen) {
     chosen < replays.size and is_good_enough(replays[chosen], target) and every other in replays {
       if is_good_enough(other, target) { other.schedule.period <= replays[chosen].schedule.period }
+    }
+  }
+
+  claim if result is some(chosen) {
+    every other in replays {
+      if is_good_enough(other, target)
+          and other.schedule.period == replays[chosen].schedule.period {
+        replays[chosen].schedule.jitter <= other.schedule.jitter
+      }
     }
   }
 

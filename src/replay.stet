@@ -1,6 +1,6 @@
 // Replays a schedule from each of its starts.
 import parallel
-import ./detection { outcome }
+import ./detection { is_caught, outcome }
 import ./episodes { Episode, Finding }
 import ./recording { Recording }
 import ./schedule { Run, Schedule, Trials }
@@ -29,6 +29,7 @@ pub fn Score.mean(self) -> F64 { F64(@caught.sum()) / F64(@caught.size) }
 
 fn count_caught(recording: Recording, episodes: [Episode], run: Run) -> Size {
   claim result <= episodes.size
+  claim result == episodes.count(episode => is_caught(recording, episode, run))
 
   episodes.count(episode => outcome(recording, episode, run) is :caught)
 }
@@ -51,12 +52,33 @@ fn score(recording: Recording, episodes: [Episode], schedule: Schedule, trials: 
   Score { episodes: episodes.size, caught }
 }
 
+// Whether these are the scores of this replay's schedule: for each rule and each start, the number
+// of episodes that a look catches at a recorded moment.
+pub spec fn Replay.is_true_to(
+  self,
+  recording: Recording,
+  findings: [Finding],
+  trials: Trials,
+) -> Bool {
+  @scores.size == findings.size and every rule, score in @scores {
+    episodes = findings[rule].episodes
+    score.episodes == episodes.size
+      and score.caught.size == @schedule.start_count(trials)
+      and every start, caught in score.caught {
+        caught
+          == episodes.count(episode => is_caught(recording, episode, @schedule.run(start, trials)))
+      }
+  }
+}
+
 pub fn replay(
   recording: Recording,
   findings: [Finding],
   schedule: Schedule,
   trials: Trials,
 ) -> Replay {
+  claim result.schedule == schedule and result.is_true_to(recording, findings, trials)
+
   Replay {
     schedule,
     scores: findings.map(finding => score(recording, finding.episodes, schedule, trials)),
@@ -80,12 +102,32 @@ pub fn misses(
     }
   }
 
+  // One that's listed is there once, and some start doesn't catch it.
+  claim every at, miss in result {
+    miss.episode < episodes.size
+      and every later in at + 1..result.size { miss.episode < result[later].episode }
+  }
+
+  claim every miss in result {
+    any start in 0..schedule.start_count(trials) {
+      outcome(recording, episodes[miss.episode], schedule.run(start, trials)) is not :caught
+    }
+  }
+
   runs = List.filled_by(schedule.start_count(trials), start => schedule.run(start, trials))
-  parallel
-    .filled_by(episodes.size, at => Miss {
-      episode: at,
-      missed: runs.count(run => outcome(recording, episodes[at], run) is :missed),
-      unknown: runs.count(run => outcome(recording, episodes[at], run) is :unknown),
-    })
-    .filter(miss => miss.missed + miss.unknown > 0)
+  tallies = parallel.filled_by(episodes.size, at => Miss {
+    episode: at,
+    missed: runs.count(run => outcome(recording, episodes[at], run) is :missed),
+    unknown: runs.count(run => outcome(recording, episodes[at], run) is :unknown),
+  })
+
+  prove every miss in tallies {
+    if miss.missed + miss.unknown > 0 {
+      any run in runs {
+        outcome(recording, episodes[miss.episode], run) is not :caught
+      }
+    }
+  }
+
+  tallies.filter(miss => miss.missed + miss.unknown > 0)
 }
