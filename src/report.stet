@@ -163,6 +163,8 @@ fn Study.recommendation(self, chosen: Schedule) -> Text {
 }
 
 fn Study.miss_cells(self, finding: Finding, miss: Miss, worst: schedule.Run) -> List<Text> {
+  claim episode_cells(@recording, finding, finding.episodes[miss.episode]).is_prefix_of(result)
+
   episode = finding.episodes[miss.episode]
   var cells = episode_cells(@recording, finding, episode)
   cells.push("{miss.missed}")
@@ -174,19 +176,53 @@ fn Study.miss_cells(self, finding: Finding, miss: Miss, worst: schedule.Run) -> 
 const unknown_legend =
   "Unknown means that a look fell in unrecorded time. It never counts as caught.\n"
 
+spec fn Study.is_always_caught(self, episode: Episode, tried: Schedule) -> Bool {
+  every start in 0..tried.start_count(@trials) {
+    detection.is_caught(@recording, episode, tried.run(start, @trials))
+  }
+}
+
+// The first row has the headings.
+spec fn has_row_for(rows: [List<Text>], cells: [Text]) -> Bool {
+  any at in 1..rows.size { cells.is_prefix_of(rows[at]) }
+}
+
 // Lists each episode that this schedule doesn't catch from every start.
 fn Study.miss_list(self, replayed: Replay) -> Text {
+  claim every finding in @findings {
+    every episode in finding.episodes {
+      @is_always_caught(episode, replayed.schedule)
+        or any unicode.format_table(rows, _) returned listed {
+          result.contains(listed) and has_row_for(rows, episode_cells(@recording, finding, episode))
+        }
+    }
+  }
+
   tried = replayed.schedule
   var rows: List<List<Text>> = [episode_headings + ["Missed", "Unknown", "At worst start"]]
   var worst_starts = "", has_inexact = false, has_unknown = false
   for at, finding in @findings {
+    invariant rows.size >= 1
+    invariant every done in @findings[..at] {
+      every episode in done.episodes {
+        @is_always_caught(episode, tried)
+          or has_row_for(rows, episode_cells(@recording, done, episode))
+      }
+    }
+
     misses = replay.misses(@recording, finding.episodes, tried, @trials)
     if misses.is_empty() { continue }
     score = replayed.scores[at]
     worst = tried.run(score.worst_start(), @trials)
     worst_starts += "The worst start for {finding.rule.name} is at offset"
     worst_starts += " {length_text(@recording, worst.offset)}, and catches {score.worst()} of {score.episodes}.\n"
-    for miss in misses {
+    spec earlier_rows = rows
+    for number, miss in misses {
+      invariant earlier_rows.is_prefix_of(rows)
+      invariant every done in misses[..number] {
+        has_row_for(rows, episode_cells(@recording, finding, finding.episodes[done.episode]))
+      }
+
       rows.push(@miss_cells(finding, miss, worst))
       if not finding.episodes[miss.episode].extent.is_exact() { has_inexact = true }
       if miss.unknown > 0 { has_unknown = true }
@@ -198,15 +234,33 @@ fn Study.miss_list(self, replayed: Replay) -> Text {
   }
 
   var text = "\nStill missed when looking {@schedule_text(tried)}, out of {tried.start_count(@trials)} starts:\n"
-  text += unicode.format_table(rows, episode_alignments + [:right, :right]) + worst_starts
+  spec table_start = text.size
+  listed = unicode.format_table(rows, episode_alignments + [:right, :right])
+  text += listed + worst_starts
   if has_inexact { text += inexact_legend }
   if has_unknown { text += unknown_legend }
+  prove appears_at(text, listed, table_start)
+  prove text.contains(listed)
   text
 }
 
 // `chosen` is the recommended replay's position. If there's none, the misses that are shown are
 // those of the first, which looks most often.
 pub fn Study.text(self, chosen: Size?, shows_all_misses: Bool) -> Text {
+  // The schedule that's recommended is the chosen one, and its misses are in the report.
+  claim before Study.recommendation(_, schedule) {
+    chosen is some(at) and schedule == @replays[at].schedule
+  }
+
+  claim if chosen is some(at) { result.contains(@recommendation(@replays[at].schedule)) }
+  claim every at, replayed in @replays {
+    if shows_all_misses or at == (chosen else 0) { result.contains(@miss_list(replayed)) }
+  }
+
+  claim before Study.miss_list(_, replayed) {
+    shows_all_misses or replayed == @replays[chosen else 0]
+  }
+
   var text = overview(@recording, @findings) + @comparison()
   if chosen is some(at) {
     text += @recommendation(@replays[at].schedule)
