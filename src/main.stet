@@ -99,6 +99,8 @@ fn load_recording(file: cli.File) -> Recording {
 }
 
 fn print(text: Str) {
+  claim if succeeds { io.printed() == text }
+
   io.with_stdout(add => add(text)) catch e {
     fail Failure { exit_code: output_lost, message: "the output is incomplete: {e}" }
   }
@@ -150,6 +152,26 @@ fn periods_to_try(recorded: Recording, asked: [Duration]) -> List<Period> {
 }
 
 fn compare_schedules(recording_file: cli.File, rules_file: cli.File, options: ReplayOptions) -> u8 {
+  // The report is about the files that were named, and has every rule and every schedule.
+  claim before report.Study.text(study, _, _) {
+    (last load_recording(recording_file) returned loaded and identical(study.recording, loaded))
+      and (last load_rules(rules_file) returned all_rules
+        and study.findings == all_rules.map(rule => episodes.find(study.recording, rule)))
+      and (last advice.schedules returned tried
+        and study.replays.map(replayed => replayed.schedule) == tried)
+  }
+
+  // Its scores are true, and it recommends the cheapest that meets the operators' own target.
+  claim before report.Study.text(study, choice, _) {
+    study.target == options.target
+      and choice == advice.cheapest(study.replays, options.target)
+      and every replayed in study.replays {
+        replayed.is_true_to(study.recording, study.findings, study.trials)
+      }
+  }
+
+  claim after report.Study.text returned text { print(text) called }
+
   defined = load_rules(rules_file)
   recorded = load_recording(recording_file)
   schedules = advice.schedules(periods_to_try(recorded, options.periods), options.jitter)
