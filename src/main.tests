@@ -4,7 +4,9 @@ import server/scenarios {
   CommandResult, main_host, read_file, run_command, set_disk_fault, start_command, wait, write_file,
 }
 import ./fake_proc { FakeProcess, install_kernel }
+import ./model { Night, Second, Seen, Trouble, Troubles }
 import ./samples { Sample }
+import ./schedule { Schedule }
 
 // A worker has a spike at 0.1s, is stopped from 0.3s to 0.7s with a gap in between, and is busy in
 // the tick before 0.9s.
@@ -159,6 +161,124 @@ test "every schedule's misses can be listed, and a seed repeats its jitter" with
       and text.contains("sees every recorded episode by definition")
     expect text == run_command("replay night rules --all-misses --seed 1").stdout
     expect text != run_command("replay night rules --all-misses --seed 2").stdout
+  })
+}
+
+// What the model expects of one schedule. `answers` is by rule, then by start, then by episode.
+data Expected { tried: Schedule, answers: List<List<List<Seen>>> }
+
+fn caught_counts(starts: [List<Seen>]) -> List<Int> {
+  starts.map(row => row.count(answer => answer is :yes))
+}
+
+fn Expected.meets(self, percent: Int) -> Bool {
+  @answers.all(
+    starts => caught_counts(starts).all(count => count * 100 >= percent * starts[0].size)
+  )
+}
+
+fn Expected.table_row(self, percent: Int) -> Text {
+  jitter = if @tried.jitter == 0 { "none" } else { "{@tried.jitter}s" }
+  var row = "{@tried.period}s {jitter} {3600 / @tried.period} {@answers[0].size}"
+  for starts in @answers {
+    counts = caught_counts(starts).sorted()
+    mean = (F64(counts.sum()) / F64(counts.size)).to_fixed(1)
+    row += if starts[0].is_empty() {
+      " -"
+    } else {
+      " {counts[0]} / {mean} / {counts[counts.size - 1]}"
+    }
+  }
+
+  row + if @meets(percent) { " yes" } else { " no" }
+}
+
+fn Expected.miss_rows(self, modeled: Night, troubles: [Trouble]) -> List<Text> {
+  var rows = List<Text>()
+  for rule, starts in @answers {
+    worst = caught_counts(starts).find_min_by(count => count) else panic("there's a start")
+    for at, spell in modeled.spells(troubles[rule]) {
+      answers = starts.map(row => row[at])
+      if answers.all(answer => answer is :yes) { continue }
+      var row = "r{rule} {spell.life.last_name().name} {spell.life.pid}"
+      row += " 2027-01-08T01:00:{spell.seen[0].zero_pad(2)}.000Z {spell.seen.size}s"
+      if spell.seen != spell.ticks { row += "+" }
+      row += " {answers.count(answer => answer is :no)} {answers.count(answer => answer is :cant_tell)} "
+      rows.push(
+        row + match answers[worst] {
+          :yes => "caught"
+          :no => "missed"
+          :cant_tell => "unknown"
+        }
+      )
+    }
+  }
+
+  rows
+}
+
+// The rows of the table whose headings start with this word, with one space between their words.
+fn rows_under(heading: Str, report: Str) -> List<Text> {
+  lines = report.lines().map(line => line.words().list().join(" "))
+  top = lines.find_where(line => line.starts_with(heading)) else return []
+  rows = lines[top + 1..]
+  copy rows[..rows.find_where(row => row.is_empty() or row.starts_with("The worst")) else rows.size]
+}
+
+type ShortPeriod = Int where 1 <= it <= 3
+
+table Goal     | percent: Int {
+  some_of_them | 20
+  half         | 50
+  most         | 75
+  all_of_them  | 100
+}
+
+test "the table, the recommendation and its misses agree with the model" (
+  seconds: [Second; 16],
+  troubles: Troubles,
+  fastest: ShortPeriod,
+  has_jitter: Bool,
+  goal: Goal,
+) with scenarios {
+  set_time_limit(120s)
+  modeled = Night.new(seconds + [Second { timing: :on_time, cells: [:gone, :gone] }])
+  spells = troubles.map(each => modeled.spells(each))
+  var expected = List<Expected>()
+  for period in [fastest, fastest + 1, 5] {
+    for jitter in Set.of([0, if has_jitter { period / 2 } else { 0 }]) {
+      tried = Schedule { period, jitter }
+      answers = spells.map(each => modeled.answers(each, tried, Trials { count: 200, seed: 1 }))
+      expected.push(Expected { tried, answers })
+    }
+  }
+
+  best = expected
+    .filter(each => each.meets(goal.percent))
+    .min_by(each => (-each.tried.period, each.tried.jitter))
+  with_tool(() => {
+    write_file("drawn", modeled.recording_text())
+    write_file("wishes", model.rules_text(troubles))
+    var options = "--every 5s --every {fastest}s --every {fastest + 1}s --target {goal.percent}"
+    if not has_jitter { options += " --jitter 0" }
+    result = run_command("replay drawn wishes {options}")
+    if spells.all(each => each.is_empty()) {
+      expect result.exit_code == 1 and result.stdout.ends_with("so none is recommended.\n")
+      return
+    }
+
+    expect rows_under("Every", result.stdout) == expected.map(each => each.table_row(goal.percent))
+    expect rows_under("Rule", result.stdout) == (best else expected[0]).miss_rows(modeled, troubles)
+    if best is some(chosen) {
+      jitter = chosen.tried.jitter
+      manner = if jitter == 0 { "without" } else { "with up to {jitter}s of" }
+      expect result.stdout.contains(
+        "Recommended: look every {chosen.tried.period}s {manner} jitter"
+      )
+      expect result.exit_code == 0
+    } else {
+      expect result.exit_code == 1 and not result.stdout.contains("Recommended")
+    }
   })
 }
 
