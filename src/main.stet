@@ -53,7 +53,7 @@ ReplayOptions is cli.Cli {
 
 // The job is only watched, and the only file that's ever changed is one that didn't exist before.
 claim never uses programs
-claim never uses files except [files.read, io.create_new, io.File.add, io.File.sync]
+claim never uses files except [files.read, io.create_new, io.File.add, io.File.sync, io.sync_parent]
 
 const jitter_trials = 200
 
@@ -118,6 +118,11 @@ fn record_job(pids: [Pid], options: RecordOptions) -> u8 {
     Spacing.of(options.every.micros()) else fail refusal("--every has to be from 1ms to 35 years")
   var followed = attach(pids)
   file = io.create_new(options.out.path(), replacing: none) catch e { fail refusal("{e}") }
+
+  // Without this, a power cut could lose the file's name, and the whole night with it.
+  io.sync_parent(options.out.path()) catch e {
+    note("the recording may not survive a power cut: {e}")
+  }
 
   // A signal is the usual way to end the recording of a job that keeps running, so it isn't an
   // error.

@@ -3,6 +3,7 @@ import json
 import server/scenarios {
   CommandResult, main_host, read_file, run_command, set_disk_fault, start_command, wait, write_file,
 }
+import time
 import ./fake_proc { FakeProcess, install_kernel }
 import ./model { Night, Second, Seen, Trouble, Troubles }
 import ./samples { Sample }
@@ -410,6 +411,38 @@ test "a sweep that begins on time is dropped if it ends late, in its own tick or
   })
 }
 
+test "a change that a dropped sweep saw is in the next sample, at that sample's time"
+    with scenarios {
+  with_job(() => {
+    launched = Clock.now()
+    process = start_command("record 7 -o new --every 1s --for 5s")
+    wait(1500ms)
+    set_state("T")
+    set_disk_fault(:stalled("/proc/7/io"))
+    wait(1100ms)
+    set_disk_fault(:ok)
+    expect process.wait_for_exit(1m) == 0
+    [row] = rows_under("Rule", run_command("episodes new rules").stdout).first_items(1)
+      else panic("there's a stop")
+    [_, _, _, first_seen, length] = row.words().list() else panic("a row has five cells")
+    expect length == "2s+"
+    expect time.parse(first_seen) is some(seen) and 3s <= seen - launched < 3100ms
+  })
+}
+
+test "a sweep that's interrupted isn't recorded as a fact about the job" with scenarios {
+  with_job(() => {
+    process = start_command("record 7 -o new --every 1s")
+    wait(1500ms)
+    set_disk_fault(:stalled("/proc/7/io"))
+    wait(600ms)
+    process.signal(:int)
+    set_disk_fault(:ok)
+    expect process.wait_for_exit(1m) == 0
+    expect not run_command("episodes new rules").stdout.contains("couldn't be read")
+  })
+}
+
 test "a recorder that falls behind says so once, while it's still running" with scenarios {
   with_job(() => {
     process = start_command("record 7 -o new --every 1s")
@@ -458,6 +491,20 @@ test "whatever stops the recorder, what it has recorded can be used" with scenar
 
     expect run_command("episodes new rules").stdout
       .starts_with("Recorded 1 process every 1s for 3s,")
+  })
+}
+
+test "a recording that has ended survives a power cut" with scenarios {
+  with_job(() => {
+    process = start_command("record 7 -o new --every 1s --for 3s")
+    if each(false, true) {
+      wait(2500ms)
+      process.signal(:int)
+    }
+
+    expect process.wait_for_exit(1m) == 0
+    main_host().edit_disk(disk => disk.restart(0))
+    expect sample_times() == "0.0 1.0 2.0"
   })
 }
 

@@ -78,11 +78,25 @@ fn record_samples(edit job: Job, file: io.File, spacing: Spacing, limit: Duratio
     last sweep_in_time(begun: at_us) returned some(found) and identical(found, sample)
   }
 
+  // No tick gets two samples, and each sample's changes are from the last one that was written.
+  claim before write_sample(_, at_us, _, _) {
+    every write_sample(_, earlier, _, _) returned _ { earlier / spacing < at_us / spacing }
+  }
+
+  claim before write_sample(_, _, base, _) {
+    (write_sample never called and base.is_empty())
+      or (last write_sample(_, _, _, previous) returned _ and identical(previous, base))
+  }
+
   origin = clock_nanos()
   write_header(file, spacing)
 
   var tally = Tally {}, written: Snapshot = Map(), has_warned = false
   loop {
+    invariant every write_sample(_, earlier, _, _) returned _ { earlier / spacing < tally.ticks }
+    invariant (write_sample never called and written.is_empty())
+      or (last write_sample(_, _, _, previous) returned _ and identical(previous, written))
+
     begun = micros_since(origin)
     if begun * 1us >= limit { break }
     if begun / spacing >= tally.ticks {
