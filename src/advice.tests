@@ -1,3 +1,4 @@
+import ./samples { Header, Sample }
 import ./sketches { sketch }
 
 fn scored(period: Int, jitter: Int, episodes: Int, take caught: List<Size>) -> Replay {
@@ -28,6 +29,12 @@ test "a period has to fit the recording and its grid" {
   expect period_of(drawn, 12s) == 12
   expect period_of(drawn, 13s) fails :too_long
   expect period_of(drawn, each(1500ms, 0s, -1s)) fails :off_grid
+}
+
+test "the usual periods are rounded down to the grid, and may fill the recording" {
+  var drawn = Recording.new(Header { how_often: 1, started: Moment.epoch(), spacing_us: 300_000 })
+  drawn.add(Sample { at_us: 15 * 300_000 })
+  expect default_periods(drawn) == [1, 3, 6, 16]
 }
 
 test "each period is tried once without jitter, and once with it if there's room" {

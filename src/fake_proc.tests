@@ -5,16 +5,18 @@ pub data FakeProcess {
   pid: Int,
   parent: Int = 1,
   group: Int = 1,
+  session: Int = 1,
   name: Text = "worker",
   state: Text = "S",
+  threads: Int = 1,
   start_time: Int = 500,
   reaped_faults: Int = 0,
   written: Int = 0,
 }
 
 pub fn FakeProcess.stat(self) -> Text {
-  "{@pid} ({@name}) {@state} {@parent} {@group} 1 0 -1 4194304 84 {@reaped_faults} 6 0 20 5 0 0 20 0"
-    + " 1 0 {@start_time} 475136 35 18446744073709551615 0\n"
+  "{@pid} ({@name}) {@state} {@parent} {@group} {@session} 0 -1 4194304 84 {@reaped_faults} 6 0 20 5 0 0 20 0"
+    + " {@threads} 0 {@start_time} 475136 35 18446744073709551615 0\n"
 }
 
 pub fn FakeProcess.install(self) {

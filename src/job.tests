@@ -39,6 +39,18 @@ test "a worker that was orphaned before it was seen is found by its group" {
   expect job.pids() == [40]
 }
 
+test "one that has a group of its own is found by its session" {
+  var job = attached()
+  FakeProcess { pid: 40, group: 40, session: 10 }.install()
+  expect job.pids() == [10, 40]
+}
+
+test "the job goes on while a member has a thread that's working" {
+  var job = attached()
+  FakeProcess { pid: 10, state: "Z", threads: 2 }.install()
+  expect job.pids() == [10] and not job.is_over()
+}
+
 test "a stranger with a member's old ID doesn't join, and nor do its children" {
   var job = attached()
   FakeProcess { pid: 10, start_time: 900 }.install()
@@ -62,11 +74,15 @@ test "a member that can't be read hasn't ended" {
 test "what a reaped child wrote doesn't appear as a step in its parent's counter" {
   var job = attached()
   FakeProcess { pid: 10, reaped_faults: 70, written: 5000 }.install()
-  expect job.sweep()[10].values.get(:written) is none
+  values = job.sweep()[10].values
+  expect values.get(:read) is none and values.get(:written) is none and values.has(:cpu)
   expect job.sweep()[10].values.get(:written) == 5000
 }
 
 test "there has to be a process to attach to" {
   _ = attached()
   expect Job.attach([10, 99], 11, procfs.read_kernel()) fails NoSuchProcess { pid: 99 }
+  expect Job.attach([11], 11, procfs.read_kernel()) fails NoSuchProcess { pid: 11 }
+  FakeProcess { pid: 20, state: "Z" }.install()
+  expect Job.attach([20], 11, procfs.read_kernel()) fails NoSuchProcess { pid: 20 }
 }

@@ -50,6 +50,17 @@ test "a report begins with what was recorded" with scenarios {
   })
 }
 
+test "every gap is counted, including one before the first sample" with scenarios {
+  with_tool(() => {
+    write_file(
+      "patchy",
+      [night.lines()[0], `{"at_us":100000}`, `{"at_us":500000}`, `{"at_us":800000}`, ""].join("\n"),
+    )
+    expect run_command("episodes patchy rules").stdout
+      .contains("It has 3 gaps: 600ms in all, and 300ms at the longest.")
+  })
+}
+
 test "episodes are listed by rule" with scenarios {
   listing = """
 
@@ -155,6 +166,19 @@ test "a jittered recommendation comes with its warning, a sure choice and its mi
   })
 }
 
+test "the sure choice is the cheapest fixed schedule that meets the same target" with scenarios {
+  with_tool(() => {
+    // Looking every 3s catches a third of the spikes, but every 4s can miss them all.
+    write_file("clockwork", clockwork().lines()[..121].join("\n") + "\n")
+    write_file("spike", "spike: fds > 100")
+    text = run_command(
+      "replay clockwork spike --every 1s --every 2s --every 3s --every 4s --jitter 100 --target 1"
+    ).stdout
+    expect text.contains("Recommended: look every 4s with up to 3s of jitter")
+    expect text.contains("The cheapest sure choice is to look every 3s without jitter.")
+  })
+}
+
 test "every schedule's misses can be listed, and a seed repeats its jitter" with scenarios {
   with_tool(() => {
     text = run_command("replay night rules --all-misses").stdout
@@ -170,6 +194,10 @@ data Expected { tried: Schedule, answers: List<List<List<Seen>>> }
 
 fn caught_counts(starts: [List<Seen>]) -> List<Int> {
   starts.map(row => row.count(answer => answer is :yes))
+}
+
+fn worst_start(starts: [List<Seen>]) -> Int {
+  caught_counts(starts).find_min_by(count => count) else panic("there's a start")
 }
 
 fn Expected.meets(self, percent: Int) -> Bool {
@@ -197,7 +225,7 @@ fn Expected.table_row(self, percent: Int) -> Text {
 fn Expected.miss_rows(self, modeled: Night, troubles: [Trouble]) -> List<Text> {
   var rows = List<Text>()
   for rule, starts in @answers {
-    worst = caught_counts(starts).find_min_by(count => count) else panic("there's a start")
+    worst = worst_start(starts)
     for at, spell in modeled.spells(troubles[rule]) {
       answers = starts.map(row => row[at])
       if answers.all(answer => answer is :yes) { continue }
@@ -216,6 +244,20 @@ fn Expected.miss_rows(self, modeled: Night, troubles: [Trouble]) -> List<Text> {
   }
 
   rows
+}
+
+fn Expected.worst_start_lines(self) -> List<Text> {
+  var lines = List<Text>()
+  for rule, starts in @answers {
+    worst = worst_start(starts)
+    caught = caught_counts(starts)[worst]
+    if caught == starts[0].size { continue }
+    lines.push(
+      "The worst start for r{rule} is at offset {worst % @tried.period}s, and catches {caught} of {starts[0].size}."
+    )
+  }
+
+  lines
 }
 
 // The rows of the table whose headings start with this word, with one space between their words.
@@ -269,7 +311,12 @@ test "the table, the recommendation and its misses agree with the model" (
     }
 
     expect rows_under("Every", result.stdout) == expected.map(each => each.table_row(goal.percent))
-    expect rows_under("Rule", result.stdout) == (best else expected[0]).miss_rows(modeled, troubles)
+    shown = best else expected[0]
+    expect rows_under("Rule", result.stdout) == shown.miss_rows(modeled, troubles)
+    expect result.stdout.lines()
+        .filter(line => line.starts_with("The worst"))
+        .map(line => copy line)
+      == shown.worst_start_lines()
     if best is some(chosen) {
       jitter = chosen.tried.jitter
       manner = if jitter == 0 { "without" } else { "with up to {jitter}s of" }
@@ -434,7 +481,11 @@ test "a sweep that's interrupted isn't recorded as a fact about the job" with sc
   with_job(() => {
     process = start_command("record 7 -o new --every 1s")
     wait(1500ms)
-    set_disk_fault(:stalled("/proc/7/io"))
+
+    // A member is read at the start of a sweep, and a new child at its end.
+    main_host()
+      .run_function(() => FakeProcess { pid: 8, parent: 7 }.install() catch e { panic("{e}") })
+    set_disk_fault(:stalled("/proc/{each(7, 8)}/io"))
     wait(600ms)
     process.signal(:int)
     set_disk_fault(:ok)

@@ -49,3 +49,23 @@ test "a process is gone if its ID is free or has been reused" {
   FakeProcess { pid: 7, start_time: 900 }.install()
   expect visit(7, 500, read_kernel()) is :gone and visit(8, 500, read_kernel()) is :gone
 }
+
+test "descriptors that can't be counted by their folder's size are unknown too" {
+  FakeProcess { pid: 7 }.install()
+  Fs.denied = ["/proc/7/fd"]
+  kernel = Kernel { page_bytes: 4096, ticks_per_second: 100, counts_descriptors: true }
+  expect count_descriptors(each(7, 8), kernel) is none
+}
+
+test "a zombie has no descriptors, even if its folder is denied" {
+  install_kernel()
+  FakeProcess { pid: 7, state: "Z" }.install()
+  Fs.denied = ["/proc/7/fd"]
+  expect values_of(7)[..2] == [90, 0]
+}
+
+test "a process whose stat makes no sense hasn't ended" {
+  FakeProcess { pid: 7 }.install()
+  io.save("/proc/7/stat", each("", "7 (worker) S 1"))
+  expect read_stat(7) is :unreadable
+}

@@ -49,6 +49,8 @@ test mistake_in {
   "a: fds > 99999999999999999999" => :bad_count
   "a: memory > lots"              => :bad_size
   "a: cpu > 80"                   => :bad_percent
+  "a: cpu > 8.5%"                 => :bad_percent
+  "a: read > 5M/d"                => :bad_rate
   "a: read > 5M"                  => :bad_rate
   "a: fds > 1 for ever"           => :bad_duration
   "a: fds > 1 for -1s"            => :bad_duration
@@ -67,6 +69,27 @@ test "a rate is compared exactly, however large the counter" {
   busy = RateTest { comparison: :above, amount: 80, per_us: 100 }
   expect not busy.is_met(80_000, 100_000) and busy.is_met(80_001, 100_000)
   expect busy.is_met(Int.max_value(), Int.max_value())
+}
+
+fn hourly_limit(definition: Str) -> Int {
+  :rate(test) = parse("a: {definition}")[0].test else panic("it's a counter")
+  test.amount * 1h.micros() / test.per_us
+}
+
+test hourly_limit {
+  "faults > 2/s" => 7200
+  "faults > 2/m" => 120
+  "faults > 2/h" => 2
+  "read > 2K/h"  => 2048
+}
+
+test "each state's word stands for the kernel's letters, and no others" {
+  letters = ["running", "sleeping", "disk-wait", "stopped", "zombie"].map(word => {
+    :look(test) = parse("a: state is {word}")[0].test else panic("a state takes one look")
+    "RSDTtZXI".bytes.filter(letter => test.is_met(letter)).utf8_lossy()
+  })
+
+  expect letters == ["R", "S", "D", "Tt", "Z"]
 }
 
 test "a process that a debugger stopped is stopped" {
