@@ -85,6 +85,30 @@ pub fn replay(
   }
 }
 
+// However an operator starts a fixed schedule, it does no worse than the worst case that we report.
+pub proof fn worst_is_worst(
+  replayed: Replay,
+  recording: Recording,
+  findings: [Finding],
+  trials: Trials,
+  rule: Size,
+  run: Run,
+) {
+  require replayed.is_true_to(recording, findings, trials), rule < findings.size
+  require run.schedule == replayed.schedule, run.schedule.jitter == 0
+  claim findings[rule].episodes.count(episode => is_caught(recording, episode, run))
+    >= replayed.scores[rule].worst()
+
+  tested = replayed.schedule.run(run.offset, trials)
+  prove every number: Int { run.tick_of(number) == tested.tick_of(number) }
+  prove every episode in findings[rule].episodes {
+    is_caught(recording, episode, run) == is_caught(recording, episode, tested)
+  }
+
+  prove replayed.scores[rule].caught[run.offset]
+    == findings[rule].episodes.count(episode => is_caught(recording, episode, run))
+}
+
 // An episode that isn't caught from every start, and from how many it's missed or unknown.
 // `episode` is a position in its rule's list.
 pub data Miss { episode: Size, missed: Size, unknown: Size }
