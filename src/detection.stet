@@ -21,6 +21,7 @@ spec fn status_at(recording: Recording, counter: Counter, run: Run, number: Int)
   counter.status_between(recording, run.tick_of(number - 1), run.tick_of(number))
 }
 
+// A look lands on a recorded moment of the trouble, or an average over such a moment shows it.
 pub spec fn is_caught(recording: Recording, episode: Episode, run: Run) -> Bool {
   any span in episode.extent.seen {
     match episode.counter {
@@ -32,6 +33,7 @@ pub spec fn is_caught(recording: Recording, episode: Episode, run: Run) -> Bool 
   }
 }
 
+// The same, if everything that wasn't recorded went the sampler's way.
 spec fn may_be_caught(recording: Recording, episode: Episode, run: Run) -> Bool {
   reach = episode.extent.reach
   match episode.counter {
@@ -97,12 +99,6 @@ fn any_interval(
   }
 
   var number = run.first_from(span.first), earlier = run.look(number - 1)
-  prove every look: Int {
-    if look < number { run.tick_of(look) < span.first }
-  } by {
-    schedule.looks_are_in_order(run, look, number - 1)
-  }
-
   while earlier < span.last {
     invariant earlier == run.tick_of(number - 1) and span.first <= run.tick_of(number)
     invariant every look: Int {
@@ -111,18 +107,10 @@ fn any_interval(
       }
     }
 
-    proof schedule.looks_are_in_order(run, number, number + 1)
     later = run.look(number)
-    prove holds_growth(run, number, span)
     if is_wanted(counter.status_between(recording, earlier, later)) { return true }
     earlier = later
     number += 1
-  }
-
-  prove every look: Int {
-    if look >= number { not holds_growth(run, look, span) }
-  } by {
-    schedule.looks_are_in_order(run, number - 1, look - 1)
   }
 
   false

@@ -56,12 +56,6 @@ pub fn find(recording: Recording, rule: Rule) -> Finding {
         and find_in_process(recording, rule, episode.process).episodes.has(episode)
     }
 
-    invariant every done in 0..index {
-      every episode in find_in_process(recording, rule, done).episodes {
-        finding.episodes.has(episode)
-      }
-    }
-
     invariant are_distinct(finding.episodes)
 
     found = find_in_process(recording, rule, index)

@@ -85,12 +85,7 @@ pub fn find(marks: [Mark], life: Span) -> List<Extent> {
 
   var extents = List<Extent>(), seen = List<Span>(), earliest = life.first
   for at, mark in marks {
-    invariant every done in marks[..at] {
-      if done.status is :met {
-        includes(seen, done.tick) or any extent in extents { includes(extent.seen, done.tick) }
-      }
-    }
-
+    // `earliest` is just after the last clear mark, and `seen` has the trouble since then.
     invariant earliest == life.first or was_clear(earliest - 1, marks)
     invariant every done in marks[..at] {
       if done.status is :clear { done.tick < earliest }
@@ -105,8 +100,6 @@ pub fn find(marks: [Mark], life: Span) -> List<Extent> {
     invariant every extent in extents {
       is_whole_spell(extent, marks, life) and extent.reach.last < earliest
     }
-
-    invariant are_in_turn(extents)
 
     match mark.status {
       :met => add_tick(edit seen, mark.tick)

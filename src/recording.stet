@@ -57,7 +57,8 @@ spec fn Stretch.matches(self, times: [Micros], spacing: Spacing) -> Bool {
   }
 }
 
-spec fn Process.is_within(self, samples: Int) -> Bool {
+// The process's samples, and its steps, are among this many.
+pub spec fn Process.is_within(self, samples: Int) -> Bool {
   end = @end else samples
   @first <= end <= samples and every _, steps in @steps {
     every step in steps { step.sample <= end }
@@ -196,7 +197,7 @@ pub fn Recording.possible_life(self, process: Process) -> Span {
 
 // The metric's value in each sample that has the process, starting with `process.first`.
 pub fn Recording.values(self, process: Process, metric: Metric) -> List<Amount?> {
-  claim if any known in @processes { identical(known, process) } {
+  claim if process.is_within(@times.size) {
     process.first + result.size <= @times.size and every sample in 0..@times.size {
       process.is_in(sample) == (0 <= sample - process.first < result.size)
     }
@@ -205,6 +206,11 @@ pub fn Recording.values(self, process: Process, metric: Metric) -> List<Amount?>
   var values = List<Amount?>(), latest: Amount? = none
   if process.steps.get(metric) is some(steps) {
     for step in steps {
+      // No step comes after the process's end, so the list never outgrows its life.
+      invariant if process.is_within(@times.size) {
+        values.size <= (process.end else @times.size) - process.first
+      }
+
       values.grow_to(step.sample - process.first, latest)
       latest = step.value
     }

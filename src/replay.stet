@@ -101,9 +101,6 @@ pub proof fn worst_is_worst(
 
   tested = replayed.schedule.run(run.offset, trials)
   prove every number: Int { run.tick_of(number) == tested.tick_of(number) }
-  prove every episode in findings[rule].episodes {
-    is_caught(recording, episode, run) == is_caught(recording, episode, tested)
-  }
 
   prove replayed.scores[rule].caught[run.offset]
     == findings[rule].episodes.count(episode => is_caught(recording, episode, run))

@@ -202,7 +202,6 @@ fn Study.miss_list(self, replayed: Replay) -> Text {
   var rows: List<List<Text>> = [episode_headings + ["Missed", "Unknown", "At worst start"]]
   var worst_starts = "", has_inexact = false, has_unknown = false
   for at, finding in @findings {
-    invariant rows.size >= 1
     invariant every done in @findings[..at] {
       every episode in done.episodes {
         @is_always_caught(episode, tried)
@@ -216,9 +215,7 @@ fn Study.miss_list(self, replayed: Replay) -> Text {
     worst = tried.run(score.worst_start(), @trials)
     worst_starts += "The worst start for {finding.rule.name} is at offset"
     worst_starts += " {length_text(@recording, worst.offset)}, and catches {score.worst()} of {score.episodes}.\n"
-    spec earlier_rows = rows
     for number, miss in misses {
-      invariant earlier_rows.is_prefix_of(rows)
       invariant every done in misses[..number] {
         has_row_for(rows, episode_cells(@recording, finding, finding.episodes[done.episode]))
       }
@@ -240,7 +237,6 @@ fn Study.miss_list(self, replayed: Replay) -> Text {
   if has_inexact { text += inexact_legend }
   if has_unknown { text += unknown_legend }
   prove appears_at(text, listed, table_start)
-  prove text.contains(listed)
   text
 }
 

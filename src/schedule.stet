@@ -56,11 +56,6 @@ pub fn Run.look(self, number: Int) -> Int {
   @offset + number * @schedule.period + @delay(number)
 }
 
-// Jitter never reorders the looks.
-pub proof fn looks_are_in_order(run: Run, one: Int, other: Int) {
-  claim if one < other { run.tick_of(one) < run.tick_of(other) }
-}
-
 // The number of the first look that's at this tick or later.
 pub fn Run.first_from(self, tick: Tick) -> Int {
   claim @look(result - 1) < tick <= @look(result)
