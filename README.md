@@ -76,21 +76,39 @@ On four cores, recording 500 processes at 100ms took 8% of one. Eight hours of 2
 made a 190 MB file, and replaying its 57,000 episodes took 17 seconds.
 
 ## What's proved, and what's tested
-Proved:
-- A fixed schedule gets a score for every offset, and the worst is the least of them. No score is
-  more than the number of episodes.
-- A fixed schedule catches a state, fds, threads or memory episode if and only if it looks at a tick
-  where that was seen. It isn't said to miss one if it looks where that may have been going on.
-- Once each sample is marked as trouble, clear or unknown, grouping the marks into episodes loses no
-  tick of trouble and makes none up.
-- Given the scores, the recommended schedule meets the target for every rule from every start, and
-  no slower one does. If none is recommended, none meets the target.
-- An episode that's left off a schedule's list of misses is caught from every tested start.
-- A sweep is written only after a check that it began and ended in one tick.
-- The program starts and signals no process, and changes files only by creating and adding to a new one.
+The proofs cover runs that finish. They don't rule out a panic, or running out of memory.
 
-Only tested:
-- Marking the samples, where episodes begin and end, how far they reach into gaps, and what counters
-  and jittered schedules catch. These are compared with a model that lists every look.
-- Reading /proc and following the job, on a fake /proc and on a real job.
-- Reading rules and recordings, `for` and `in`, and printing the reports.
+**Recording**
+- Proved: a sample holds what one sweep found, and its time is what the clock showed just before that
+  sweep. The clock showed the same tick once the sweep was over. No tick gets two samples.
+- Proved: the program starts and signals no process, and changes files only by creating, adding to
+  and syncing a new one.
+- Only tested: reading /proc and following the job, on a fake /proc and on a real job. So are the
+  file's header and its list of changes, that a sweep which is on time does get written, and what's
+  left after a signal, a full disk or a power cut.
+
+**Finding episodes,** given each process's recorded values
+- Proved: a tick stands for the sample that was taken in it. A gap, an unreadable value and growth
+  across a gap are unknown. A rate is worked out from the samples' real times, and compared exactly.
+- Proved: one spell of trouble is one episode, which reaches each way until a sample shows that it
+  has ended. No tick of a process is in two of a rule's episodes, none is made up, and none is lost
+  unless `for` or `in` leaves it out.
+- Only tested: reading the rules and the recorded values, whether a state or a level meets a rule,
+  which names `in` matches, and the length that `for` goes by.
+
+**Replaying**
+- Proved: a schedule catches a state, fds, threads or memory episode if and only if it looks at a
+  tick where that was seen. It catches a counter's if and only if two consecutive looks were both
+  recorded, have some of the episode between them, and give an average that meets the test. It isn't
+  said to miss one if the answer depends on an unknown moment.
+- Proved: each score in a report is the number of that rule's episodes that its schedule catches from
+  that start. A fixed schedule is scored at every offset, and none does worse than its worst case.
+- Proved: the recommended schedule meets your target for every rule from every tested start, and no
+  slower one that was tested does. Fixed wins a tie. If none is recommended, none meets the target.
+- Proved: the report that's printed has a table of the recommended schedule's misses, with a row for
+  every episode that some tested start doesn't catch.
+- Only tested: which periods are tried, that jitter's delays vary, and how the report words and lays
+  out all this. That includes the numbers in its tables, and the "sure choice" beside a jittered one.
+
+Finding and replaying are also compared with a slow model (src/model.tests), as far as the printed
+tables. It draws several processes and rules, with gaps, late samples and reused IDs.
