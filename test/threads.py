@@ -1,0 +1,51 @@
+#!/usr/bin/env python3
+"""Records a real process that has several threads, which /proc shows in odd ways."""
+import os, re, signal, subprocess, sys, time
+
+PROGRAM = os.environ["PROGRAM"]
+
+# The first thread ends, and leaves another that holds 300 descriptors and 150 MB.
+WORKER = """
+import ctypes, threading, time
+held = [open("/dev/null") for _ in range(300)]
+block = b"x" * (150 << 20)
+thread = threading.Thread(target=time.sleep, args=[300])
+thread.start()
+print(thread.native_id, flush=True)
+ctypes.CDLL(None).pthread_exit(None)
+"""
+
+RULES = """
+spike: fds > 200
+fat: memory > 100M
+stuck: state is stopped
+undead: state is zombie
+"""
+
+
+def run(*args):
+    return subprocess.run([PROGRAM, *map(str, args)], capture_output=True, text=True)
+
+
+def wait_for_state(thread, letter):
+    deadline = time.monotonic() + 60
+    while open(f"/proc/{job.pid}/task/{thread}/stat").read().rsplit(")")[-1].split()[0] != letter:
+        assert time.monotonic() < deadline, f"thread {thread} never reached state {letter}"
+        time.sleep(0.02)
+
+
+open("rules", "w").write(RULES)
+job = subprocess.Popen([sys.executable, "-c", WORKER], stdout=subprocess.PIPE)
+try:
+    thread = int(job.stdout.readline())
+    wait_for_state(job.pid, "Z")
+    job.send_signal(signal.SIGSTOP)
+    wait_for_state(thread, "T")
+
+    assert run("record", job.pid, "-o", "night", "--for", "2s").returncode == 0
+    listing = run("episodes", "night", "rules").stdout
+    counts = re.findall(r"^(\w+): (\d+) episode", listing, re.M)
+    assert counts == [("spike", "1"), ("fat", "1"), ("stuck", "1"), ("undead", "0")], listing
+finally:
+    job.kill()
+    job.wait()
