@@ -12,17 +12,25 @@ pub data FakeProcess {
   start_time: Int = 500,
   reaped_faults: Int = 0,
   written: Int = 0,
+  pages: Int = 35,
+  fds: Int = 0,
 }
 
 pub fn FakeProcess.stat(self) -> Text {
   "{@pid} ({@name}) {@state} {@parent} {@group} {@session} 0 -1 4194304 84 {@reaped_faults} 6 0 20 5 0 0 20 0"
-    + " {@threads} 0 {@start_time} 475136 35 18446744073709551615 0\n"
+    + " {@threads} 0 {@start_time} 475136 {@pages} 18446744073709551615 0\n"
 }
 
-pub fn FakeProcess.install(self) {
-  io.make_folders("/proc/{@pid}/fd")
-  io.save("/proc/{@pid}/io", "rchar: 3980\nwchar: {@written}\nread_bytes: 1\nwrite_bytes: 2\n")
-  io.save("/proc/{@pid}/stat", @stat())
+pub fn FakeProcess.install(self) { @install_at("/proc/{@pid}") }
+
+// A thread's folder has the same files as a process's, and `pid` is then the thread's own ID.
+pub fn FakeProcess.install_as_thread_of(self, pid: Int) { @install_at("/proc/{pid}/task/{@pid}") }
+
+fn FakeProcess.install_at(self, folder: Path) {
+  io.make_folders("{folder}/fd")
+  for fd in 0..@fds { io.save("{folder}/fd/{fd}", "") }
+  io.save("{folder}/io", "rchar: 3980\nwchar: {@written}\nread_bytes: 1\nwrite_bytes: 2\n")
+  io.save("{folder}/stat", @stat())
 }
 
 pub fn remove_process(pid: Int) { io.remove_tree("/proc/{pid}") }

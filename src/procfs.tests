@@ -69,3 +69,37 @@ test "a process whose stat makes no sense hasn't ended" {
   io.save("/proc/7/stat", each("", "7 (worker) S 1"))
   expect read_stat(7) is :unreadable
 }
+
+table ThreadState | letter: Str {
+  running         | "R"
+  disk_wait       | "D"
+  stopped         | "T"
+  ended           | "Z"
+}
+
+type Threads = List<ThreadState> where 1 <= it.size <= 4
+type Few = Int where 0 <= it <= 5
+
+test "a process has its descriptors and its memory for as long as any of its threads lives" (
+  threads: Threads,
+  fds: Few,
+  pages: Few,
+) {
+  install_kernel()
+  living = threads.filter(state => state is not :ended)
+  count = if threads[0] is :ended { living.size + 1 } else { living.size }
+  for at, state in threads {
+    // A thread lets go of both as it ends. The process's own folder is its first thread's.
+    var thread = FakeProcess { pid: 11 + at, state: state.letter, threads: count, pages: 0 }
+    if state is not :ended { thread = FakeProcess { ..thread, fds, pages } }
+    if at == 0 { thread.install() }
+    if at == 0 or state is not :ended { thread.install_as_thread_of(11) }
+  }
+
+  expected: List<Amount?> = match living.first() {
+    some(first) => [first.letter[0], fds, count, pages * 16384]
+    none => [90, 0, 1, 0]
+  }
+
+  expect values_of(11)[..4] == expected
+}
