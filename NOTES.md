@@ -31,7 +31,8 @@
 - An episode's length is its recorded ticks times the spacing, so one sample counts as one tick.
 - `in` matches a process that had the name at any time, or its first 15 bytes, which is all that the
   kernel keeps. Reports show a process's last name.
-- A process's state is that of its first thread. One that a debugger has stopped is stopped.
+- A process's state is that of its first thread, or of a living one if that has ended. One that a
+  debugger has stopped is stopped.
 - A rate needs two samples of the same process, and a slower sampler needs two looks at it. What a
   process did before the first look or after the last is lost.
 - One high average catches every episode of its rule and process between those two looks.

@@ -18,8 +18,10 @@ pub data Stat {
   resident_pages: Amount,
 }
 
-// A process whose first thread has ended is shown as a zombie, even while its others are working.
-pub fn Stat.has_exited(self) -> Bool { @state is 'Z' | 'X' and @threads <= 1 }
+// A process's stat has its first thread's state, so its others may still be working.
+fn Stat.has_thread_ended(self) -> Bool { @state is 'Z' | 'X' }
+
+pub fn Stat.has_exited(self) -> Bool { @has_thread_ended() and @threads <= 1 }
 
 // A process chooses its own name, which may have spaces, parentheses and any other bytes.
 fn parse_stat(line: [u8]) -> Stat? {
@@ -104,8 +106,9 @@ fn is_gone(pid: Pid) -> Bool {
   (io.stat("/proc/{pid}") is none) catch _ { false }
 }
 
-fn count_descriptors(pid: Pid, kernel: Kernel) -> Amount? {
-  folder: Path = "/proc/{pid}/fd"
+// `task` is the folder of a process, or of one of its threads.
+fn count_descriptors(task: Path, kernel: Kernel) -> Amount? {
+  folder: Path = "{task}/fd"
   if not kernel.counts_descriptors {
     return io.list_names(folder).size catch _ { none }
   }
@@ -114,19 +117,45 @@ fn count_descriptors(pid: Pid, kernel: Kernel) -> Amount? {
   Amount.of((try stat).size)
 }
 
-// A metric that's none couldn't be read, usually because the process is another user's.
-pub data Reading { stat: Stat, fds: Amount?, read: Amount?, written: Amount? }
+// What the kernel shows of a process through one of its threads. A thread that has ended is a
+// zombie with no descriptors and no memory, whatever the rest of its process holds.
+pub data View { state: u8, fds: Amount?, resident_pages: Amount }
+
+fn view_of(stat: Stat, fds: Amount?) -> View {
+  View { state: stat.state, fds, resident_pages: stat.resident_pages }
+}
+
+fn view_through_living_thread(pid: Pid, kernel: Kernel) -> View? {
+  threads = io.list_names("/proc/{pid}/task") catch _ { return none }
+  for thread in threads {
+    task: Path = "/proc/{pid}/task/{thread}"
+    fds = count_descriptors(task, kernel)
+    line = io.read("{task}/stat") catch _ { continue }
+    if parse_stat(line) is some(stat) and not stat.has_thread_ended() { return view_of(stat, fds) }
+  }
+
+  none
+}
+
+// What's none couldn't be read, usually because the process is another user's.
+pub data Reading { stat: Stat, view: View?, read: Amount?, written: Amount? }
 
 pub type Visit = seen(Reading) | gone | unreadable
 
-// Reads the process that started at this time. Its stat comes last, to show that the other files
-// weren't those of a newer process with the same ID.
+// Reads the process that started at this time. Its stat comes after its other files, to show that
+// they weren't those of a newer process with the same ID.
 pub fn visit(pid: Pid, start_time: Int, kernel: Kernel) -> Visit {
-  fds = count_descriptors(pid, kernel)
+  fds = count_descriptors("/proc/{pid}", kernel)
   traffic = io.read("/proc/{pid}/io") catch _ { [] }
   match take read_stat(pid) {
     :found(stat) if stat.start_time == start_time => :seen(Reading {
-      fds: if stat.has_exited() { 0 } else { fds },
+      view: if stat.has_exited() {
+        view_of(stat, fds: 0)
+      } else if stat.has_thread_ended() {
+        view_through_living_thread(pid, kernel)
+      } else {
+        view_of(stat, fds)
+      },
       read: io_field(traffic, "rchar:"),
       written: io_field(traffic, "wchar:"),
       stat,
@@ -138,10 +167,10 @@ pub fn visit(pid: Pid, start_time: Int, kernel: Kernel) -> Visit {
 
 pub fn Reading.value(self, metric: Metric, kernel: Kernel) -> Amount? {
   match metric {
-    :state => Int(@stat.state)
-    :fds => @fds
+    :state => Int((try @view).state)
+    :fds => (try @view).fds
     :threads => @stat.threads
-    :memory => try @stat.resident_pages.checked_mul(kernel.page_bytes)
+    :memory => try (try @view).resident_pages.checked_mul(kernel.page_bytes)
     :cpu => try @stat.cpu_ticks.mul_div(1_000_000, kernel.ticks_per_second, :down)
     :faults => @stat.major_faults
     :read => @read

@@ -54,7 +54,7 @@ test "descriptors that can't be counted by their folder's size are unknown too" 
   FakeProcess { pid: 7 }.install()
   Fs.denied = ["/proc/7/fd"]
   kernel = Kernel { page_bytes: 4096, ticks_per_second: 100, counts_descriptors: true }
-  expect count_descriptors(each(7, 8), kernel) is none
+  expect count_descriptors("/proc/{each(7, 8)}", kernel) is none
 }
 
 test "a zombie has no descriptors, even if its folder is denied" {
@@ -68,6 +68,14 @@ test "a process whose stat makes no sense hasn't ended" {
   FakeProcess { pid: 7 }.install()
   io.save("/proc/7/stat", each("", "7 (worker) S 1"))
   expect read_stat(7) is :unreadable
+}
+
+test "what only a living thread can show is unknown if none can be read" {
+  install_kernel()
+  FakeProcess { pid: 7, state: "Z", threads: 2 }.install()
+  FakeProcess { pid: 8 }.install_as_thread_of(7)
+  Fs.denied = [each("/proc/7/task", "/proc/7/task/8/stat")]
+  expect values_of(7)[..5] == [none, none, 2, none, 250_000]
 }
 
 table ThreadState | letter: Str {
