@@ -58,6 +58,13 @@ test "a stranger with a member's old ID doesn't join, and nor do its children" {
   expect job.pids().is_empty()
 }
 
+test "a child with an outsider's old ID joins at once" {
+  var job = attached()
+  remove_process(20)
+  FakeProcess { pid: 20, parent: 10, start_time: 900 }.install()
+  expect job.pids() == [10, 20]
+}
+
 test "a child with an outsider's old ID is found in the end" {
   var job = attached()
   FakeProcess { pid: 20, parent: 10, start_time: 900 }.install()
