@@ -1,5 +1,6 @@
 import system { FakeDisk }
 import ./fake_proc { FakeProcess, install_kernel, remove_process }
+import ./machine { Machine, Start, Step }
 
 with Fs, Disk, FileInfo, FileControl = FakeDisk.new()
 
@@ -92,4 +93,21 @@ test "there has to be a process to attach to" {
   expect Job.attach([11], 11, procfs.read_kernel()) fails NoSuchProcess { pid: 11 }
   FakeProcess { pid: 20, state: "Z" }.install()
   expect Job.attach([20], 11, procfs.read_kernel()) fails NoSuchProcess { pid: 20 }
+}
+
+// It takes four steps for a stranger to get a leader's ID, start a group, fork and end. If all that
+// fell between two sweeps, nothing in /proc would tell its child from one of the job's.
+test "each sweep has all of the job and nothing else, however IDs are reused" (
+  start: Start,
+  rounds: [[Step; 3]; 8],
+) {
+  install_kernel()
+  var modeled = Machine.new(start)
+  var job = Job.attach([2], 99, procfs.read_kernel())
+  expect job.pids() == [2]
+  for steps in rounds {
+    for step in steps { modeled.apply(step) }
+    expect job.pids() == modeled.sweep()
+    if job.is_over() { return }
+  }
 }
