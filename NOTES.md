@@ -22,8 +22,8 @@
 ## Other rules that a user would notice
 - A process joins the job if its parent, its group's leader or its session's leader is in it, and
   stays until it ends. One that's orphaned before any sweep sees it is found only by those leaders.
-- A new member is taken not to have existed at the sample before. If it took an outsider's ID between
-  two sweeps, it can be found up to 100 sweeps late, and that time doesn't count as a gap.
+- A new member is taken not to have existed at the sample before. An outsider that moves to one of
+  the job's groups joins within 100 sweeps.
 - A recording survives a power cut once `record` has ended. Until then, its samples may not.
 - The recorder leaves itself out, and stops when only zombies are left.
 - A sweep that doesn't end in the first half of its tick is dropped, which leaves a gap.

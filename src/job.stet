@@ -1,5 +1,5 @@
 // Follows a job's processes as they come and go.
-import ./procfs { Kernel, Reading, Stat }
+import ./procfs { Kernel, Listing, Reading, Stat }
 import ./samples { Metric, Pid }
 import ./snapshot { Entry, Snapshot }
 
@@ -9,11 +9,12 @@ pub type Job {
   kernel: Kernel,
   recorder: Pid,
   members: Map<Pid, Stat>,
-  outsiders: Set<Pid> = Set(),
+  outsiders: Listing = Map(),
   sweeps: Int = 0,
 }
 
-// Each outsider is looked at again once in this many sweeps, in case its ID has been reused.
+// Each outsider is looked at again once in this many sweeps, in case it has moved to one of the
+// job's groups.
 const recheck_sweeps = 100
 
 pub data NoSuchProcess { pid: Pid }
@@ -39,7 +40,7 @@ pub fn Job.sweep(edit self) -> Snapshot {
   for pid in known { @visit(pid, edit snapshot) }
 
   // A member that has just ended may have left workers behind in its group.
-  listed = Set.of(procfs.list_pids())
+  listed = procfs.list_processes()
   leaders = Set.of(known.filter(pid => @members.has(pid) or not listed.has(pid)))
   for pid in @adopt(listed, leaders) { @visit(pid, edit snapshot) }
   if @is_over() { Map() } else { snapshot }
@@ -71,13 +72,17 @@ fn entry_of(reading: Reading, previous: Stat, kernel: Kernel) -> Entry {
 }
 
 // Sorts the processes that are new into members and outsiders, and returns the new members.
-fn Job.adopt(edit self, listed: Set<Pid>, take leaders: Set<Pid>) -> List<Pid> {
+fn Job.adopt(edit self, listed: Listing, take leaders: Set<Pid>) -> List<Pid> {
   @sweeps += 1
   turn = @sweeps % recheck_sweeps
-  @outsiders.retain(pid => listed.has(pid) and pid % recheck_sweeps != turn)
+  @outsiders.retain(
+    (pid, folder) => folder is not none
+      and listed.get(pid) == some(folder)
+      and pid % recheck_sweeps != turn
+  )
 
   var newcomers = Map<Pid, Stat>(), adopted = List<Pid>()
-  for pid in listed {
+  for pid, _ in listed {
     if pid == @recorder or @members.has(pid) or @outsiders.has(pid) { continue }
     if procfs.read_stat(pid) is :found(stat) { newcomers[pid] = stat }
   }
@@ -94,7 +99,7 @@ fn Job.adopt(edit self, listed: Set<Pid>, take leaders: Set<Pid>) -> List<Pid> {
     }
   }
 
-  @outsiders.extend(newcomers.keys())
+  for pid, _ in newcomers { @outsiders[pid] = listed[pid] }
   adopted
 }
 

@@ -59,16 +59,21 @@ test "a stranger with a member's old ID doesn't join, and nor do its children" {
   expect job.pids().is_empty()
 }
 
-test "a child with an outsider's old ID joins at once" {
+test "a child with an outsider's old ID joins at once, even if folders can't be looked up" {
   var job = attached()
+  if each(false, true) {
+    for _ in 0..2 { Fs.list_with_stat.answer_next(:failed(:denied)) }
+  }
+
+  expect job.pids() == [10]
   remove_process(20)
   FakeProcess { pid: 20, parent: 10, start_time: 900 }.install()
   expect job.pids() == [10, 20]
 }
 
-test "a child with an outsider's old ID is found in the end" {
+test "an outsider that moves to the job's group is found in the end" {
   var job = attached()
-  FakeProcess { pid: 20, parent: 10, start_time: 900 }.install()
+  Fs.files["/proc/20/stat"] = FakeProcess { pid: 20, group: 10 }.stat().into_bytes()
   for _ in 1..recheck_sweeps { _ = job.sweep() }
   expect job.pids() == [10, 20]
 }

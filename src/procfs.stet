@@ -87,9 +87,20 @@ pub fn read_kernel() -> Kernel {
   }
 }
 
-pub fn list_pids() -> List<Pid> {
-  io.list_names("/proc").filter_map(name => Pid.of(try name.parse_digits(10)))
+// Each process, with its folder's stat. A process that takes over an ID gets a new folder, so an
+// equal stat shows that it's still the same one, for far less than it costs to read the process.
+pub type Listing = Map<Pid, io.Stat?>
+
+pub fn list_processes() -> Listing {
+  // A security policy may forbid looking up some of the entries, and one is enough to fail `list`.
+  entries = io.list("/proc") catch _ {
+    return Map.of(io.list_names("/proc").filter_map(pid_named), pid => (pid, none))
+  }
+
+  Map.of_pairs(entries.filter_map(entry => (try pid_named(entry.name), some(entry.stat))))
 }
+
+fn pid_named(name: Str) -> Pid? { Pid.of(try name.parse_digits(10)) }
 
 pub type Lookup = found(Stat) | gone | unreadable
 

@@ -31,7 +31,7 @@ test "each metric is read in the machine's units" {
   install_kernel()
   FakeProcess { pid: 7, written: 12 }.install()
   for fd in 0..3 { io.save("/proc/7/fd/{fd}", "") }
-  expect list_pids() == [7]
+  expect list_processes().keys() == [7]
   expect values_of(7) == [83, 3, 1, 35 * 16384, 250_000, 6, 3980, 12]
 }
 
