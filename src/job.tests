@@ -40,6 +40,16 @@ test "a worker that was orphaned before it was seen is found by its group" {
   expect job.pids() == [40]
 }
 
+test "the group still finds one long after its leader has ended" {
+  var job = attached()
+  FakeProcess { pid: 30, parent: 10, group: 10 }.install()
+  expect job.pids() == [10, 30]
+  remove_process(10)
+  for _ in 0..3 { expect job.pids() == [30] }
+  FakeProcess { pid: 40, group: 10 }.install()
+  expect job.pids() == [30, 40]
+}
+
 test "one that has a group of its own is found by its session" {
   var job = attached()
   FakeProcess { pid: 40, group: 40, session: 10 }.install()
