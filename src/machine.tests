@@ -22,6 +22,7 @@ data Task { own: Identity, parent: Identity, group: Identity, session: Identity 
 const first = Identity { pid: 1, born: 0 }
 const init = Task { own: first, parent: first, group: first, session: first }
 
+// `job` has every process that has ever been found to be one of the job's.
 pub type Machine { living: Map<Int, Task> = Map(), births: Int = 0, job: Set<Identity> = Set() }
 
 // The job is process 2, and outsiders have all the other IDs but one.
@@ -87,7 +88,7 @@ fn Task.install(self) {
   }.install()
 }
 
-// The IDs that a sweep should find now, by the rule in NOTES.md.
+// The IDs that a sweep should find now. Whatever a member has started is the job's.
 pub fn Machine.sweep(edit self) -> List<Int> {
   for _ in 0..@living.size {
     for _, task in @living {
@@ -95,6 +96,5 @@ pub fn Machine.sweep(edit self) -> List<Int> {
     }
   }
 
-  @job.retain(member => @living.any((_, task) => task.own == member))
-  @job.map(member => member.pid).sorted()
+  @living.keys().filter(pid => @job.has(@living[pid].own)).sorted()
 }
