@@ -20,8 +20,8 @@
 7. A sample is never filed under a tick at which it wasn't taken.
 
 ## Other rules that a user would notice
-- A process joins the job if its parent, its group's leader or its session's leader is in it, and
-  stays until it ends. One that's orphaned before any sweep sees it is found only by those leaders.
+- A process joins the job if its parent is a member, or a member started its group or its session,
+  even one that has since ended. It stays until it ends.
 - A new member is taken not to have existed at the sample before. An outsider that moves to one of
   the job's groups joins within 100 sweeps.
 - A recording survives a power cut once `record` has ended. Until then, its samples may not.

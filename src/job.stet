@@ -4,11 +4,14 @@ import ./samples { Metric, Pid }
 import ./snapshot { Entry, Snapshot }
 
 // A member stays one until it ends, even if it's orphaned. `members` has each one's latest stat.
-// `outsiders` saves reading every other process on the machine in each sweep.
+// `groups` has the IDs of the groups and sessions that members started and are still in, which may
+// outlast their leaders. `outsiders` saves reading every other process on the machine in each
+// sweep.
 pub type Job {
   kernel: Kernel,
   recorder: Pid,
   members: Map<Pid, Stat>,
+  groups: Set<Pid> = Set(),
   outsiders: Listing = Map(),
   sweeps: Int = 0,
 }
@@ -39,11 +42,22 @@ pub fn Job.sweep(edit self) -> Snapshot {
   known = @members.keys()
   for pid in known { @visit(pid, edit snapshot) }
 
-  // A member that has just ended may have left workers behind in its group.
+  // A member that has ended may have left workers in its group, unless another process has its ID.
   listed = procfs.list_processes()
-  leaders = Set.of(known.filter(pid => @members.has(pid) or not listed.has(pid)))
-  for pid in @adopt(listed, leaders) { @visit(pid, edit snapshot) }
+  var leaders = Set.of(known).union(@groups)
+  leaders.retain(pid => @members.has(pid) or not listed.has(pid))
+  for pid in @adopt(listed, edit leaders) { @visit(pid, edit snapshot) }
+  @groups = @groups_in_use().intersection(leaders)
   if @is_over() { Map() } else { snapshot }
+}
+
+fn Job.groups_in_use(self) -> Set<Pid> {
+  var ids = Set<Pid>()
+  for _, stat in @members {
+    ids.extend([stat.group, stat.session].filter_map(id => Pid.of(id)))
+  }
+
+  ids
 }
 
 fn Job.visit(edit self, pid: Pid, edit snapshot: Snapshot) {
@@ -72,7 +86,7 @@ fn entry_of(reading: Reading, previous: Stat, kernel: Kernel) -> Entry {
 }
 
 // Sorts the processes that are new into members and outsiders, and returns the new members.
-fn Job.adopt(edit self, listed: Listing, take leaders: Set<Pid>) -> List<Pid> {
+fn Job.adopt(edit self, listed: Listing, edit leaders: Set<Pid>) -> List<Pid> {
   @sweeps += 1
   turn = @sweeps % recheck_sweeps
   @outsiders.retain(
