@@ -46,6 +46,12 @@ try:
     listing = run("episodes", "night", "rules").stdout
     counts = re.findall(r"^(\w+): (\d+) episode", listing, re.M)
     assert counts == [("spike", "1"), ("fat", "1"), ("stuck", "1"), ("undead", "0")], listing
+
+    # /proc has a hidden folder for each thread, which looks just like a second process.
+    for ids in [thread], [job.pid, thread]:
+        refusal = run("record", *ids, "-o", "twice", "--for", "1s")
+        assert refusal.returncode == 2 and f"{thread} is a thread" in refusal.stderr, refusal
+        assert not os.path.exists("twice")
 finally:
     job.kill()
     job.wait()
