@@ -24,6 +24,15 @@ pub data NoSuchProcess { pid: Pid }
 
 // The recorder is left out, even if the job started it, so that it doesn't wait for its own end.
 pub fn Job.attach(roots: [Pid], recorder: Pid, kernel: Kernel) -> Job {
+  // The job begins with just what was asked for, and each of those is a process in its own right.
+  claim if succeeds {
+    every pid: Pid { result.members.has(pid) == roots.has(pid) }
+  }
+
+  claim if succeeds {
+    last procfs.list_processes returned listed and every pid in roots { listed.has(pid) }
+  }
+
   var members = Map<Pid, Stat>()
   for pid in roots {
     :found(stat) = procfs.read_stat(pid) else fail NoSuchProcess { pid }
