@@ -25,6 +25,7 @@
 - A new member is taken not to have existed at the sample before. An outsider that moves to one of
   the job's groups joins within 100 sweeps.
 - A recording survives a power cut once `record` has ended. Until then, its samples may not.
+- `record` refuses a thread's ID.
 - The recorder leaves itself out, and stops when only zombies are left.
 - A sweep that doesn't end in the first half of its tick is dropped, which leaves a gap.
 - Time before and after the recording, and a metric that couldn't be read, count as gaps do.

@@ -21,6 +21,7 @@ pub type Job {
 const recheck_sweeps = 100
 
 pub data NoSuchProcess { pid: Pid }
+pub data OnlyAThread { id: Pid }
 
 // The recorder is left out, even if the job started it, so that it doesn't wait for its own end.
 pub fn Job.attach(roots: [Pid], recorder: Pid, kernel: Kernel) -> Job {
@@ -33,10 +34,14 @@ pub fn Job.attach(roots: [Pid], recorder: Pid, kernel: Kernel) -> Job {
     last procfs.list_processes returned listed and every pid in roots { listed.has(pid) }
   }
 
+  processes = procfs.list_processes()
   var members = Map<Pid, Stat>()
   for pid in roots {
     :found(stat) = procfs.read_stat(pid) else fail NoSuchProcess { pid }
     if stat.has_exited() or pid == recorder { fail NoSuchProcess { pid } }
+
+    // A thread has a folder too, which isn't listed, and shows its whole process over again.
+    if not processes.has(pid) { fail OnlyAThread { id: pid } }
     members[pid] = stat
   }
 

@@ -109,7 +109,12 @@ fn print(text: Str) {
 fn attach(pids: [Pid]) -> Job {
   kernel = procfs.read_kernel() catch e { fail refusal("{e}") }
   Job.attach(pids, Process.pid(), kernel) catch e {
-    fail refusal("there's no running process with the ID {e.pid} that can be recorded")
+    fail match e {
+      job.NoSuchProcess(missing) =>
+        refusal("there's no running process with the ID {missing.pid} that can be recorded")
+      job.OnlyAThread(thread) => refusal("{thread.id} is a thread, so give its process's ID")
+      io.Error(cause) => refusal("{cause}")
+    }
   }
 }
 
