@@ -559,6 +559,17 @@ test "a recording that has ended survives a power cut" with scenarios {
   })
 }
 
+test "a recording that a full disk ended survives a power cut too" with scenarios {
+  with_job(() => {
+    process = start_command("record 7 -o new --every 1s")
+    wait(2500ms)
+    set_disk_fault(:full)
+    expect process.wait_for_exit(1s) == 3
+    main_host().edit_disk(disk => disk.restart(0))
+    expect read_file("new") != "" and sample_times() == "0.0 1.0 2.0"
+  })
+}
+
 test "of two recorders with one file, the second is refused" with scenarios {
   with_job(() => {
     processes = [0, 1].map(_ => start_command("record 7 -o new --every 1s --for 3s"))
