@@ -134,6 +134,12 @@ pub fn record(edit job: Job, file: io.File, spacing: Spacing, limit: Duration) -
   claim never uses io.File.add except [write_header, write_sample]
   claim never uses write_sample except [record_samples]
 
+  // However the recording ends, a sync follows all that was written. Success means that it worked.
+  claim after io.File.add returned _ { io.File.sync called }
+  claim if succeeds {
+    after io.File.add returned _ { io.File.sync returned _ }
+  }
+
   // The first sweep reads every process on the machine, so it's made before the clock starts.
   _ = job.sweep()
   tally = record_samples(edit job, file, spacing, limit)
