@@ -142,7 +142,14 @@ pub fn record(edit job: Job, file: io.File, spacing: Spacing, limit: Duration) -
 
   // The first sweep reads every process on the machine, so it's made before the clock starts.
   _ = job.sweep()
-  tally = record_samples(edit job, file, spacing, limit)
+  tally = record_samples(edit job, file, spacing, limit) catch e {
+    as_cleanup(() => file.sync()) catch unsynced {
+      Log.line("how-often: the recording may not survive a power cut: {unsynced}")
+    }
+
+    fail e
+  }
+
   as_cleanup(() => file.sync())
   tally
 }
