@@ -100,3 +100,8 @@ test "a long name matches what the kernel kept of it" {
   rule = parse("a: fds > 1 in overnight-settlement")[0]
   expect rule.covers(["sh", "overnight-settl"]) and not rule.covers(["overnight"])
 }
+
+test "it does so even if the kernel cut it in the middle of a letter" {
+  rule = parse("a: fds > 1 in проводки-ночь")[0]
+  expect rule.covers(["проводк\u{fffd}"]) and not rule.covers(["проводк"])
+}
