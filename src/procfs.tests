@@ -1,5 +1,6 @@
 import system { FakeDisk }
 import ./fake_proc { FakeProcess, install_kernel }
+import ./rules { Rule }
 
 with Fs, Disk, FileInfo, FileControl = FakeDisk.new()
 
@@ -20,6 +21,20 @@ test "a name can't pass for other fields" {
   }
 
   expect parse_stat("7 (sort) S 1 1") is none
+}
+
+// Each program's name is drawn as two parts, so that it's often longer than the kernel keeps.
+test "a rule names a process just if the kernel would show the same name for both" (
+  stem: Text,
+  endings: [Text; 2],
+) {
+  names = endings.map(ending => "nightly-{stem}{ending}")
+  kept = names.map(name => copy name.bytes.first_items(15))
+  (before, some(after)) = FakeProcess { pid: 7, name: "" }.stat().cut(')') else panic("it has one")
+  shown = kept.map(name => parse_stat(concat([before, name, ")", after]))?.name else "unreadable")
+  rule = Rule { name: "a", metric: :fds, test: :look(:level(:above, 1)), process: names[0] }
+  expect rule.covers([shown[0]])
+  expect rule.covers([shown[1]]) == (shown[0] == shown[1])
 }
 
 fn values_of(pid: Pid) -> List<Amount?> {
