@@ -67,13 +67,14 @@ pub fn RateTest.is_met(self, growth: Amount, elapsed_us: Amount) -> Bool {
   @comparison.holds(i128(growth) * @per_us, i128(@amount) * elapsed_us)
 }
 
-// The kernel keeps only this much of a program's name.
+// The kernel keeps only this much of a program's name, even if that cuts a character in two.
 const kernel_name_bytes = 15
 
 // A rule covers the whole life of a process that had its name at any time.
 pub fn Rule.covers(self, names: [Text]) -> Bool {
   wanted = @process else return true
-  names.any(name => name == wanted or name == wanted.first_bytes(kernel_name_bytes))
+  kept = wanted.bytes.first_items(kernel_name_bytes).utf8_lossy()
+  names.any(name => name == wanted or name == kept)
 }
 
 pub table Mistake | message: Str {
