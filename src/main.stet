@@ -182,6 +182,13 @@ fn compare_schedules(recording_file: cli.File, rules_file: cli.File, options: Re
 
   claim after report.Study.text returned text { print(text) called }
 
+  // There's a report unless no rule has any episodes.
+  claim if succeeds and report.Study.text never called {
+    last load_recording(recording_file) returned loaded
+      and last load_rules(rules_file) returned all_rules
+      and every rule in all_rules { episodes.find(loaded, rule).episodes.is_empty() }
+  }
+
   defined = load_rules(rules_file)
   recorded = load_recording(recording_file)
   schedules = advice.schedules(periods_to_try(recorded, options.periods), options.jitter)
