@@ -23,6 +23,24 @@ test "a name can't pass for other fields" {
   expect parse_stat("7 (sort) S 1 1") is none
 }
 
+test "a real kernel's line is read" {
+  line = "2128 (lead) Z 2112 2112 1433 0 -1 4227084 51331 0 1 0 0 5 0 0 20 0 2 0 17067 0 0"
+    + " 18446744073709551615 0 0 0 0 0 0 0 6 0 0 0 0 17 3 0 0 0 0 0 0 0 0 0 0 0 0 0\n"
+  expect parse_stat(line) == Stat {
+    name: "lead",
+    state: 'Z',
+    parent: 2112,
+    group: 2112,
+    session: 1433,
+    reaped_faults: 0,
+    major_faults: 1,
+    cpu_ticks: 5,
+    threads: 2,
+    start_time: 17067,
+    resident_pages: 0,
+  }
+}
+
 // Each program's name is drawn as two parts, so that it's often longer than the kernel keeps.
 test "a rule names a process just if the kernel would show the same name for both" (
   stem: Text,
