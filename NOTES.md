@@ -2,13 +2,27 @@
 
 ## Open questions about the spec
 - **Is trouble on both sides of a gap one episode or two?** One, since no sample showed it ending.
-  Only its recorded ticks count toward its length or can catch it.
+  Only its recorded ticks count toward its length or can catch it. So two 1s stops with a gap between
+  them meet `for 2s`. The alternative counts one long stop twice whenever a sample is late.
 - **Is the target for each kind of episode, or for all together?** For each rule, at that rule's
   worst start. Otherwise many long stops could hide that every descriptor spike is missed.
 - **When has a cumulative counter caught an episode?** When its average rate between two
   consecutive looks breaks the rule, and the episode was recorded between them. A look that merely
   lands inside a burst sees only a total, so it catches nothing.
 - **What is cheapest?** The fewest looks an hour. At the same period, fixed beats jittered.
+- **Should a rate that's within measuring error of its limit be unknown?** It's taken at face value,
+  as a real sampler would take it. But at 100ms, `cpu` can be 20 points off, so a steady 75% makes
+  dozens of false `cpu > 80%` episodes, and a steady 85% is split into dozens. Calling such rates
+  unknown would stop that, but then one busy thread could hardly ever meet `cpu > 90%`.
+- **Is a process in a state if any of its threads is?** No, only its first living thread counts. So
+  `disk-wait` and `running` miss a job that works in other threads, as Java's do. The alternative
+  reads every thread in each sweep.
+- **Must a worker be found if it's orphaned at birth, in a group and a session that no member
+  started?** It isn't, and there's no warning, since /proc no longer ties it to the job. The
+  alternative is for the recorder to start the job itself, or to follow a control group.
+- **Must a recording survive a power cut while it's being made?** It's synced only when `record`
+  ends. An earlier cut can lose samples, or leave a damaged line, and then the file is refused until
+  it's cut off before that line. Syncing as it goes could cause gaps, and slow the job's own disk.
 
 ## Rules that must always hold
 1. A fixed schedule's worst case really is its worst: every starting offset on the grid is tried.
@@ -24,7 +38,6 @@
   even one that has since ended. It stays until it ends.
 - A new member is taken not to have existed at the sample before. An outsider that moves to one of
   the job's groups joins within 100 sweeps.
-- A recording survives a power cut once `record` has ended. Until then, its samples may not.
 - `record` refuses a thread's ID.
 - The recorder leaves itself out, and stops when only zombies are left.
 - A sweep that doesn't end in the first half of its tick is dropped, which leaves a gap.
@@ -32,14 +45,13 @@
 - An episode's length is its recorded ticks times the spacing, so one sample counts as one tick.
 - `in` matches a process that had the name at any time, or its first 15 bytes, which is all that the
   kernel keeps. Reports show a process's last name.
-- A process's state is that of its first thread, or of a living one if that has ended. One that a
-  debugger has stopped is stopped.
+- A process is a zombie only once all its threads have ended. One that a debugger has stopped is
+  stopped.
 - A rate needs two samples of the same process, and a slower sampler needs two looks at it. What a
   process did before the first look or after the last is lost.
 - One high average catches every episode of its rule and process between those two looks.
-- The kernel counts CPU time in steps of 10ms, so `cpu` rules are noisy at a spacing near that.
 - The kernel adds a reaped child's `read` and `written` to its parent's. They count as unreadable in
-  that sample, so that the parent gets no false burst.
+  that sample, so that the parent gets no false burst. One that reaps in every tick has no rate.
 - The usual periods are rounded down to the recording's grid. One from `--every` has to be on it.
 - If no schedule meets the target, the misses of the most frequent one are shown.
 - A recording's incomplete last line is left out with a warning. Any other damage is an error.

@@ -32,6 +32,9 @@ The last command prints a report like this one, which is shortened:
 runs out, or until Ctrl-C. It samples every 100ms, or as `--every` says, down to 1ms. A tick that it
 can't sample in time is a *gap*. Run it as the job's user or as root, or some metrics can't be read.
 
+Start the job with `setsid` if you can. Unless it has a process group or a session of its own, a
+worker whose parent ends at once, as in `(worker &)`, isn't found.
+
 The file is lines of JSON (src/samples.stet). It can be read while it grows, and after a kill.
 
 ## Rules
@@ -57,6 +60,10 @@ what happened between looks, so its episode is caught if the *average* between t
 meets the test. A slow schedule can therefore catch every `faults > 0/s` in a long-lived process,
 and yet lose a short `cpu > 80%` in the average.
 
+The kernel counts CPU time in steps of 10ms, so at a spacing of 100ms `cpu` can be off by 20 points.
+A steady load that's nearer than that to a rule's limit shows as many short episodes. Move the limit,
+or record at a longer spacing. `state` is that of a process's first living thread, and not of the rest.
+
 ## Replaying
 `replay` tries the recording's own spacing, and the usual periods up to 5 minutes that fit in the
 recording. To choose the periods, repeat `--every`.
@@ -72,8 +79,10 @@ answer depends on such a moment, it's *unknown*, which never counts as caught.
 The exit code is 0 for success, 1 if nothing could be recommended or recorded, 2 for bad input, and
 3 if the output or the recording was cut short by an error.
 
-On four cores, recording 500 processes at 100ms took 8% of one. Eight hours of 20 busy processes
-made a 190 MB file, and replaying its 57,000 episodes took 17 seconds.
+On four cores, recording 500 processes at 100ms took 10% of one. Every process on the machine adds a
+little to each sweep, so 1ms is too fine where there are several hundred. Eight hours of 20 busy
+processes made a 190 MB file, and replaying its 57,000 episodes took 17 seconds. A finer grid has more
+starts to try, so at 1ms, 2,400 episodes took 22 seconds, and 36,000 take minutes.
 
 ## What's proved, and what's tested
 The proofs cover runs that finish. They don't rule out a panic, or running out of memory.
@@ -82,14 +91,17 @@ The proofs cover runs that finish. They don't rule out a panic, or running out o
 - Proved: a sample holds what one sweep found, and its time is what the clock showed just before that
   sweep. The clock showed the same tick once the sweep was over. No tick gets two samples.
 - Proved: the program starts and signals no process, and changes files only by creating, adding to
-  and syncing a new one.
-- Only tested: reading /proc and following the job, on a fake /proc and on a real job. So are the
-  file's header and its list of changes, that a sweep which is on time does get written, and what's
-  left after a signal, a full disk or a power cut.
+  and syncing a new one. Unless it's killed, it syncs the file after its last write, even if an error
+  ends the recording.
+- Proved: the job begins with just the processes that you named, and each is one that /proc lists.
+- Only tested: reading /proc and following the job, on a real job, and on a fake /proc where
+  processes come and go and IDs are reused. So are the file's header and its list of changes, that a
+  sweep which is on time does get written, and what's left after a signal, a full disk or a power cut.
 
 **Finding episodes,** given each process's recorded values
 - Proved: a tick stands for the sample that was taken in it. A gap, an unreadable value and growth
-  across a gap are unknown. A rate is worked out from the samples' real times, and compared exactly.
+  across a gap are unknown. A rate is worked out from the times at which the two sweeps began, and
+  compared exactly. A process may be read up to half a tick after that, so a slow sweep skews a rate.
 - Proved: one spell of trouble is one episode, which reaches each way until a sample shows that it
   has ended. No tick of a process is in two of a rule's episodes, none is made up, and none is lost
   unless `for` or `in` leaves it out.
@@ -98,13 +110,14 @@ The proofs cover runs that finish. They don't rule out a panic, or running out o
 
 **Replaying**
 - Proved: a schedule catches a state, fds, threads or memory episode if and only if it looks at a
-  tick where that was seen. It catches a counter's if and only if two consecutive looks were both
-  recorded, have some of the episode between them, and give an average that meets the test. It isn't
-  said to miss one if the answer depends on an unknown moment.
+  tick where that was seen. It catches a counter's if and only if two consecutive looks both find
+  the process in the recording, have some of the episode between them, and give an average that meets
+  the test. It isn't said to miss one if the answer depends on an unknown moment.
 - Proved: each score in a report is the number of that rule's episodes that its schedule catches from
   that start. A fixed schedule is scored at every offset, and none does worse than its worst case.
 - Proved: the recommended schedule meets your target for every rule from every tested start, and no
-  slower one that was tested does. Fixed wins a tie. If none is recommended, none meets the target.
+  slower one that was tested does. Fixed wins a tie. If none is recommended, either none meets
+  the target or no rule has any episodes.
 - Proved: the report that's printed has a table of the recommended schedule's misses, with a row for
   every episode that some tested start doesn't catch.
 - Only tested: which periods are tried, that jitter's delays vary, and how the report words and lays
