@@ -1,4 +1,4 @@
-import ./samples { Header, Metric, Sample }
+import ./samples { Change, Header, Metric, Sample }
 import ./sketches { finding_of, sketch }
 
 // The first tick and the recorded length of each episode.
@@ -52,4 +52,29 @@ test "a slower sampler's average uses the real times of its two looks" {
   counter = finding_of(drawn, "cpu > 50%").episodes[0].counter else panic("cpu is a counter")
   expect counter.status_between(drawn, 0, 2) == :clear
   expect counter.status_between(drawn, 2, 4) == :met
+}
+
+// A worker with these CPU totals at these times, both in microseconds.
+fn cpu_recording(spacing_us: Int, totals: [(Int, Int)]) -> Recording {
+  var drawn = Recording.new(Header { how_often: 1, started: Moment.epoch(), spacing_us })
+  for number, (at_us, cpu) in totals {
+    var changes: List<Change> = if number == 0 { [:began(7, "worker")] } else { [] }
+    changes.push(:set(7, :cpu, cpu))
+    drawn.add(Sample { at_us, changes })
+  }
+
+  drawn
+}
+
+// Twenty seconds at 100ms. The total is in steps of 10ms, and every third one is a step behind.
+fn steady_load(percent: Int) -> Recording {
+  cpu_recording(100_000, List.filled_by(200, tick => {
+    steps = 1 + tick * percent / 10 - if tick % 3 == 0 { 1 } else { 0 }
+    (tick * 100_000, steps * 10_000)
+  }))
+}
+
+test "a steady load is no episode or one, though the kernel's total lags" {
+  expect finding_of(steady_load(75), "cpu > 80%").episodes.size == 0
+  expect finding_of(steady_load(85), "cpu > 80%").episodes.size == 1
 }
