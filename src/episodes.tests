@@ -78,3 +78,52 @@ test "a steady load is no episode or one, though the kernel's total lags" {
   expect finding_of(steady_load(75), "cpu > 80%").episodes.size == 0
   expect finding_of(steady_load(85), "cpu > 80%").episodes.size == 1
 }
+
+table Grid | spacing_us: Int {
+  finest   | 1000
+  fine     | 10_000
+  usual    | 100_000
+  coarse   | 1_000_000
+}
+
+type Limit = Int where 1 <= it <= 400
+type Points = Int where 1 <= it <= 30
+type Lateness = Int where 0 <= it <= 50
+type Lag = Int where 0 <= it < 30_000
+
+// How far a tick's real load is from the limit, and how late its sample and the kernel's total are.
+data Wobble { distance: Points, late_percent: Lateness, lag_us: Lag }
+
+// Also returns how far the CPU time that was really used ends up from what the limit allows.
+fn lagging_load(grid: Grid, limit: Int, is_higher: Bool, wobbles: [Wobble]) -> (Recording, Int) {
+  var totals = List<(Int, Int)>(), used_us = 1_000_000, distance_us = 0
+  for tick, wobble in wobbles {
+    at_us = tick * grid.spacing_us + grid.spacing_us * wobble.late_percent / 100
+    (earlier_us, earlier_total) = totals.last() else (at_us, 0)
+    allowed = (at_us - earlier_us) * limit
+    away = (at_us - earlier_us) * wobble.distance
+    growth = if is_higher { (allowed + away).ceil_div(100) } else { max(allowed - away, 0) / 100 }
+    used_us += growth
+    distance_us += (growth * 100 - allowed).abs() / 100
+    totals.push((at_us, max(used_us - wobble.lag_us, earlier_total)))
+  }
+
+  (cpu_recording(grid.spacing_us, totals), distance_us)
+}
+
+test "a lag of under 30ms neither makes an episode nor splits one" (
+  grid: Grid,
+  comparison: rules.Comparison,
+  limit: Limit,
+  wobbles: [Wobble; 40],
+) {
+  definition = "cpu {comparison.sign} {limit}%"
+  is_ceiling = comparison is :above | :at_least
+  (safe, _) = lagging_load(grid, limit, not is_ceiling, wobbles)
+  expect finding_of(safe, definition).episodes.size == 0
+
+  // The lag can hide up to 30ms of real trouble, so it takes 60ms to be sure of an episode.
+  (troubled, excess_us) = lagging_load(grid, limit, is_ceiling, wobbles)
+  episodes = finding_of(troubled, definition).episodes.size
+  expect episodes == 1 or (episodes == 0 and excess_us < 60_000)
+}
