@@ -10,10 +10,6 @@
   consecutive looks breaks the rule, and the episode was recorded between them. A look that merely
   lands inside a burst sees only a total, so it catches nothing.
 - **What is cheapest?** The fewest looks an hour. At the same period, fixed beats jittered.
-- **Should a rate that's within measuring error of its limit be unknown?** It's taken at face value,
-  as a real sampler would take it. But at 100ms, `cpu` can be 20 points off, so a steady 75% makes
-  dozens of false `cpu > 80%` episodes, and a steady 85% is split into dozens. Calling such rates
-  unknown would stop that, but then one busy thread could hardly ever meet `cpu > 90%`.
 - **Is a process in a state if any of its threads is?** No, only its first living thread counts. So
   `disk-wait` and `running` miss a job that works in other threads, as Java's do. The alternative
   reads every thread in each sweep.
@@ -32,6 +28,8 @@
 5. Every episode that the recommended schedule can miss is shown to us.
 6. Recording never disturbs the job, and never overwrites an earlier recording.
 7. A sample is never filed under a tick at which it wasn't taken.
+8. A load that stays on the safe side of a CPU limit makes no episode, if its totals lag by under 30ms
+   and the recording has no gaps.
 
 ## Other rules that a user would notice
 - A process joins the job if its parent is a member, or a member started its group or its session,

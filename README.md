@@ -60,9 +60,20 @@ what happened between looks, so its episode is caught if the *average* between t
 meets the test. A slow schedule can therefore catch every `faults > 0/s` in a long-lived process,
 and yet lose a short `cpu > 80%` in the average.
 
-The kernel counts CPU time in steps of 10ms, so at a spacing of 100ms `cpu` can be off by 20 points.
-A steady load that's nearer than that to a rule's limit shows as many short episodes. Move the limit,
-or record at a longer spacing. `state` is that of a process's first living thread, and not of the rest.
+`state` is that of a process's first living thread, and not of the rest.
+
+### CPU episodes
+The kernel's CPU total can lag, so swings of under 30ms are ignored, at any spacing. Each `cpu` rule
+keeps a *balance* for each process. A tick that has a rate adds the CPU time used, less what the limit
+allows in the time that elapsed. For `<` and `<=` it subtracts that. Other ticks add nothing.
+- There's an episode once the balance is 30ms or more above its lowest since the last one was over.
+- It's over once the balance is 30ms or more below its highest in that episode, or when the process
+  or the recording ends.
+- Its ticks are those with a rate from just after that low through that high, dips included. Of equal
+  lows the last counts, and of equal highs the first.
+
+So `cpu > 95%` needs 600ms of one full core, and `cpu < 5%` needs 600ms of idleness. A limit of 0%
+has no balance, and judges each tick by itself. A slower schedule's averages are taken at face value.
 
 ## Replaying
 `replay` tries the recording's own spacing, and the usual periods up to 5 minutes that fit in the

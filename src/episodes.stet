@@ -1,8 +1,9 @@
 // Applies the rules to a recording.
+import ./balance
 import ./extents { Extent, Mark, Status }
 import ./grid { Span }
 import ./recording { Process, Recording }
-import ./rules { RateTest, Rule }
+import ./rules { Rate, RateTest, Rule }
 import ./samples { Amount }
 
 // A process's counter, kept so that a slower sampler can read it too. `totals` begins at the sample
@@ -77,7 +78,7 @@ fn find_in_process(recording: Recording, rule: Rule, index: Size) -> Finding {
   claim if rule.covers(chosen.names) {
     result.episodes.map(episode => episode.extent)
       == extents.find(
-        mark_samples(recording, rule, chosen, readings),
+        mark_trouble(recording, rule, chosen, readings),
         recording.possible_life(chosen),
       ).filter(extent => recording.duration_of(extent.seen_ticks()) >= rule.min_duration)
   } else {
@@ -102,7 +103,7 @@ fn find_in_process(recording: Recording, rule: Rule, index: Size) -> Finding {
   if not rule.covers(process.names) { return Finding { rule } }
   values = recording.values(process, rule.metric)
   unreadable = values.count(value => value is none)
-  marks = mark_samples(recording, rule, process, values)
+  marks = mark_trouble(recording, rule, process, values)
   life = recording.possible_life(process)
   counter = if rule.test is :rate(test) {
     Frozen.of(Counter { test, life, first_sample: process.first, totals: values })
@@ -114,6 +115,18 @@ fn find_in_process(recording: Recording, rule: Rule, index: Size) -> Finding {
     .filter(extent => recording.duration_of(extent.seen_ticks()) >= rule.min_duration)
     .map(extent => Episode { process: index, extent, counter })
   Finding { rule, episodes, processes: 1, unreadable }
+}
+
+fn mark_trouble(
+  recording: Recording,
+  rule: Rule,
+  process: Process,
+  values: [Amount?],
+) -> List<Mark> {
+  marks = mark_samples(recording, rule, process, values)
+  test = rule.balanced_test() else return marks
+  rates = List.filled_by(values.size, at => rate_at(recording, process, values, at))
+  balance.settle(marks, test, rates)
 }
 
 // Whether this is the right conclusion from two readings of a counter.
@@ -131,6 +144,7 @@ spec fn is_verdict(
   }
 }
 
+// What each sample says, taken at face value.
 fn mark_samples(
   recording: Recording,
   rule: Rule,
@@ -169,22 +183,14 @@ fn mark_samples(
   }
 
   List.filled_by(values.size, at => {
-    sample = process.first + at
-    tick = recording.tick_of(sample)
+    tick = recording.tick_of(process.first + at)
     status: Status = match rule.test {
       :look(test) => if values[at] is some(value) {
         status_of(test.is_met(value))
       } else {
         :unknown
       }
-
-      // Growth across a gap says nothing about this tick.
-      :rate(test) => if at > 0 and recording.tick_of(sample - 1) == tick - 1 {
-        elapsed_us = recording.times[sample] - recording.times[sample - 1]
-        rate_status(test, values[at - 1], values[at], elapsed_us)
-      } else {
-        :unknown
-      }
+      :rate(test) => rate_status(test, rate_at(recording, process, values, at))
     }
 
     Mark { tick, status }
@@ -195,13 +201,25 @@ fn status_of(is_met: Bool) -> Status {
   if is_met { :met } else { :clear }
 }
 
+// Growth across a gap says nothing about this tick.
+fn rate_at(recording: Recording, process: Process, totals: [Amount?], at: Size) -> Rate? {
+  sample = process.first + at
+  if at == 0 or recording.tick_of(sample - 1) != recording.tick_of(sample) - 1 { return none }
+  rate_between(totals[at - 1], totals[at], recording.times[sample] - recording.times[sample - 1])
+}
+
 // A counter that has gone down was reset, and nobody knows how much it had grown by then.
-fn rate_status(test: RateTest, before: Amount?, after: Amount?, elapsed_us: Amount) -> Status {
+fn rate_between(before: Amount?, after: Amount?, elapsed_us: Amount) -> Rate? {
   if before is some(low) and after is some(high) and low <= high {
-    status_of(test.is_met(high - low, elapsed_us))
+    Rate { growth: high - low, elapsed_us }
   } else {
-    :unknown
+    none
   }
+}
+
+fn rate_status(test: RateTest, rate: Rate?) -> Status {
+  known = rate else return :unknown
+  status_of(test.is_met(known.growth, known.elapsed_us))
 }
 
 // What a sampler concludes from reading the counter at these two ticks.
@@ -234,5 +252,6 @@ pub fn Counter.status_between(self, recording: Recording, earlier: Int, later: I
   before = recording.sample_at(earlier) else return :unknown
   after = recording.sample_at(later) else return :unknown
   elapsed_us = recording.times[after] - recording.times[before]
-  rate_status(@test, @totals[before - @first_sample], @totals[after - @first_sample], elapsed_us)
+  rate = rate_between(@totals[before - @first_sample], @totals[after - @first_sample], elapsed_us)
+  rate_status(@test, rate)
 }

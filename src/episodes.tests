@@ -31,22 +31,13 @@ test "samples that lack the metric are counted" {
 }
 
 test "a rate uses the samples' real times, and a counter that went down has none" {
-  var drawn = Recording.new(Header { how_often: 1, started: Moment.epoch(), spacing_us: 1000 })
-  drawn.add(Sample { at_us: 0, changes: [:began(7, "worker"), :set(7, :cpu, 0)] })
-  for (at_us, cpu) in [(1400, 700), (2000, 1100), (3000, 0)] {
-    drawn.add(Sample { at_us, changes: [:set(7, :cpu, cpu)] })
-  }
-
+  drawn = cpu_recording_in_ms([(0, 0), (1400, 700), (2000, 1100), (3000, 0)])
   expect finding_of(drawn, "cpu > 60%").episodes.map(each => each.extent.first()) == [2]
   expect finding_of(drawn, "cpu < 10%").episodes.is_empty()
 }
 
 test "a slower sampler's average uses the real times of its two looks" {
-  var drawn = Recording.new(Header { how_often: 1, started: Moment.epoch(), spacing_us: 1000 })
-  drawn.add(Sample { at_us: 0, changes: [:began(7, "worker"), :set(7, :cpu, 0)] })
-  for (at_us, cpu) in [(1000, 1000), (2500, 1100), (3000, 1600), (4000, 2000)] {
-    drawn.add(Sample { at_us, changes: [:set(7, :cpu, cpu)] })
-  }
+  drawn = cpu_recording_in_ms([(0, 0), (1000, 1000), (2500, 1100), (3000, 1600), (4000, 2000)])
 
   // By the grid, these would be 55% and 45%. They're really 44% and 60%.
   counter = finding_of(drawn, "cpu > 50%").episodes[0].counter else panic("cpu is a counter")
@@ -64,6 +55,11 @@ fn cpu_recording(spacing_us: Int, totals: [(Int, Int)]) -> Recording {
   }
 
   drawn
+}
+
+// The same in milliseconds, at a spacing of 1s.
+fn cpu_recording_in_ms(totals: [(Int, Int)]) -> Recording {
+  cpu_recording(1_000_000, totals.map(((at_ms, cpu_ms)) => (at_ms * 1000, cpu_ms * 1000)))
 }
 
 // Twenty seconds at 100ms. The total is in steps of 10ms, and every third one is a step behind.
@@ -126,4 +122,23 @@ test "a lag of under 30ms neither makes an episode nor splits one" (
   (troubled, excess_us) = lagging_load(grid, limit, is_ceiling, wobbles)
   episodes = finding_of(troubled, definition).episodes.size
   expect episodes == 1 or (episodes == 0 and excess_us < 60_000)
+}
+
+test "`cpu > 95%` needs 600ms of one full core, at any spacing" {
+  spacing_us = each(1000, 10_000, 100_000)
+  totals = List.filled_by(600_000 / spacing_us + 1, tick => (tick * spacing_us, tick * spacing_us))
+  expect finding_of(cpu_recording(spacing_us, totals), "cpu > 95%").episodes.size == 1
+  expect finding_of(cpu_recording(spacing_us, totals[1..]), "cpu > 95%").episodes.size == 0
+}
+
+test "the balance is exact, however large the totals and the limit" {
+  most = Int.max_value()
+  drawn = cpu_recording(1 << 48, [(0, 0), (1 << 48, most), (2 << 48, 0), (3 << 48, most)])
+  expect finding_of(drawn, "cpu > 1%").episodes.map(each => each.extent.seen_ticks()) == [2]
+  expect finding_of(drawn, "cpu < {most}%").episodes.map(each => each.extent.seen_ticks()) == [2]
+}
+
+test "one reading that's at the limit, or just past it, is no episode" {
+  drawn = cpu_recording(1000, [(0, 0), (1000, 20), (2000, each(30, 20))])
+  expect finding_of(drawn, "cpu <= 1%").episodes.is_empty()
 }

@@ -27,6 +27,9 @@ pub type LookTest = state(State) | level(Comparison, Amount)
 // What takes two looks at a counter: how its growth compares with `amount` in each `per_us`.
 pub data RateTest { comparison: Comparison, amount: Amount, per_us: Amount }
 
+// How much a counter grew between two samples, and how far apart they were.
+pub data Rate { growth: Amount, elapsed_us: Amount }
+
 pub type Test = look(LookTest) | rate(RateTest)
 
 pub data Rule {
@@ -65,6 +68,12 @@ pub fn RateTest.is_met(self, growth: Amount, elapsed_us: Amount) -> Bool {
   claim result == @is_met_by(growth, elapsed_us)
 
   @comparison.holds(i128(growth) * @per_us, i128(@amount) * elapsed_us)
+}
+
+// The kernel's CPU total can lag, so it's judged by a balance. But a limit of 0% only asks whether
+// the total moves at all.
+pub fn Rule.balanced_test(self) -> RateTest? {
+  if @metric is :cpu and @test is :rate(test) and test.amount > 0 { test } else { none }
 }
 
 // The kernel keeps only this much of a program's name, even if that cuts a character in two.

@@ -24,13 +24,14 @@ with open("night", "w") as night:
             changes.append(f'{{"set":[{pid},"cpu",{cpu[index]}]}}')
         night.write(f'{{"at_us":{tick * 100_000 + 80},"changes":[{",".join(changes)}]}}\n')
 
-open("rules", "w").write("spike: fds > 100\nbusy: cpu > 90%\n")
+open("rules", "w").write("spike: fds > 100\nbusy: cpu > 60%\n")
 began = time.monotonic()
 report = subprocess.run([os.environ["PROGRAM"], "replay", "night", "rules"],
                         capture_output=True, text=True, check=True).stdout
 print(f"replay took {time.monotonic() - began:.1f}s")
 os.remove("night")
 
+assert int(re.search(r"^busy: ([\d,]+) episodes", report, re.M)[1].replace(",", "")) > 50_000, report
 assert f"spike: {len(spikes):,} episodes" in report, report
 for every, period in [("1s", 10), ("10s", 100), ("1m0s", 600)]:
     caught = [0] * period
