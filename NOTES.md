@@ -30,6 +30,8 @@
 7. A sample is never filed under a tick at which it wasn't taken.
 8. A load that stays on the safe side of a CPU limit makes no episode, if its totals lag by under 30ms
    and the recording has no gaps.
+9. Every CPU reading that meets a rule is in one episode, or is dropped with one by `for`, or is
+   counted as left out.
 
 ## Other rules that a user would notice
 - A process joins the job if its parent is a member, or a member started its group or its session,

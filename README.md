@@ -71,6 +71,8 @@ allows in the time that elapsed. For `<` and `<=` it subtracts that. Other ticks
   or the recording ends.
 - Its ticks are those with a rate from just after that low through that high, dips included. Of equal
   lows the last counts, and of equal highs the first.
+- A tick whose own rate meets the test, but which is in no episode even before `for` is applied, is
+  counted on the rule's line, as in `(2 readings left out as too near the limit)`.
 
 So `cpu > 95%` needs 600ms of one full core, and `cpu < 5%` needs 600ms of idleness. A limit of 0%
 has no balance, and judges each tick by itself. A slower schedule's averages are taken at face value.

@@ -15,11 +15,13 @@ pub data Counter { test: RateTest, life: Span, first_sample: Size, totals: List<
 pub data Episode { process: Size, extent: Extent, counter: Frozen<Counter>? }
 
 // What one rule found. `unreadable` counts the samples of its processes that lack its metric.
+// `left_out` counts those that meet its test, but are in no episode even before `for` is applied.
 pub data Finding {
   rule: Rule,
   episodes: List<Episode> = [],
   processes: Int = 0,
   unreadable: Int = 0,
+  left_out: Int = 0,
 }
 
 // No moment of a process's trouble is in two episodes.
@@ -62,6 +64,7 @@ pub fn find(recording: Recording, rule: Rule) -> Finding {
     found = find_in_process(recording, rule, index)
     finding.processes += found.processes
     finding.unreadable += found.unreadable
+    finding.left_out += found.left_out
     finding.episodes.append(take found.episodes)
   }
 
@@ -73,12 +76,13 @@ fn find_in_process(recording: Recording, rule: Rule, index: Size) -> Finding {
   require index < recording.processes.size
   spec chosen = recording.processes[index]
   spec readings = recording.values(chosen, rule.metric)
+  spec sampled = mark_samples(recording, rule, chosen, readings)
 
   // The episodes are the spells of trouble that are long enough, if the rule is about this process.
   claim if rule.covers(chosen.names) {
     result.episodes.map(episode => episode.extent)
       == extents.find(
-        mark_trouble(recording, rule, chosen, readings),
+        mark_trouble(recording, rule, chosen, readings, sampled),
         recording.possible_life(chosen),
       ).filter(extent => recording.duration_of(extent.seen_ticks()) >= rule.min_duration)
   } else {
@@ -103,7 +107,9 @@ fn find_in_process(recording: Recording, rule: Rule, index: Size) -> Finding {
   if not rule.covers(process.names) { return Finding { rule } }
   values = recording.values(process, rule.metric)
   unreadable = values.count(value => value is none)
-  marks = mark_trouble(recording, rule, process, values)
+  at_face_value = mark_samples(recording, rule, process, values)
+  marks = mark_trouble(recording, rule, process, values, at_face_value)
+  left_out = count_left_out(at_face_value, marks)
   life = recording.possible_life(process)
   counter = if rule.test is :rate(test) {
     Frozen.of(Counter { test, life, first_sample: process.first, totals: values })
@@ -114,7 +120,7 @@ fn find_in_process(recording: Recording, rule: Rule, index: Size) -> Finding {
   episodes = extents.find(marks, life)
     .filter(extent => recording.duration_of(extent.seen_ticks()) >= rule.min_duration)
     .map(extent => Episode { process: index, extent, counter })
-  Finding { rule, episodes, processes: 1, unreadable }
+  Finding { rule, episodes, processes: 1, unreadable, left_out }
 }
 
 fn mark_trouble(
@@ -122,11 +128,20 @@ fn mark_trouble(
   rule: Rule,
   process: Process,
   values: [Amount?],
+  at_face_value: [Mark],
 ) -> List<Mark> {
-  marks = mark_samples(recording, rule, process, values)
-  test = rule.balanced_test() else return marks
+  test = rule.balanced_test() else return copy at_face_value
   rates = List.filled_by(values.size, at => rate_at(recording, process, values, at))
-  balance.settle(marks, test, rates)
+  balance.settle(at_face_value, test, rates)
+}
+
+fn count_left_out(at_face_value: [Mark], marks: [Mark]) -> Int {
+  var count = 0
+  for at, mark in at_face_value {
+    if mark.status is :met and marks[at].status is not :met { count += 1 }
+  }
+
+  count
 }
 
 // Whether this is the right conclusion from two readings of a counter.

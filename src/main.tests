@@ -6,7 +6,7 @@ import server/scenarios {
 import time
 import ./fake_proc { FakeProcess, install_kernel }
 import ./model { Night, Second, Seen, Trouble, Troubles }
-import ./samples { Sample }
+import ./samples { Change, Sample }
 import ./schedule { Schedule }
 
 // A worker has a spike at 0.1s, is stopped from 0.3s to 0.7s with a gap in between, and is busy in
@@ -136,6 +136,182 @@ test "if no schedule meets the target, the most frequent one's misses are shown"
       Unknown means that a look fell in unrecorded time. It never counts as caught.
 
       """)
+  })
+}
+
+// A recording at 100ms. Each line is a process's name and its CPU total in milliseconds at each
+// tick, where _ is a gap. Their IDs count from 7.
+fn cpu_night(lines: [Str]) -> Text {
+  rows = lines.map(line => line.words().list())
+  var text = `{"how_often":1,"started":"2027-01-08T22:00:00Z","spacing_us":100000}` + "\n"
+  for tick, first_total in rows[0][1..] {
+    if first_total == "_" { continue }
+    var changes = List<Change>()
+    for index, row in rows {
+      if tick == 0 { changes.push(:began(7 + index, row[0])) }
+      total_ms = row[1 + tick].to_int() else panic("a total is a number")
+      changes.push(:set(7 + index, :cpu, total_ms * 1000))
+    }
+
+    text += json.encode(Sample { at_us: tick * 100_000, changes }) + "\n"
+  }
+
+  text
+}
+
+test "a steady load below the limit is no episode, and one above it is one" with scenarios {
+  with_tool(() => {
+    write_file("rec", cpu_night([
+      "light 0 70 150 240 300 380 450 540 600 680 750",
+      "heavy 0 90 170 270 340 430 510 610 680 770 850",
+    ]))
+    write_file("rules", "calm: cpu > 80% in light\nbusy: cpu > 80% in heavy\n")
+    report = """
+      Recorded 2 processes every 100ms for 1.1s, from 2027-01-08T22:00:00.000Z.
+      It has no gaps.
+      No claim is made about events shorter than 100ms, or inside gaps.
+
+      calm: 0 episodes (2 readings left out as too near the limit)
+      busy: 1 episode (1 reading left out as too near the limit)
+
+      Rule  Process  PID  First seen                Length
+      busy  heavy      8  2027-01-08T22:00:00.100Z  700ms+
+      A + marks an episode that touches unrecorded time, and may have been longer.
+
+      """
+    expect run_command("episodes rec rules") == CommandResult { stdout: report }
+  })
+}
+
+test "a swing of exactly 30ms begins or ends an episode, and `for` counts its dips" with scenarios {
+  with_tool(() => {
+    write_file("rec", cpu_night(["worker 0 0 100 100 200 290 340 440 540 600 700 800 800 800"]))
+    write_file("rules", "busy: cpu > 80%\nlong: cpu > 80% for 500ms\n")
+    report = """
+      Recorded 1 process every 100ms for 1.4s, from 2027-01-08T22:00:00.000Z.
+      It has no gaps.
+      No claim is made about events shorter than 100ms, or inside gaps.
+
+      busy: 2 episodes (1 reading left out as too near the limit)
+      long: 1 episode (1 reading left out as too near the limit)
+
+      Rule  Process  PID  First seen                Length
+      busy  worker     7  2027-01-08T22:00:00.400Z   200ms
+      busy  worker     7  2027-01-08T22:00:00.700Z   500ms
+      long  worker     7  2027-01-08T22:00:00.700Z   500ms
+
+      """
+    expect run_command("episodes rec rules") == CommandResult { stdout: report }
+  })
+}
+
+test "a `<` rule's balance runs the other way, and a limit of 0% has none" with scenarios {
+  with_tool(() => {
+    write_file("rec", cpu_night(["worker 0 100 100 130 130 130 230 230 330"]))
+    write_file("rules", "idle: cpu < 20%\nstalled: cpu <= 0%\n")
+    report = """
+      Recorded 1 process every 100ms for 900ms, from 2027-01-08T22:00:00.000Z.
+      It has no gaps.
+      No claim is made about events shorter than 100ms, or inside gaps.
+
+      idle: 1 episode (1 reading left out as too near the limit)
+      stalled: 3 episodes
+
+      Rule     Process  PID  First seen                Length
+      idle     worker     7  2027-01-08T22:00:00.200Z   400ms
+      stalled  worker     7  2027-01-08T22:00:00.200Z   100ms
+      stalled  worker     7  2027-01-08T22:00:00.400Z   200ms
+      stalled  worker     7  2027-01-08T22:00:00.700Z   100ms
+
+      """
+    expect run_command("episodes rec rules") == CommandResult { stdout: report }
+  })
+}
+
+test "a gap adds nothing to the balance, and ends no episode" with scenarios {
+  with_tool(() => {
+    write_file("rec", cpu_night(["worker 0 0 100 200 270 _ 270 370 470 470"]))
+    write_file("rules", "busy: cpu > 80%\n")
+    report = """
+      Recorded 1 process every 100ms for 1s, from 2027-01-08T22:00:00.000Z.
+      It has 1 gap: 100ms in all, and 100ms at the longest.
+      No claim is made about events shorter than 100ms, or inside gaps.
+
+      busy: 1 episode
+
+      Rule  Process  PID  First seen                Length
+      busy  worker     7  2027-01-08T22:00:00.200Z  500ms+
+      A + marks an episode that touches unrecorded time, and may have been longer.
+
+      """
+    expect run_command("episodes rec rules") == CommandResult { stdout: report }
+  })
+}
+
+test "an episode runs from the last of equal lows to the first of equal highs" with scenarios {
+  with_tool(() => {
+    write_file("rec", cpu_night([
+      "worker 0 0 100 200 300 390 390 390 390 390 390 390 390",
+      "other 0 0 80 160 260 360 440 440 440 530 530 530 530",
+    ]))
+    write_file("rules", "busy: cpu >= 80%\n")
+    report = """
+      Recorded 2 processes every 100ms for 1.3s, from 2027-01-08T22:00:00.000Z.
+      It has no gaps.
+      No claim is made about events shorter than 100ms, or inside gaps.
+
+      busy: 2 episodes (4 readings left out as too near the limit)
+
+      Rule  Process  PID  First seen                Length
+      busy  worker     7  2027-01-08T22:00:00.200Z   400ms
+      busy  other      8  2027-01-08T22:00:00.400Z   200ms
+
+      """
+    expect run_command("episodes rec rules") == CommandResult { stdout: report }
+  })
+}
+
+test "a slower schedule takes its averages at face value" with scenarios {
+  with_tool(() => {
+    write_file("rec", cpu_night(["worker 0 0 100 100 200 290 340 440 540 600 700 800 800 800"]))
+    write_file("rules", "busy: cpu > 80%\n")
+    report = """
+      Recorded 1 process every 100ms for 1.4s, from 2027-01-08T22:00:00.000Z.
+      It has no gaps.
+      No claim is made about events shorter than 100ms, or inside gaps.
+
+      busy: 2 episodes (1 reading left out as too near the limit)
+
+      Episodes caught from the worst / average / best start:
+      Every  Jitter  Looks/h  Starts     busy (2)  Meets 50%
+      200ms    none    18000       2  1 / 1.5 / 2        yes
+      300ms    none    12000       3  1 / 1.0 / 1        yes
+      500ms    none     7200       5  0 / 0.8 / 2         no
+
+      Recommended: look every 300ms without jitter (12000 looks an hour).
+      It's the cheapest tested schedule that catches 50% of each rule's episodes from every starting offset.
+
+      Still missed when looking every 300ms without jitter, out of 3 starts:
+      Rule  Process  PID  First seen                Length  Missed  Unknown  At worst start
+      busy  worker     7  2027-01-08T22:00:00.400Z   200ms       3        0  missed
+      The worst start for busy is at offset 0s, and catches 1 of 2.
+
+      """
+    expect run_command(
+      "replay rec rules --every 200ms --every 300ms --every 500ms --jitter 0 --target 50"
+    ) == CommandResult { stdout: report }
+  })
+}
+
+test "what was left out follows what couldn't be read, even if there's nothing to replay"
+    with scenarios {
+  with_tool(() => {
+    unreadable = `{"at_us":200000,"changes":[{"set":[7,"cpu",null]}]}`
+    write_file("rec", cpu_night(["worker 0 90"]) + unreadable + "\n")
+    write_file("rules", "busy: cpu > 80%")
+    expect run_command("{each("episodes", "replay")} rec rules").stdout.contains(
+      "busy: 0 episodes (cpu couldn't be read 1 time) (1 reading left out as too near the limit)\n"
+    )
   })
 }
 

@@ -39,6 +39,10 @@ fn rule_summary(finding: Finding) -> Text {
     text += " {finding.unreadable.with_noun("time", "times")})"
   }
 
+  if finding.left_out > 0 {
+    text += " ({finding.left_out.with_noun("reading", "readings")} left out as too near the limit)"
+  }
+
   text
 }
 

@@ -4,7 +4,7 @@ import os, random, re, subprocess, time
 
 TICKS, PROCESSES = 8 * 36000, 20
 chance = random.Random(1)
-spikes, spike_ends, cpu = [], [0] * PROCESSES, [0] * PROCESSES
+spikes, spike_ends, cpu, busy_ticks = [], [0] * PROCESSES, [0] * PROCESSES, 0
 with open("night", "w") as night:
     night.write('{"how_often":1,"started":"2027-01-08T22:00:00Z","spacing_us":100000}\n')
     for tick in range(TICKS):
@@ -20,11 +20,13 @@ with open("night", "w") as night:
                 spikes.append(range(tick, spike_ends[index]))
                 changes.append(f'{{"set":[{pid},"fds",500]}}')
             # One tick in a hundred is busy, which makes tens of thousands of counter episodes.
-            cpu[index] += 100_000 if chance.random() < 0.01 else 20_000
+            is_busy = chance.random() < 0.01
+            busy_ticks += is_busy and tick > 0
+            cpu[index] += 100_000 if is_busy else 20_000
             changes.append(f'{{"set":[{pid},"cpu",{cpu[index]}]}}')
         night.write(f'{{"at_us":{tick * 100_000 + 80},"changes":[{",".join(changes)}]}}\n')
 
-open("rules", "w").write("spike: fds > 100\nbusy: cpu > 60%\n")
+open("rules", "w").write("spike: fds > 100\nbusy: cpu > 60%\nnear: cpu > 95%\n")
 began = time.monotonic()
 report = subprocess.run([os.environ["PROGRAM"], "replay", "night", "rules"],
                         capture_output=True, text=True, check=True).stdout
@@ -32,6 +34,7 @@ print(f"replay took {time.monotonic() - began:.1f}s")
 os.remove("night")
 
 assert int(re.search(r"^busy: ([\d,]+) episodes", report, re.M)[1].replace(",", "")) > 50_000, report
+assert f"near: 0 episodes ({busy_ticks:,} readings left out as too near the limit)" in report, report
 assert f"spike: {len(spikes):,} episodes" in report, report
 for every, period in [("1s", 10), ("10s", 100), ("1m0s", 600)]:
     caught = [0] * period
