@@ -1,5 +1,6 @@
+import ./model { Night, Second, Trouble }
 import ./samples { Change, Header, Metric, Sample }
-import ./sketches { finding_of, sketch }
+import ./sketches { finding_of, parsed, sketch }
 
 // The first tick and the recorded length of each episode.
 fn found(metric: Metric, picture: Str, definition: Str) -> Text {
@@ -141,4 +142,21 @@ test "the balance is exact, however large the totals and the limit" {
 test "one reading that's at the limit, or just past it, is no episode" {
   drawn = cpu_recording(1000, [(0, 0), (1000, 20), (2000, each(30, 20))])
   expect finding_of(drawn, "cpu <= 1%").episodes.is_empty()
+}
+
+// The other tests against the model seldom draw a night with enough CPU rates for a long balance.
+test "CPU episodes agree with the model" (
+  seconds: [Second; 24],
+  sign: model.Sign,
+  limit: model.Limit,
+) {
+  trouble = Trouble { subject: :cpu, sign, limit, length: :brief, name: none }
+  night = Night.new(seconds)
+  finding = find(parsed(night.recording_text()), rules.parse(model.rules_text([trouble]))[0])
+  expect finding.episodes.map(
+    each => (Int(each.extent.first()), each.extent.seen_ticks(), each.extent.is_exact())
+  )
+    == night.spells(trouble)
+      .map(spell => (spell.seen[0], spell.seen.size, spell.seen == spell.ticks))
+  expect finding.left_out == night.left_out(trouble)
 }

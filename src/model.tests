@@ -5,7 +5,7 @@ import ./samples { Change, Sample }
 import ./schedule { Schedule, Trials }
 
 // What one process ID shows in one sample. `amount` is its descriptors, and also how many faults it
-// has had since the sample before. It's stopped if that's 9.
+// has had since the sample before. It's stopped if that's 9. Each fault takes 5ms of CPU time.
 pub table Cell | amount: Int {
   idle         | 0
   little       | 3
@@ -29,7 +29,7 @@ pub table Timing | late_us: Int? {
 pub data Second { timing: Timing, cells: [Cell; 2] }
 pub type Seconds = List<Second> where it.size <= 24
 
-pub type Subject = fds | faults | state
+pub type Subject = fds | faults | cpu | state
 
 pub table Sign | text: Str {
   above        | ">"
@@ -63,6 +63,7 @@ pub fn rules_text(troubles: [Trouble]) -> Text {
     text += match trouble.subject {
       :fds => "r{at}: fds {trouble.sign.text} {trouble.limit.amount}"
       :faults => "r{at}: faults {trouble.sign.text} {trouble.limit.amount}/s"
+      :cpu => "r{at}: cpu {trouble.sign.text} {trouble.limit.amount}%"
       :state => "r{at}: state is stopped"
     }
 
@@ -75,6 +76,8 @@ pub fn rules_text(troubles: [Trouble]) -> Text {
 }
 
 data Reading { fds: Int, faults: Int, is_stopped: Bool }
+
+fn Reading.cpu_us(self) -> Int { @faults * 5000 }
 
 // One process. `names` has an entry for each tick at which it was sampled, and `readings` for those
 // at which it could be read too.
@@ -137,6 +140,7 @@ fn Life.changes(self, previous: Int, tick: Int) -> List<Change> {
   if reading == @readings.get(previous) { return changes }
   changes.push(:set(@pid, :fds, reading?.fds))
   changes.push(:set(@pid, :faults, reading?.faults))
+  changes.push(:set(@pid, :cpu, reading.map(each => each.cpu_us())))
   changes.push(:set(@pid, :state, reading.map(each => if each.is_stopped { 84 } else { 83 })))
   changes
 }
@@ -165,8 +169,20 @@ fn Night.alarm(self, life: Life, trouble: Trouble, earlier: Int, later: Int) -> 
   before = life.readings.get(earlier) else return :cant_tell
   after = life.readings.get(later) else return :cant_tell
   if after.faults < before.faults { return :cant_tell }
-  allowed = trouble.limit.amount * (@times[later] - @times[earlier])
-  seen_if(trouble.sign.holds((after.faults - before.faults) * 1_000_000, allowed))
+  seen_if(trouble.sign.holds(@excess(life, trouble, earlier, later), 0))
+}
+
+// What was used less what the limit allows, in millionths of a fault or hundredths of a
+// microsecond.
+fn Night.excess(self, life: Life, trouble: Trouble, earlier: Int, later: Int) -> Int {
+  (before, after) = (life.readings[earlier], life.readings[later])
+  used = if trouble.subject is :cpu {
+    (after.cpu_us() - before.cpu_us()) * 100
+  } else {
+    (after.faults - before.faults) * 1_000_000
+  }
+
+  used - trouble.limit.amount * (@times[later] - @times[earlier])
 }
 
 fn Night.is_in_trouble(self, life: Life, trouble: Trouble, tick: Int) -> Seen {
@@ -175,7 +191,7 @@ fn Night.is_in_trouble(self, life: Life, trouble: Trouble, tick: Int) -> Seen {
   match trouble.subject {
     :fds => seen_if(trouble.sign.holds(reading.fds, trouble.limit.amount))
     :state => seen_if(reading.is_stopped)
-    :faults => if life.readings.has(tick - 1) {
+    :faults | :cpu => if life.readings.has(tick - 1) {
       @alarm(life, trouble, tick - 1, tick)
     } else {
       :cant_tell
@@ -190,13 +206,61 @@ pub data Spell { life: Life, trouble: Trouble, ticks: List<Int>, seen: List<Int>
 const first_tick = -20
 const last_tick = 44
 
+const all_ticks = List.filled_by(last_tick - first_tick + 1, n => first_tick + n)
+
+// 30ms, in the units of `excess`.
+const swing = 30_000 * 100
+
+fn lowest(balances: [Int]) -> Int { balances.min() else panic("there's a balance") }
+
+fn highest(balances: [Int]) -> Int { balances.max() else panic("there's a balance") }
+
+// The ticks of each CPU episode. It searches afresh for each beginning and each end.
+fn Night.cpu_episodes(self, life: Life, trouble: Trouble) -> List<List<Int>> {
+  rated = life.readings.keys().filter(tick => @is_in_trouble(life, trouble, tick) is not :cant_tell)
+  direction = if trouble.sign is :below | :at_most { -1 } else { 1 }
+  gains = rated.map(tick => direction * @excess(life, trouble, tick - 1, tick))
+  balances = List.filled_by(rated.size + 1, count => gains[..count].sum())
+  positions = List.filled_by(balances.size, at => at)
+  var found = List<List<Int>>(), since = 0
+  loop {
+    begun = positions[since..].first_where(
+      at => balances[at] - lowest(balances[since..=at]) >= swing
+    ) else return found
+    over = positions[begun..].first_where(
+      at => highest(balances[begun..=at]) - balances[at] >= swing
+    ) else rated.size
+    low = positions[since..=begun].last_where(at => balances[at] == lowest(balances[since..=begun]))
+    high =
+      positions[begun..=over].first_where(at => balances[at] == highest(balances[begun..=over]))
+    found.push(copy rated[(low else panic("it has a low"))..(high else panic("it has a high"))])
+    since = over
+  }
+}
+
+// What's known of each of `all_ticks`, before `for` is applied.
+fn Night.verdicts(self, life: Life, trouble: Trouble) -> Map<Int, Seen> {
+  var verdicts = Map.of(all_ticks, tick => (tick, @is_in_trouble(life, trouble, tick)))
+  if trouble.subject is not :cpu or trouble.limit is :zero { return verdicts }
+  episodes = @cpu_episodes(life, trouble)
+  for tick, edit verdict in verdicts {
+    if verdict is not :cant_tell { verdict = seen_if(episodes.any(ticks => ticks.has(tick))) }
+  }
+
+  verdicts
+}
+
+fn Trouble.covers(self, life: Life) -> Bool {
+  not (@name is some(name) and not life.names.values().has(name))
+}
+
 pub fn Night.spells(self, trouble: Trouble) -> List<Spell> {
-  all_ticks = List.filled_by(last_tick - first_tick + 1, n => first_tick + n)
   var spells = List<Spell>()
   for life in @lives {
-    if trouble.name is some(name) and not life.names.values().has(name) { continue }
-    for ticks in all_ticks.split_where(tick => @is_in_trouble(life, trouble, tick) is :no) {
-      seen = ticks.filter(tick => @is_in_trouble(life, trouble, tick) is :yes)
+    if not trouble.covers(life) { continue }
+    verdicts = @verdicts(life, trouble)
+    for ticks in all_ticks.split_where(tick => verdicts[tick] is :no) {
+      seen = ticks.filter(tick => verdicts[tick] is :yes)
       if seen.size > 0 and seen.size * 1000 >= trouble.length.ms {
         spells.push(Spell { life, trouble, ticks: copy ticks, seen })
       }
@@ -206,12 +270,19 @@ pub fn Night.spells(self, trouble: Trouble) -> List<Spell> {
   spells.sorted_by(spell => spell.seen[0])
 }
 
+pub fn Night.left_out(self, trouble: Trouble) -> Int {
+  @lives.filter(life => trouble.covers(life)).sum(life => {
+    @verdicts(life, trouble)
+      .count((tick, verdict) => verdict is :no and @is_in_trouble(life, trouble, tick) is :yes)
+  })
+}
+
 fn Night.catches(self, spell: Spell, looks: [Int]) -> Seen {
   var answers = List<Seen>()
   for tick in spell.ticks {
     sighting: Seen = if spell.seen.has(tick) { :yes } else { :cant_tell }
     next = looks.find_where(look => look >= tick) else panic("the looks go on past the night")
-    if spell.trouble.subject is :faults {
+    if spell.trouble.subject is :faults | :cpu {
       alarm = @alarm(spell.life, spell.trouble, looks[next - 1], looks[next])
       answers.push(if alarm is :yes { sighting } else { alarm })
     } else if looks[next] == tick {

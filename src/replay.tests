@@ -49,6 +49,8 @@ test "episodes, scores and misses agree with a model that lists every look" (
     expect found.map(episode => (Int(episode.extent.first()), episode.extent.seen_ticks()))
       == spells.map(spell => (spell.seen[0], spell.seen.size))
 
+    expect findings[rule].left_out == night.left_out(trouble)
+
     answers = night.answers(spells, schedule, trials)
     expect replayed.scores[rule] == Score {
       episodes: spells.size,
