@@ -315,6 +315,43 @@ test "what was left out follows what couldn't be read, even if there's nothing t
   })
 }
 
+test "a state rule says when only one of a process's threads was watched" with scenarios {
+  recorded = """
+    \{"how_often":1,"started":"2027-01-08T22:00:00Z","spacing_us":100000}
+    \{"at_us":0,"changes":[\{"began":[7,"java"]},\{"set":[7,"state",83]},\{"set":[7,"threads",1]},\{"began":[8,"sh"]},\{"set":[8,"state",83]},\{"set":[8,"threads",1]}]}
+    \{"at_us":100000,"changes":[\{"set":[8,"state",68]}]}
+    \{"at_us":200000,"changes":[\{"set":[7,"state",null]},\{"set":[7,"threads",40]}]}
+    \{"at_us":300000,"changes":[\{"set":[7,"state",83]},\{"set":[8,"state",83]}]}
+    \{"at_us":400000,"changes":[\{"set":[7,"state",84]}]}
+    \{"at_us":500000,"changes":[\{"set":[7,"state",83]},\{"set":[7,"threads",1]}]}
+
+    """
+  report = """
+    Recorded 2 processes every 100ms for 600ms, from 2027-01-08T22:00:00.000Z.
+    It has no gaps.
+    No claim is made about events shorter than 100ms, or inside gaps.
+
+    io: 1 episode (state couldn't be read 1 time) (only one thread was watched in 1 process)
+    shell: 1 episode
+    stuck: 1 episode (state couldn't be read 1 time)
+
+    Rule   Process  PID  First seen                Length
+    io     sh         8  2027-01-08T22:00:00.100Z   200ms
+    shell  sh         8  2027-01-08T22:00:00.100Z   200ms
+    stuck  java       7  2027-01-08T22:00:00.400Z   100ms
+
+    """
+  with_tool(() => {
+    write_file("rec", recorded)
+    write_file(
+      "rules",
+      "io: state is disk-wait\nshell: state is disk-wait in sh\nstuck: state is stopped\n",
+    )
+    expect run_command("episodes rec rules") == CommandResult { stdout: report }
+    expect run_command("replay rec rules").stdout.lines()[..8] == report.lines()[..8]
+  })
+}
+
 // A worker that has a spike for one second in every four, 100 times.
 fn clockwork() -> Text {
   var text = `{"how_often":1,"started":"2027-01-08T01:00:00Z","spacing_us":1000000}` + "\n"
