@@ -5,7 +5,8 @@ import ./samples { Change, Sample }
 import ./schedule { Schedule, Trials }
 
 // What one process ID shows in one sample. `amount` is its descriptors, and also how many faults it
-// has had since the sample before. It's stopped if that's 9. Each fault takes 5ms of CPU time.
+// has had since the sample before. It's stopped if that's 9, and has two threads if that's 3. Each
+// fault takes 5ms of CPU time.
 pub table Cell | amount: Int {
   idle         | 0
   little       | 3
@@ -75,7 +76,7 @@ pub fn rules_text(troubles: [Trouble]) -> Text {
   text
 }
 
-data Reading { fds: Int, faults: Int, is_stopped: Bool }
+data Reading { fds: Int, faults: Int, is_stopped: Bool, threads: Int }
 
 fn Reading.cpu_us(self) -> Int { @faults * 5000 }
 
@@ -112,7 +113,8 @@ fn Life.show(edit self, tick: Int, cell: Cell) {
   @names[tick] = if (@last_name() is :worker) == (cell is :renamed) { :sort } else { :worker }
   if cell is :unreadable { return }
   faults = if cell is :reset { 0 } else { (@readings.values().last()?.faults else 0) + cell.amount }
-  @readings[tick] = Reading { fds: cell.amount, faults, is_stopped: cell.amount == 9 }
+  threads = if cell.amount == 3 { 2 } else { 1 }
+  @readings[tick] = Reading { fds: cell.amount, faults, is_stopped: cell.amount == 9, threads }
 }
 
 // The night as a recorder might have written it.
@@ -139,6 +141,7 @@ fn Life.changes(self, previous: Int, tick: Int) -> List<Change> {
   reading = @readings.get(tick)
   if reading == @readings.get(previous) { return changes }
   changes.push(:set(@pid, :fds, reading?.fds))
+  changes.push(:set(@pid, :threads, reading?.threads))
   changes.push(:set(@pid, :faults, reading?.faults))
   changes.push(:set(@pid, :cpu, reading.map(each => each.cpu_us())))
   changes.push(:set(@pid, :state, reading.map(each => if each.is_stopped { 84 } else { 83 })))
@@ -250,14 +253,17 @@ fn Night.verdicts(self, life: Life, trouble: Trouble) -> Map<Int, Seen> {
   verdicts
 }
 
-fn Trouble.covers(self, life: Life) -> Bool {
-  not (@name is some(name) and not life.names.values().has(name))
+// The processes that a rule covers, if its `in` gives this name.
+pub fn Night.lives_named(self, name: Name?) -> List<Life> {
+  wanted = name else return @lives
+  @lives.filter(life => life.names.values().has(wanted))
 }
+
+pub fn Life.had_threads(self) -> Bool { @readings.any((_, reading) => reading.threads > 1) }
 
 pub fn Night.spells(self, trouble: Trouble) -> List<Spell> {
   var spells = List<Spell>()
-  for life in @lives {
-    if not trouble.covers(life) { continue }
+  for life in @lives_named(trouble.name) {
     verdicts = @verdicts(life, trouble)
     for ticks in all_ticks.split_where(tick => verdicts[tick] is :no) {
       seen = ticks.filter(tick => verdicts[tick] is :yes)
@@ -271,7 +277,7 @@ pub fn Night.spells(self, trouble: Trouble) -> List<Spell> {
 }
 
 pub fn Night.left_out(self, trouble: Trouble) -> Int {
-  @lives.filter(life => trouble.covers(life)).sum(life => {
+  @lives_named(trouble.name).sum(life => {
     @verdicts(life, trouble)
       .count((tick, verdict) => verdict is :no and @is_in_trouble(life, trouble, tick) is :yes)
   })
