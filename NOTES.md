@@ -10,9 +10,6 @@
   consecutive looks breaks the rule, and the episode was recorded between them. A look that merely
   lands inside a burst sees only a total, so it catches nothing.
 - **What is cheapest?** The fewest looks an hour. At the same period, fixed beats jittered.
-- **Is a process in a state if any of its threads is?** No, only its first living thread counts. So
-  `disk-wait` and `running` miss a job that works in other threads, as Java's do. The alternative
-  reads every thread in each sweep.
 - **Must a worker be found if it's orphaned at birth, in a group and a session that no member
   started?** It isn't, and there's no warning, since /proc no longer ties it to the job. The
   alternative is for the recorder to start the job itself, or to follow a control group.

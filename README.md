@@ -60,7 +60,9 @@ what happened between looks, so its episode is caught if the *average* between t
 meets the test. A slow schedule can therefore catch every `faults > 0/s` in a long-lived process,
 and yet lose a short `cpu > 80%` in the average.
 
-`state` is that of a process's first living thread, and not of the rest.
+`state` is that of a process's first living thread, and not of the rest. If a rule tests for
+running, sleeping or disk-wait, its line counts the processes that it covers that were ever recorded
+with more than one thread, as in `(only one thread was watched in 2 processes)`.
 
 ### CPU episodes
 The kernel's CPU total can lag, so swings of under 30ms are ignored, at any spacing. Each `cpu` rule

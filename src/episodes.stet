@@ -16,12 +16,14 @@ pub data Episode { process: Size, extent: Extent, counter: Frozen<Counter>? }
 
 // What one rule found. `unreadable` counts the samples of its processes that lack its metric.
 // `left_out` counts those that meet its test, but are in no episode even before `for` is applied.
+// `partly_watched` counts the processes that could have met it in a thread that wasn't watched.
 pub data Finding {
   rule: Rule,
   episodes: List<Episode> = [],
   processes: Int = 0,
   unreadable: Int = 0,
   left_out: Int = 0,
+  partly_watched: Int = 0,
 }
 
 // No moment of a process's trouble is in two episodes.
@@ -65,6 +67,7 @@ pub fn find(recording: Recording, rule: Rule) -> Finding {
     finding.processes += found.processes
     finding.unreadable += found.unreadable
     finding.left_out += found.left_out
+    finding.partly_watched += found.partly_watched
     finding.episodes.append(take found.episodes)
   }
 
@@ -120,7 +123,15 @@ fn find_in_process(recording: Recording, rule: Rule, index: Size) -> Finding {
   episodes = extents.find(marks, life)
     .filter(extent => recording.duration_of(extent.seen_ticks()) >= rule.min_duration)
     .map(extent => Episode { process: index, extent, counter })
-  Finding { rule, episodes, processes: 1, unreadable, left_out }
+  partly_watched = if is_partly_watched(recording, rule, process) { 1 } else { 0 }
+  Finding { rule, episodes, processes: 1, unreadable, left_out, partly_watched }
+}
+
+// A recording has the state of only one of a process's threads.
+fn is_partly_watched(recording: Recording, rule: Rule, process: Process) -> Bool {
+  rule.test is :look(:state(state))
+    and state.is_per_thread
+    and recording.values(process, :threads).any(value => value is some(threads) and threads > 1)
 }
 
 fn mark_trouble(

@@ -43,6 +43,11 @@ fn rule_summary(finding: Finding) -> Text {
     text += " ({finding.left_out.with_noun("reading", "readings")} left out as too near the limit)"
   }
 
+  if finding.partly_watched > 0 {
+    text += " (only one thread was watched in"
+    text += " {finding.partly_watched.with_noun("process", "processes")})"
+  }
+
   text
 }
 

@@ -12,13 +12,14 @@ pub table Comparison | sign: Str {
   at_most            | "<="
 }
 
-// `letters` are those that /proc uses. A t is a process that a debugger has stopped.
-pub table State | word: Str   | letters: Str {
-  running       | "running"   | "R"
-  sleeping      | "sleeping"  | "S"
-  disk_wait     | "disk-wait" | "D"
-  stopped       | "stopped"   | "Tt"
-  zombie        | "zombie"    | "Z"
+// `letters` are those that /proc uses. A t is a process that a debugger has stopped. A process
+// is stopped or a zombie as a whole, but each of its threads runs, sleeps and waits by itself.
+pub table State | word: Str   | letters: Str | is_per_thread: Bool {
+  running       | "running"   | "R"          | true
+  sleeping      | "sleeping"  | "S"          | true
+  disk_wait     | "disk-wait" | "D"          | true
+  stopped       | "stopped"   | "Tt"         | false
+  zombie        | "zombie"    | "Z"          | false
 }
 
 // What one look can tell.
