@@ -613,6 +613,29 @@ fn set_state(state: Str) {
   write_file("/proc/7/stat", FakeProcess { pid: 7, state }.stat())
 }
 
+fn orphan_warning(pid: Int) -> Text {
+  "how-often: no named process leads process {pid}'s group or session, so a worker that it starts"
+    + " as `(worker &)` can be missed. Start the job with setsid.\n"
+}
+
+fn install(fake: FakeProcess) {
+  main_host().run_function(() => fake.install() catch e { panic("{e}") })
+}
+
+test "a job that was started without setsid gets a warning before it's sampled" with scenarios {
+  with_job(() => {
+    install(FakeProcess { pid: 8, group: 5, session: 4 })
+    set_disk_fault(:stalled("/proc/8/io"))
+    process = start_command("record 8 -o new --every 1s --for 3s")
+    wait(500ms)
+    expect process.stderr() == orphan_warning(8) and read_file("new") == ""
+    set_disk_fault(:ok)
+    expect process.wait_for_exit(1m) == 0
+    expect process.stderr() == orphan_warning(8) + "how-often: recorded 3 of 3 ticks\n"
+    expect run_command("record 8 -o new") == refused("\"new\": it already exists")
+  })
+}
+
 test "a stop is recorded, and the recording ends with the job" with scenarios {
   with_job(() => {
     process = start_command("record 7 -o new --every 1s")
@@ -696,8 +719,7 @@ test "a sweep that's interrupted isn't recorded as a fact about the job" with sc
     wait(1500ms)
 
     // A member is read at the start of a sweep, and a new child at its end.
-    main_host()
-      .run_function(() => FakeProcess { pid: 8, parent: 7 }.install() catch e { panic("{e}") })
+    install(FakeProcess { pid: 8, parent: 7 })
     set_disk_fault(:stalled("/proc/{each(7, 8)}/io"))
     wait(600ms)
     process.signal(:int)

@@ -42,7 +42,9 @@ try:
     job.send_signal(signal.SIGSTOP)
     wait_for_state(thread, "T")
 
-    assert run("record", job.pid, "-o", "night", "--for", "2s").returncode == 0
+    # The job is in this script's group and session.
+    recorded = run("record", job.pid, "-o", "night", "--for", "2s")
+    assert recorded.returncode == 0 and re.search(rf"\b{job.pid}\b.*setsid", recorded.stderr), recorded
     listing = run("episodes", "night", "rules").stdout
     counts = re.findall(r"^(\w+): (\d+) episode", listing, re.M)
     assert counts == [("spike", "1"), ("fat", "1"), ("stuck", "1"), ("undead", "0")], listing
