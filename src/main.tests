@@ -636,6 +636,53 @@ test "a job that was started without setsid gets a warning before it's sampled" 
   })
 }
 
+// /proc shows 0 for a leader that's outside the recorder's container.
+table Leader | pid: Int {
+  unseen     | 0
+  script     | 5
+  seven      | 7
+  eight      | 8
+  nine       | 9
+}
+
+data Placement { group: Leader, session: Leader }
+type Named = Int where 7 <= it <= 9
+
+test "a named process's orphan is recorded, or else there's one warning that it can be missed" (
+  placements: [Placement; 3],
+  named: [Named; 3],
+) with scenarios {
+  set_time_limit(120s)
+  fakes = List.filled_by(3, at => FakeProcess {
+    pid: 7 + at,
+    group: placements[at].group.pid,
+    session: placements[at].session.pid,
+  })
+
+  with_job(() => {
+    for fake in fakes { install(fake) }
+    process = start_command("record {named[0]} {named[1]} {named[2]} -o new --every 1s --for 2s")
+    wait(100ms)
+    for fake in fakes {
+      install(FakeProcess { ..fake, pid: fake.pid + 10, name: "of{fake.pid}" })
+    }
+
+    expect process.wait_for_exit(1m) == 0
+
+    recorded = read_file("new") else panic("there's a recording")
+    var warnings = ""
+    for pid in Set.of(named) {
+      fake = fakes[pid - 7]
+      expect recorded.contains("of{pid}") or process.stderr().contains(orphan_warning(pid))
+      if not named.any(other => other == fake.group or other == fake.session) {
+        warnings += orphan_warning(pid)
+      }
+    }
+
+    expect process.stderr() == warnings + "how-often: recorded 2 of 2 ticks\n"
+  })
+}
+
 test "a stop is recorded, and the recording ends with the job" with scenarios {
   with_job(() => {
     process = start_command("record 7 -o new --every 1s")
