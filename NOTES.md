@@ -10,9 +10,6 @@
   consecutive looks breaks the rule, and the episode was recorded between them. A look that merely
   lands inside a burst sees only a total, so it catches nothing.
 - **What is cheapest?** The fewest looks an hour. At the same period, fixed beats jittered.
-- **Must a worker be found if it's orphaned at birth, in a group and a session that no member
-  started?** It isn't, and there's no warning, since /proc no longer ties it to the job. The
-  alternative is for the recorder to start the job itself, or to follow a control group.
 - **Must a recording survive a power cut while it's being made?** It's synced only when `record`
   ends. An earlier cut can lose samples, or leave a damaged line, and then the file is refused until
   it's cut off before that line. Syncing as it goes could cause gaps, and slow the job's own disk.

@@ -33,7 +33,8 @@ runs out, or until Ctrl-C. It samples every 100ms, or as `--every` says, down to
 can't sample in time is a *gap*. Run it as the job's user or as root, or some metrics can't be read.
 
 Start the job with `setsid` if you can. Unless it has a process group or a session of its own, a
-worker whose parent ends at once, as in `(worker &)`, isn't found.
+worker whose parent ends at once, as in `(worker &)`, isn't found. So before it samples, `record`
+warns about each named process whose group and session are both led by no named process.
 
 The file is lines of JSON (src/samples.stet). It can be read while it grows, and after a kill.
 

@@ -48,6 +48,12 @@ pub fn Job.attach(roots: [Pid], recorder: Pid, kernel: Kernel) -> Job {
   Job { kernel, recorder, members }
 }
 
+// The members whose group and session no member leads. If a worker of theirs is orphaned before
+// it's seen, nothing in /proc ties it to the job.
+pub fn Job.leaderless(self) -> List<Pid> {
+  @members.filter((_, stat) => not stat.leaders().any(pid => @members.has(pid))).keys()
+}
+
 // It doesn't wait for zombies, since their parent may be waiting for the recorder.
 pub fn Job.is_over(self) -> Bool { @members.all((_, stat) => stat.has_exited()) }
 
@@ -67,10 +73,7 @@ pub fn Job.sweep(edit self) -> Snapshot {
 
 fn Job.groups_in_use(self) -> Set<Pid> {
   var ids = Set<Pid>()
-  for _, stat in @members {
-    ids.extend([stat.group, stat.session].filter_map(id => Pid.of(id)))
-  }
-
+  for _, stat in @members { ids.extend(stat.leaders()) }
   ids
 }
 

@@ -129,6 +129,14 @@ fn record_job(pids: [Pid], options: RecordOptions) -> u8 {
     note("the recording may not survive a power cut: {e}")
   }
 
+  // Until the first sweep, the members are just the named processes.
+  for pid in followed.leaderless() {
+    note(
+      "no named process leads process {pid}'s group or session, so a worker that it starts"
+        + " as `(worker &)` can be missed. Start the job with setsid."
+    )
+  }
+
   // A signal is the usual way to end the recording of a job that keeps running, so it isn't an
   // error.
   (tally, _) = sockets.until_signal([:int, :term, :hup], 5s, () => {

@@ -599,7 +599,7 @@ fn with_job(scene: fn()) {
     main_host().run_function(() => {
       {
         install_kernel()
-        FakeProcess { pid: 7 }.install()
+        FakeProcess { pid: 7, group: 7 }.install()
       } catch _ {
         panic("the disk works")
       }
@@ -610,7 +610,7 @@ fn with_job(scene: fn()) {
 }
 
 fn set_state(state: Str) {
-  write_file("/proc/7/stat", FakeProcess { pid: 7, state }.stat())
+  write_file("/proc/7/stat", FakeProcess { pid: 7, group: 7, state }.stat())
 }
 
 fn orphan_warning(pid: Int) -> Text {
