@@ -1,18 +1,7 @@
 # Notes
 
 ## Open questions about the spec
-- **Is trouble on both sides of a gap one episode or two?** One, since no sample showed it ending.
-  Only its recorded ticks count toward its length or can catch it. So two 1s stops with a gap between
-  them meet `for 2s`. The alternative counts one long stop twice whenever a sample is late.
-- **Is the target for each kind of episode, or for all together?** For each rule, at that rule's
-  worst start. Otherwise many long stops could hide that every descriptor spike is missed.
-- **When has a cumulative counter caught an episode?** When its average rate between two
-  consecutive looks breaks the rule, and the episode was recorded between them. A look that merely
-  lands inside a burst sees only a total, so it catches nothing.
-- **What is cheapest?** The fewest looks an hour. At the same period, fixed beats jittered.
-- **Must a recording survive a power cut while it's being made?** It's synced only when `record`
-  ends. An earlier cut can lose samples, or leave a damaged line, and then the file is refused until
-  it's cut off before that line. Syncing as it goes could cause gaps, and slow the job's own disk.
+None.
 
 ## Rules that must always hold
 1. A fixed schedule's worst case really is its worst: every starting offset on the grid is tried.
@@ -35,7 +24,11 @@
 - `record` refuses a thread's ID.
 - The recorder leaves itself out, and stops when only zombies are left.
 - A sweep that doesn't end in the first half of its tick is dropped, which leaves a gap.
+- A recording is synced only when `record` ends. An earlier power cut can lose samples, or leave a
+  damaged line, and then the file is refused until it's cut off before that line.
 - Time before and after the recording, and a metric that couldn't be read, count as gaps do.
+- Trouble on both sides of a gap is one episode. Only its recorded ticks count toward its length or
+  can catch it, so two 1s stops with a gap between them meet `for 2s`.
 - An episode's length is its recorded ticks times the spacing, so one sample counts as one tick.
 - `in` matches a process that had the name at any time, or its first 15 bytes, which is all that the
   kernel keeps. Reports show a process's last name.
@@ -43,9 +36,13 @@
   stopped.
 - A rate needs two samples of the same process, and a slower sampler needs two looks at it. What a
   process did before the first look or after the last is lost.
+- A counter catches an episode when its average between two consecutive looks meets the rule, and
+  the episode was recorded between them. A look that merely lands in a burst catches nothing.
 - One high average catches every episode of its rule and process between those two looks.
 - The kernel adds a reaped child's `read` and `written` to its parent's. They count as unreadable in
   that sample, so that the parent gets no false burst. One that reaps in every tick has no rate.
 - The usual periods are rounded down to the recording's grid. One from `--every` has to be on it.
+- The target is for each rule by itself, at that rule's worst start.
+- The cheapest schedule has the fewest looks an hour. At the same period, fixed beats jittered.
 - If no schedule meets the target, the misses of the most frequent one are shown.
 - A recording's incomplete last line is left out with a warning. Any other damage is an error.
