@@ -16,6 +16,9 @@ fn gain(test: RateTest, rate: Rate?) -> i128 {
 
 // The balance before each sample, and then after the last.
 fn running_balances(test: RateTest, rates: [Rate?]) -> List<i128> {
+  claim result.size == rates.size + 1 and result[0] == 0
+  claim every at, rate in rates { result[at + 1] == result[at] + gain(test, rate) }
+
   var balances: List<i128> = [0]
   for at, rate in rates { balances.push(balances[at] + gain(test, rate)) }
   balances
@@ -24,9 +27,66 @@ fn running_balances(test: RateTest, rates: [Rate?]) -> List<i128> {
 // The positions of an episode's lowest and highest balances. It has the samples `low..high`.
 data Climb { low: Size, high: Size }
 
+// It rises by the margin, from the last of its lows to the first of its highs, and nothing ends it.
+spec fn Climb.is_whole(self, balances: [i128], margin: Int) -> Bool {
+  @low < @high < balances.size
+    and balances[@high] - balances[@low] >= margin
+    and (every at in @low + 1..@high { balances[@low] < balances[at] < balances[@high] })
+    and every earlier in @low..=@high {
+      every later in earlier..=@high { balances[earlier] - balances[later] < margin }
+    }
+}
+
+// From the last climb's high, if there was one, until `end`, the balance neither passes that high
+// nor rises by the margin.
+spec fn is_lull(balances: [i128], margin: Int, last_high: Size?, end: Int) -> Bool {
+  every later in (last_high else 0)..end {
+    (if last_high is some(high) { balances[later] <= balances[high] })
+      and every earlier in (last_high else 0)..later {
+        balances[later] - balances[earlier] < margin
+      }
+  }
+}
+
+// This is the lowest balance since the last climb's high, and is low enough to have ended that.
+spec fn is_next_low(balances: [i128], margin: Int, last_high: Size?, low: Int) -> Bool {
+  is_lull(balances, margin, last_high, low + 1)
+    and (every at in (last_high else 0)..low { balances[low] <= balances[at] })
+    and if last_high is some(high) { high < low and balances[high] - balances[low] >= margin }
+}
+
+spec fn high_before(climbs: [Climb], number: Int) -> Size? {
+  if number > 0 { climbs[number - 1].high } else { none }
+}
+
 fn find_climbs(balances: [i128], margin: i128) -> List<Climb> {
+  require margin > 0
+
+  // No climb is made up or cut short, and none is missed before, between or after them.
+  claim every number, climb in result {
+    climb.is_whole(balances, margin)
+      and is_next_low(balances, margin, high_before(result, number), climb.low)
+  }
+
+  claim is_lull(balances, margin, high_before(result, result.size), balances.size)
+
   var climbs = List<Climb>(), low: Size = 0, peak: Size? = none
   for at, balance in balances {
+    invariant if at == 0 { low == 0 and peak is none and climbs.is_empty() } else { low < at }
+    invariant every number, climb in climbs {
+      climb.is_whole(balances, margin)
+        and is_next_low(balances, margin, high_before(climbs, number), climb.low)
+    }
+
+    invariant at == 0 or is_next_low(balances, margin, high_before(climbs, climbs.size), low)
+    invariant every since in low + 1..at { balances[low] < balances[since] }
+    invariant match peak {
+      none => is_lull(balances, margin, high_before(climbs, climbs.size), at)
+      some(high) => high < at
+        and Climb { low, high }.is_whole(balances, margin)
+        and every since in high..at { 0 <= balances[high] - balances[since] < margin }
+    }
+
     if peak is some(high) {
       if balance > balances[high] {
         peak = at
@@ -46,12 +106,24 @@ fn find_climbs(balances: [i128], margin: i128) -> List<Climb> {
   climbs
 }
 
+fn climbs_of(test: RateTest, rates: [Rate?]) -> List<Climb> {
+  find_climbs(running_balances(test, rates), i128(margin_us) * test.per_us)
+}
+
 // Judges each sample that has a rate by whether it's in a climb, and not by that rate alone.
 pub fn settle(marks: [Mark], test: RateTest, rates: [Rate?]) -> List<Mark> {
   require marks.size == rates.size
+  claim result.size == marks.size
+  claim every at, mark in result {
+    mark.tick == marks[at].tick
+      and (mark.status is :unknown) == (rates[at] is none)
+      and (mark.status is :met)
+        == (rates[at] is not none
+          and any climb in climbs_of(test, rates) { climb.low <= at < climb.high })
+  }
 
   var is_climbing = List.filled(marks.size, false)
-  for climb in find_climbs(running_balances(test, rates), i128(margin_us) * test.per_us) {
+  for climb in climbs_of(test, rates) {
     for at in climb.low..climb.high { is_climbing[at] = true }
   }
 

@@ -141,9 +141,19 @@ fn mark_trouble(
   values: [Amount?],
   at_face_value: [Mark],
 ) -> List<Mark> {
+  // Only a CPU limit above 0% has a balance.
+  claim if rule.metric is :cpu and rule.test is :rate(test) and test.amount > 0 {
+    result == balance.settle(at_face_value, test, rates_of(recording, process, values))
+  } else {
+    result == at_face_value
+  }
+
   test = rule.balanced_test() else return copy at_face_value
-  rates = List.filled_by(values.size, at => rate_at(recording, process, values, at))
-  balance.settle(at_face_value, test, rates)
+  balance.settle(at_face_value, test, rates_of(recording, process, values))
+}
+
+fn rates_of(recording: Recording, process: Process, totals: [Amount?]) -> List<Rate?> {
+  List.filled_by(totals.size, at => rate_at(recording, process, totals, at))
 }
 
 fn count_left_out(at_face_value: [Mark], marks: [Mark]) -> Int {
