@@ -38,6 +38,10 @@ pub spec fn are_distinct(episodes: [Episode]) -> Bool {
   }
 }
 
+spec fn left_out_among(recording: Recording, rule: Rule, processes: Int) -> Int {
+  range_list(0, processes).sum(index => find_in_process(recording, rule, index).left_out)
+}
+
 // The episodes are in the order that they began.
 pub fn find(recording: Recording, rule: Rule) -> Finding {
   // It has each process's episodes once, and no others.
@@ -53,6 +57,7 @@ pub fn find(recording: Recording, rule: Rule) -> Finding {
   }
 
   claim are_distinct(result.episodes)
+  claim result.left_out == left_out_among(recording, rule, recording.processes.size)
 
   var finding = Finding { rule }
   for index in 0..recording.processes.size {
@@ -62,6 +67,7 @@ pub fn find(recording: Recording, rule: Rule) -> Finding {
     }
 
     invariant are_distinct(finding.episodes)
+    invariant finding.left_out == left_out_among(recording, rule, index)
 
     found = find_in_process(recording, rule, index)
     finding.processes += found.processes
@@ -80,19 +86,24 @@ fn find_in_process(recording: Recording, rule: Rule, index: Size) -> Finding {
   spec chosen = recording.processes[index]
   spec readings = recording.values(chosen, rule.metric)
   spec sampled = mark_samples(recording, rule, chosen, readings)
+  spec spells = extents.find(
+    mark_trouble(recording, rule, chosen, readings, sampled),
+    recording.possible_life(chosen),
+  )
 
   // The episodes are the spells of trouble that are long enough, if the rule is about this process.
   claim if rule.covers(chosen.names) {
     result.episodes.map(episode => episode.extent)
-      == extents.find(
-        mark_trouble(recording, rule, chosen, readings, sampled),
-        recording.possible_life(chosen),
-      ).filter(extent => recording.duration_of(extent.seen_ticks()) >= rule.min_duration)
+      == spells.filter(extent => recording.duration_of(extent.seen_ticks()) >= rule.min_duration)
   } else {
     result.episodes.is_empty()
   }
 
   claim are_distinct(result.episodes)
+
+  // A reading that meets the rule is in a spell, or else it's counted as left out.
+  claim result.left_out
+    == if rule.covers(chosen.names) { extents.trouble_outside(spells, sampled) } else { 0 }
 
   // A slower sampler reads the same process's counter, by the same test.
   claim every episode in result.episodes {
@@ -112,8 +123,8 @@ fn find_in_process(recording: Recording, rule: Rule, index: Size) -> Finding {
   unreadable = values.count(value => value is none)
   at_face_value = mark_samples(recording, rule, process, values)
   marks = mark_trouble(recording, rule, process, values, at_face_value)
-  left_out = count_left_out(at_face_value, marks)
   life = recording.possible_life(process)
+  left_out = extents.count_left_out(at_face_value, marks)
   counter = if rule.test is :rate(test) {
     Frozen.of(Counter { test, life, first_sample: process.first, totals: values })
   } else {
@@ -154,15 +165,6 @@ fn mark_trouble(
 
 fn rates_of(recording: Recording, process: Process, totals: [Amount?]) -> List<Rate?> {
   List.filled_by(totals.size, at => rate_at(recording, process, totals, at))
-}
-
-fn count_left_out(at_face_value: [Mark], marks: [Mark]) -> Int {
-  var count = 0
-  for at, mark in at_face_value {
-    if mark.status is :met and marks[at].status is not :met { count += 1 }
-  }
-
-  count
 }
 
 // Whether this is the right conclusion from two readings of a counter.
