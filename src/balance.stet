@@ -14,13 +14,49 @@ fn gain(test: RateTest, rate: Rate?) -> i128 {
   if test.comparison is :above | :at_least { excess } else { -excess }
 }
 
+// Every sample but the first has a rate, and none would meet the test if its totals didn't lag.
+pub spec fn is_safe_but_for_lag(test: RateTest, rates: [Rate?], lags: [Int]) -> Bool {
+  test.per_us > 0 and lags.size == rates.size and every at, rate in rates {
+    0 <= lags[at] < 30_000 and match rate {
+      none => at == 0
+      some(known) =>
+        at > 0 and not test.is_met_by(known.growth + lags[at] - lags[at - 1], known.elapsed_us)
+    }
+  }
+}
+
+// The most that a change in the lag can add between the balances at these two positions.
+spec fn lag_gain(test: RateTest, lags: [Int], earlier: Int, later: Int) -> Int {
+  caught_up = lags[max(earlier - 1, 0)] - lags[max(later - 1, 0)]
+  test.per_us * if test.comparison is :above | :at_least { caught_up } else { -caught_up }
+}
+
+spec fn rises_only_by_lag(balances: [i128], test: RateTest, lags: [Int]) -> Bool {
+  every later, balance in balances {
+    every earlier in 0..later {
+      balance - balances[earlier] <= lag_gain(test, lags, earlier, later)
+    }
+  }
+}
+
 // The balance before each sample, and then after the last.
 fn running_balances(test: RateTest, rates: [Rate?]) -> List<i128> {
   claim result.size == rates.size + 1 and result[0] == 0
   claim every at, rate in rates { result[at + 1] == result[at] + gain(test, rate) }
+  claim every lags: List<Int> {
+    if is_safe_but_for_lag(test, rates, lags) { rises_only_by_lag(result, test, lags) }
+  }
 
   var balances: List<i128> = [0]
-  for at, rate in rates { balances.push(balances[at] + gain(test, rate)) }
+  for at, rate in rates {
+    invariant balances.size == at + 1
+    invariant every lags: List<Int> {
+      if is_safe_but_for_lag(test, rates, lags) { rises_only_by_lag(balances, test, lags) }
+    }
+
+    balances.push(balances[at] + gain(test, rate))
+  }
+
   balances
 }
 
@@ -107,6 +143,10 @@ fn find_climbs(balances: [i128], margin: i128) -> List<Climb> {
 }
 
 fn climbs_of(test: RateTest, rates: [Rate?]) -> List<Climb> {
+  claim every lags: List<Int> {
+    if is_safe_but_for_lag(test, rates, lags) { result.is_empty() }
+  }
+
   find_climbs(running_balances(test, rates), i128(margin_us) * test.per_us)
 }
 

@@ -81,6 +81,33 @@ pub fn find(recording: Recording, rule: Rule) -> Finding {
   finding
 }
 
+// The process has no gaps, its CPU totals lag by under 30ms and never go down, and what it really
+// used in each tick is on the safe side of a limit above 0%.
+spec fn is_safe_load(
+  recording: Recording,
+  rule: Rule,
+  process: Process,
+  totals: [Amount?],
+  lags: [Int],
+) -> Bool {
+  rule.metric is :cpu
+    and rule.test is :rate(test)
+    and test.amount > 0
+    and test.per_us > 0
+    and process.first + totals.size <= recording.times.size
+    and lags.size == totals.size
+    and (every lag in lags { 0 <= lag < 30_000 })
+    and every at in 1..totals.size {
+      sample = process.first + at
+      elapsed_us = recording.times[sample] - recording.times[sample - 1]
+      recording.was_taken(sample - 1, recording.times[sample] / recording.header.spacing_us - 1)
+        and totals[at - 1] is some(before)
+        and totals[at] is some(after)
+        and before <= after
+        and not test.is_met_by((after + lags[at]) - (before + lags[at - 1]), elapsed_us)
+    }
+}
+
 fn find_in_process(recording: Recording, rule: Rule, index: Size) -> Finding {
   require index < recording.processes.size
   spec chosen = recording.processes[index]
@@ -104,6 +131,11 @@ fn find_in_process(recording: Recording, rule: Rule, index: Size) -> Finding {
   // A reading that meets the rule is in a spell, or else it's counted as left out.
   claim result.left_out
     == if rule.covers(chosen.names) { extents.trouble_outside(spells, sampled) } else { 0 }
+
+  // The lag in the kernel's total never makes an episode by itself.
+  claim every lags: List<Int> {
+    if is_safe_load(recording, rule, chosen, readings, lags) { result.episodes.is_empty() }
+  }
 
   // A slower sampler reads the same process's counter, by the same test.
   claim every episode in result.episodes {
@@ -159,8 +191,21 @@ fn mark_trouble(
     result == at_face_value
   }
 
+  claim every lags: List<Int> {
+    if is_safe_load(recording, rule, process, values, lags) {
+      every mark in result { mark.status is not :met }
+    }
+  }
+
   test = rule.balanced_test() else return copy at_face_value
-  balance.settle(at_face_value, test, rates_of(recording, process, values))
+  rates = rates_of(recording, process, values)
+  prove every lags: List<Int> {
+    if is_safe_load(recording, rule, process, values, lags) {
+      balance.is_safe_but_for_lag(test, rates, lags)
+    }
+  }
+
+  balance.settle(at_face_value, test, rates)
 }
 
 fn rates_of(recording: Recording, process: Process, totals: [Amount?]) -> List<Rate?> {

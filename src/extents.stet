@@ -71,6 +71,7 @@ pub fn find(marks: [Mark], life: Span) -> List<Extent> {
 
   // Trouble is never made up for a tick that's unknown, or in a gap.
   claim every extent in result { were_all_met(extent.seen, marks) }
+  claim result.is_empty() or any mark in marks { mark.status is :met }
 
   // No recorded trouble is lost.
   claim every mark in marks {
