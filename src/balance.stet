@@ -109,11 +109,6 @@ fn find_climbs(balances: [i128], margin: i128) -> List<Climb> {
   var climbs = List<Climb>(), low: Size = 0, peak: Size? = none
   for at, balance in balances {
     invariant if at == 0 { low == 0 and peak is none and climbs.is_empty() } else { low < at }
-    invariant every number, climb in climbs {
-      climb.is_whole(balances, margin)
-        and is_next_low(balances, margin, high_before(climbs, number), climb.low)
-    }
-
     invariant at == 0 or is_next_low(balances, margin, high_before(climbs, climbs.size), low)
     invariant every since in low + 1..at { balances[low] < balances[since] }
     invariant match peak {

@@ -131,7 +131,7 @@ pub spec fn trouble_outside(extents: [Extent], marks: [Mark]) -> Int {
   marks.count(mark => mark.status is :met and not is_in_any(extents, mark.tick))
 }
 
-// How many samples showed trouble at face value, but aren't marked with it.
+// How many samples showed trouble at face value, but are in none of the extents that `marks` give.
 pub fn count_left_out(at_face_value: [Mark], marks: [Mark]) -> Int {
   proved require marks.map(mark => mark.tick) == at_face_value.map(mark => mark.tick)
   claim every life: Span {
@@ -140,22 +140,9 @@ pub fn count_left_out(at_face_value: [Mark], marks: [Mark]) -> Int {
 
   var count = 0
   for at, mark in at_face_value {
-    invariant every life: Span {
-      if are_in_order(marks, life) {
-        count == trouble_outside(find(marks, life), at_face_value[..at])
-      }
-    }
-
-    prove marks[at].tick == mark.tick
     prove every life: Span {
       if are_in_order(marks, life) and is_in_any(find(marks, life), mark.tick) {
         was_met(mark.tick, marks)
-      }
-    }
-
-    prove every life: Span {
-      if are_in_order(marks, life) {
-        is_in_any(find(marks, life), mark.tick) == (marks[at].status is :met)
       }
     }
 
