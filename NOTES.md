@@ -1,7 +1,9 @@
 # Notes
 
 ## Open questions about the spec
-None.
+- **Should rule 8 cover a limit of 0%?** It doesn't, since that limit is to judge each tick by itself.
+  So a load that's too light to move its total in every tick makes `cpu <= 0%` episodes, though it
+  never stalls. With a balance, that rule could never have an episode at all.
 
 ## Rules that must always hold
 1. A fixed schedule's worst case really is its worst: every starting offset on the grid is tried.
@@ -11,8 +13,8 @@ None.
 5. Every episode that the recommended schedule can miss is shown to us.
 6. Recording never disturbs the job, and never overwrites an earlier recording.
 7. A sample is never filed under a tick at which it wasn't taken.
-8. A load that stays on the safe side of a CPU limit makes no episode, if its totals lag by under 30ms
-   and the recording has no gaps.
+8. A load that stays on the safe side of a CPU limit above 0% makes no episode, if its totals lag by
+   under 30ms and the recording has no gaps.
 9. Every CPU reading that meets a rule is in one episode, or is dropped with one by `for`, or is
    counted as left out.
 

@@ -77,8 +77,9 @@ allows in the time that elapsed. For `<` and `<=` it subtracts that. Other ticks
 - A tick whose own rate meets the test, but which is in no episode even before `for` is applied, is
   counted on the rule's line, as in `(2 readings left out as too near the limit)`.
 
-So `cpu > 95%` needs 600ms of one full core, and `cpu < 5%` needs 600ms of idleness. A limit of 0%
-has no balance, and judges each tick by itself. A slower schedule's averages are taken at face value.
+So `cpu > 95%` needs 600ms of one full core, `cpu < 5%` needs 600ms of idleness, and a load that's
+exactly at a limit makes no episode, even for `>=`. A limit of 0% has no balance, and judges each tick
+by itself. A slower schedule's averages are taken at face value.
 
 ## Replaying
 `replay` tries the recording's own spacing, and the usual periods up to 5 minutes that fit in the
@@ -112,7 +113,8 @@ The proofs cover runs that finish. They don't rule out a panic, or running out o
 - Proved: the job begins with just the processes that you named, and each is one that /proc lists.
 - Only tested: reading /proc and following the job, on a real job, and on a fake /proc where
   processes come and go and IDs are reused. So are the file's header and its list of changes, that a
-  sweep which is on time does get written, and what's left after a signal, a full disk or a power cut.
+  sweep which is on time does get written, what's left after a signal, a full disk or a power cut,
+  and the warning about orphans.
 
 **Finding episodes,** given each process's recorded values
 - Proved: a tick stands for the sample that was taken in it. A gap, an unreadable value and growth
@@ -120,9 +122,17 @@ The proofs cover runs that finish. They don't rule out a panic, or running out o
   compared exactly. A process may be read up to half a tick after that, so a slow sweep skews a rate.
 - Proved: one spell of trouble is one episode, which reaches each way until a sample shows that it
   has ended. No tick of a process is in two of a rule's episodes, none is made up, and none is lost
-  unless `for` or `in` leaves it out.
+  unless `for` or `in` leaves it out. For a `cpu` limit above 0%, the balance says which ticks are
+  trouble.
+- Proved: given the balance and the size of swing that counts, a CPU episode's ticks run from its low
+  through its high as described above, and no such climb is missed.
+- Proved: a load that stays on the safe side of a CPU limit above 0% makes no episode, if its totals
+  lag by under 30ms and never go down, and the process has no gap or unreadable total.
+- Proved: a reading that meets a rule is in one episode, or is dropped with one by `for`, or else is
+  in the rule's count of those left out, which has no others.
 - Only tested: reading the rules and the recorded values, whether a state or a level meets a rule,
-  which names `in` matches, and the length that `for` goes by.
+  which names `in` matches, and the length that `for` goes by. So are the exact amount that a tick
+  adds to the balance, that a swing of 30ms is enough, and the count of processes with several threads.
 
 **Replaying**
 - Proved: a schedule catches a state, fds, threads or memory episode if and only if it looks at a
