@@ -177,6 +177,7 @@ fn is_partly_watched(recording: Recording, rule: Rule, process: Process) -> Bool
     and recording.values(process, :threads).any(value => value is some(threads) and threads > 1)
 }
 
+// The marks that episodes are made from. A CPU rule goes by its balance, and not by each sample.
 fn mark_trouble(
   recording: Recording,
   rule: Rule,
