@@ -1,9 +1,7 @@
 # Notes
 
 ## Open questions about the spec
-- **Should rule 8 cover a limit of 0%?** It doesn't, since that limit is to judge each tick by itself.
-  So a load that's too light to move its total in every tick makes `cpu <= 0%` episodes, though it
-  never stalls. With a balance, that rule could never have an episode at all.
+None.
 
 ## Rules that must always hold
 1. A fixed schedule's worst case really is its worst: every starting offset on the grid is tried.
@@ -14,9 +12,13 @@
 6. Recording never disturbs the job, and never overwrites an earlier recording.
 7. A sample is never filed under a tick at which it wasn't taken.
 8. A load that stays on the safe side of a CPU limit above 0% makes no episode, if its totals lag by
-   under 30ms and the recording has no gaps.
-9. Every CPU reading that meets a rule is in one episode, or is dropped with one by `for`, or is
-   counted as left out.
+   under 30ms and the recording has no gaps. That's so with a window or without. A limit of 0% is
+   outside this rule.
+9. Every reading that meets a rule is in one episode, or is dropped with one by `for`, or is counted
+   as left out.
+10. Every reading that meets the test in a bad window is in exactly one episode, unless `for` drops
+    that episode, and no episode is without a bad window.
+11. A look that lands in a dip never catches a share episode.
 
 ## Other rules that a user would notice
 - A process joins the job if its parent is a member, or a member started its group or its session,
@@ -34,12 +36,17 @@
 - An episode's length is its recorded ticks times the spacing, so one sample counts as one tick.
 - `in` matches a process that had the name at any time, or its first 15 bytes, which is all that the
   kernel keeps. Reports show a process's last name.
+- A process's name in a rule can't have `over DURATION` or `…% of DURATION` anywhere in it, even
+  with a share or a duration that no window could have. `hand over fist` and `50% of all` are names.
+- A rule's durations are read to the microsecond, so a window that's shorter than that is refused.
+- A window skips a gap of any length, so its readings can be far apart in time.
 - A process is a zombie only once all its threads have ended. One that a debugger has stopped is
   stopped.
 - A rate needs two samples of the same process, and a slower sampler needs two looks at it. What a
   process did before the first look or after the last is lost.
 - A counter catches an episode when its average between two consecutive looks meets the rule, and
-  the episode was recorded between them. A look that merely lands in a burst catches nothing.
+  the episode was recorded between them, if only in a dip. A look that merely lands in a burst
+  catches nothing.
 - One high average catches every episode of its rule and process between those two looks.
 - The kernel adds a reaped child's `read` and `written` to its parent's. They count as unreadable in
   that sample, so that the parent gets no false burst. One that reaps in every tick has no rate.
