@@ -6,6 +6,9 @@ import ./rules { Rate, RateTest }
 // A smaller swing of the balance may be nothing but lag.
 const margin_us = 30_000
 
+// The same, in the balance's units.
+pub fn margin(test: RateTest) -> i128 { i128(margin_us) * test.per_us }
+
 // What a tick adds to the balance, which rises toward trouble. To keep it exact, a microsecond
 // counts as `test.per_us`.
 fn gain(test: RateTest, rate: Rate?) -> i128 {
@@ -40,7 +43,7 @@ spec fn rises_only_by_lag(balances: [i128], test: RateTest, lags: [Int]) -> Bool
 }
 
 // The balance before each sample, and then after the last.
-fn running_balances(test: RateTest, rates: [Rate?]) -> List<i128> {
+pub fn running_balances(test: RateTest, rates: [Rate?]) -> List<i128> {
   claim result.size == rates.size + 1 and result[0] == 0
   claim every at, rate in rates { result[at + 1] == result[at] + gain(test, rate) }
   claim every lags: List<Int> {
@@ -142,7 +145,7 @@ fn climbs_of(test: RateTest, rates: [Rate?]) -> List<Climb> {
     if is_safe_but_for_lag(test, rates, lags) { result.is_empty() }
   }
 
-  find_climbs(running_balances(test, rates), i128(margin_us) * test.per_us)
+  find_climbs(running_balances(test, rates), margin(test))
 }
 
 // Judges each sample that has a rate by whether it's in a climb, and not by that rate alone.

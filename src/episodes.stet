@@ -5,6 +5,7 @@ import ./grid { Span }
 import ./recording { Process, Recording }
 import ./rules { Rate, RateTest, Rule }
 import ./samples { Amount }
+import ./windows
 
 // A process's counter, kept so that a slower sampler can read it too. `totals` begins at the sample
 // with the number `first_sample`.
@@ -177,7 +178,8 @@ fn is_partly_watched(recording: Recording, rule: Rule, process: Process) -> Bool
     and recording.values(process, :threads).any(value => value is some(threads) and threads > 1)
 }
 
-// The marks that episodes are made from. A CPU rule goes by its balance, and not by each sample.
+// The marks that episodes are made from. A rule with a window goes by that, and any other CPU rule
+// by its balance, and not by each sample.
 fn mark_trouble(
   recording: Recording,
   rule: Rule,
@@ -198,7 +200,8 @@ fn mark_trouble(
     }
   }
 
-  test = rule.balanced_test() else return copy at_face_value
+  :rate(test) = rule.test else return copy at_face_value
+  if rule.window is none and not rule.allows_for_lag() { return copy at_face_value }
   rates = rates_of(recording, process, values)
   prove every lags: List<Int> {
     if is_safe_load(recording, rule, process, values, lags) {
@@ -206,7 +209,9 @@ fn mark_trouble(
     }
   }
 
-  balance.settle(at_face_value, test, rates)
+  length = rule.window else return balance.settle(at_face_value, test, rates)
+  size = recording.ticks_in(length)
+  windows.settle_by_average(at_face_value, size, test, rates, rule.allows_for_lag())
 }
 
 fn rates_of(recording: Recording, process: Process, totals: [Amount?]) -> List<Rate?> {

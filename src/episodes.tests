@@ -26,6 +26,24 @@ test found {
   :faults, "5500055", "faults < 1/s"    => "2+3"
 }
 
+test "an `over` window goes by its average, and its episode by the readings that meet the test" {
+  expect found(:faults, "0090900000090", "faults > 4/s over 3s") == "2+3"
+  expect found(:faults, "0090900000090", "faults > 4/s over 2001ms") == "2+3"
+  expect found(:faults, "0090900000090", "faults > 4/s over 2s") == "2+3 11+1"
+  expect found(:faults, "0090900000090", "faults > 4/s over 2s for 3s") == "2+3"
+  expect found(:faults, "0090900", "faults > 6/s over 3s") == ""
+  expect found(:faults, "0090900", "faults >= 6/s over 3s") == "2+3"
+  expect found(:faults, "9909099", "faults < 3/s over 3s") == ""
+  expect found(:faults, "9909099", "faults <= 3/s over 3s") == "2+3"
+}
+
+test "a window skips ticks without a rate, and a process with too few has none" {
+  expect found(:faults, "009  09?090", "faults > 8/s over 3s") == "2+3"
+  expect found(:faults, "0999", "faults > 8/s over 3s") == "1+3"
+  expect found(:faults, "0999", "faults > 8/s over {each("4s", "30000y")}") == ""
+  expect found(:faults, "099-099", "faults > 8/s over 3s") == ""
+}
+
 test "samples that lack the metric are counted" {
   finding = finding_of(sketch(:fds, "0??0-?"), "fds > 5")
   expect finding.processes == 2 and finding.unreadable == 3
@@ -130,6 +148,39 @@ test "`cpu > 95%` needs 600ms of one full core, at any spacing" {
   totals = List.filled_by(600_000 / spacing_us + 1, tick => (tick * spacing_us, tick * spacing_us))
   expect finding_of(cpu_recording(spacing_us, totals), "cpu > 95%").episodes.size == 1
   expect finding_of(cpu_recording(spacing_us, totals[1..]), "cpu > 95%").episodes.size == 0
+}
+
+test "a CPU window has to pass its limit by 30ms, unless that's 0%" {
+  drawn =
+    cpu_recording(100_000, [(0, 0), (100_000, 90_000), (200_000, 190_000), (300_000, 190_000)])
+  short =
+    cpu_recording(100_000, [(0, 1), (100_000, 90_000), (200_000, 190_000), (300_000, 190_000)])
+  expect finding_of(drawn, "cpu > 80% over 200ms").episodes.size == 1
+  expect finding_of(short, "cpu >= 80% over 200ms").episodes.size == 0
+  expect finding_of(drawn, "cpu < 65% over 200ms").episodes.size == 1
+  expect finding_of(drawn, "cpu <= 64% over 200ms").episodes.size == 0
+  expect finding_of(drawn, "cpu <= 0% over 100ms").episodes.size == 1
+}
+
+type WindowTicks = Int where 1 <= it <= 39
+
+test "a lag of under 30ms makes no episode in any window" (
+  grid: Grid,
+  comparison: rules.Comparison,
+  limit: Limit,
+  wobbles: [Wobble; 40],
+  ticks: WindowTicks,
+) {
+  (safe, _) = lagging_load(grid, limit, comparison is :below | :at_most, wobbles)
+  definition = "cpu {comparison.sign} {limit}% over {ticks * grid.spacing_us}us"
+  expect finding_of(safe, definition).episodes.size == 0
+}
+
+test "a window's total growth can be more than any one total" {
+  most = Int.max_value()
+  drawn = cpu_recording(1000, [(0, 0), (1000, most), (2000, 0), (3000, most)])
+  expect finding_of(drawn, "cpu > 1% over 2ms").episodes.map(each => each.extent.seen_ticks())
+    == [2]
 }
 
 test "the balance is exact, however large the totals and the limit" {

@@ -166,6 +166,11 @@ pub fn Recording.gaps(self) -> List<Span> {
 
 pub fn Recording.duration_of(self, ticks: Int) -> Duration { @header.spacing_us * 1us * ticks }
 
+// Rounds up to whole ticks.
+pub fn Recording.ticks_in(self, length: Duration) -> Int {
+  length.micros().ceil_div(@header.spacing_us)
+}
+
 pub fn Recording.tick_of(self, sample: Int) -> Tick { @times[sample] / @header.spacing_us }
 
 // Returns none in a gap, and before or after the recording.

@@ -40,7 +40,8 @@ fn rule_summary(finding: Finding) -> Text {
   }
 
   if finding.left_out > 0 {
-    text += " ({finding.left_out.with_noun("reading", "readings")} left out as too near the limit)"
+    reason = if finding.rule.window is none { "as too near the limit" } else { "by the window" }
+    text += " ({finding.left_out.with_noun("reading", "readings")} left out {reason})"
   }
 
   if finding.partly_watched > 0 {

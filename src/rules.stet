@@ -1,6 +1,6 @@
 // The operators' definitions of trouble, one to a line:
 //
-//     NAME: METRIC COMPARISON VALUE [for DURATION] [in PROCESS]
+//     NAME: METRIC COMPARISON VALUE [WINDOW] [for DURATION] [in PROCESS]
 import settings
 import time
 import ./samples { Amount, Metric }
@@ -33,10 +33,14 @@ pub data Rate { growth: Amount, elapsed_us: Amount }
 
 pub type Test = look(LookTest) | rate(RateTest)
 
+// How long a test is judged over, if not one reading at a time.
+pub type WindowLength = Duration where it > 0s
+
 pub data Rule {
   name: Text,
   metric: Metric,
   test: Test,
+  window: WindowLength? = none,
   min_duration: Duration = 0s,
   process: Text? = none,
 }
@@ -71,10 +75,10 @@ pub fn RateTest.is_met(self, growth: Amount, elapsed_us: Amount) -> Bool {
   @comparison.holds(i128(growth) * @per_us, i128(@amount) * elapsed_us)
 }
 
-// The kernel's CPU total can lag, so it's judged by a balance. But a limit of 0% only asks whether
+// The kernel's CPU total can lag, so small swings are ignored. But a limit of 0% only asks whether
 // the total moves at all.
-pub fn Rule.balanced_test(self) -> RateTest? {
-  if @metric is :cpu and @test is :rate(test) and test.amount > 0 { test } else { none }
+pub fn Rule.allows_for_lag(self) -> Bool {
+  @metric is :cpu and @test is :rate(test) and test.amount > 0
 }
 
 // The kernel keeps only this much of a program's name, even if that cuts a character in two.
@@ -99,7 +103,9 @@ pub table Mistake | message: Str {
   bad_percent     | "expected a whole percentage of one core, such as 80%"
   bad_rate        | "expected an amount and /s, /m or /h, such as 10/s or 50M/s"
   bad_duration    | "`for` takes a length of time, such as 500ms"
-  trailing_words  | "a rule can end only with `for DURATION` and then `in PROCESS`"
+  bad_window      | "a window takes a length of time above zero, such as 5s"
+  wrong_window    | "`over DURATION` is for cpu, faults, read and written"
+  trailing_words  | "a rule can end only with a window, then `for DURATION` and then `in PROCESS`"
 }
 
 pub data BadRule { line: Int, mistake: Mistake }
@@ -127,6 +133,12 @@ fn parse_rule(line: Str) -> Rule {
   [metric_name, sign, value, ..] = words else fail Mistake.incomplete
   metric = Metric.from_name(metric_name) else fail Mistake.unknown_metric
   var rule = Rule { name, metric, test: parse_test(metric, sign, value) }, rest = words[3..]
+  if rest is ["over", length, ..] {
+    if rule.test is not :rate(_) { fail Mistake.wrong_window }
+    rule.window = parse_window_length(length)
+    rest = rest[2..]
+  }
+
   if rest is ["for", duration, ..] {
     rule.min_duration = time.parse_duration(duration) else fail Mistake.bad_duration
     if rule.min_duration < 0s { fail Mistake.bad_duration }
@@ -142,6 +154,11 @@ fn parse_rule(line: Str) -> Rule {
   }
 
   rule
+}
+
+fn parse_window_length(text: Str) -> WindowLength {
+  length = time.parse_duration(text) else fail Mistake.bad_window
+  WindowLength.of(length) else fail Mistake.bad_window
 }
 
 fn parse_test(metric: Metric, sign: Str, value: Str) -> Test {

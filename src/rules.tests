@@ -58,6 +58,13 @@ test mistake_in {
   "a: fds > 1 in sort for 1s"     => :trailing_words
   "a: fds > 1 in sort # why"      => :trailing_words
   "a: faults > 0/s"               => none
+  "a: faults > 0/s over 1us"      => none
+  "a: faults > 0/s over 0s"       => :bad_window
+  "a: faults > 0/s over -1s"      => :bad_window
+  "a: faults > 0/s over time"     => :bad_window
+  "a: faults > 0/s over"          => :trailing_words
+  "a: fds > 1 over 1s"            => :wrong_window
+  "a: state is zombie over 1s"    => :wrong_window
 }
 
 test "each comparison below, at and above its limit" {
