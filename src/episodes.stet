@@ -200,6 +200,10 @@ fn mark_trouble(
     }
   }
 
+  if rule.window is some(window) and window.share is some(share) {
+    return windows.settle_by_share(at_face_value, recording.ticks_in(window.length), share)
+  }
+
   :rate(test) = rule.test else return copy at_face_value
   if rule.window is none and not rule.allows_for_lag() { return copy at_face_value }
   rates = rates_of(recording, process, values)
@@ -209,8 +213,8 @@ fn mark_trouble(
     }
   }
 
-  length = rule.window else return balance.settle(at_face_value, test, rates)
-  size = recording.ticks_in(length)
+  window = rule.window else return balance.settle(at_face_value, test, rates)
+  size = recording.ticks_in(window.length)
   windows.settle_by_average(at_face_value, size, test, rates, rule.allows_for_lag())
 }
 

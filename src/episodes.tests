@@ -37,6 +37,18 @@ test "an `over` window goes by its average, and its episode by the readings that
   expect found(:faults, "9909099", "faults <= 3/s over 3s") == "2+3"
 }
 
+test "bad share windows are one episode if they overlap or touch" {
+  expect found(:fds, "009090000", "fds > 5 50% of 4s") == "2+3"
+  expect found(:fds, "009090000", "fds > 5 51% of 4s") == ""
+  expect found(:fds, "00990000990000", "fds > 5 50% of 4s") == "2+8"
+  expect found(:fds, "009900000990000", "fds > 5 50% of 4s") == "2+2 9+2"
+  expect found(:fds, "0999099", "fds > 5 100% of 3s") == "1+3"
+
+  // An unknown tick isn't a reading, so it neither thins a window nor parts two.
+  expect found(:fds, "09 ?90", "fds > 5 100% of 2s") == "1+2"
+  expect found(:fds, "009900? 009900", "fds > 5 50% of 4s") == "2+8"
+}
+
 test "a window skips ticks without a rate, and a process with too few has none" {
   expect found(:faults, "009  09?090", "faults > 8/s over 3s") == "2+3"
   expect found(:faults, "0999", "faults > 8/s over 3s") == "1+3"

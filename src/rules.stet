@@ -33,17 +33,21 @@ pub data Rate { growth: Amount, elapsed_us: Amount }
 
 pub type Test = look(LookTest) | rate(RateTest)
 
-// How long a test is judged over, if not one reading at a time.
 pub type WindowLength = Duration where it > 0s
+pub type Share = Int where 1 <= it <= 100
+
+// How long a test is judged over. A counter goes by its average, and has no `share`. Anything else
+// has to meet the test in that percentage of its readings.
+pub data Window { length: WindowLength, share: Share? = none }
 
 pub data Rule {
   name: Text,
   metric: Metric,
   test: Test,
-  window: WindowLength? = none,
+  window: Window? = none,
   min_duration: Duration = 0s,
   process: Text? = none,
-}
+} where if window is some(given) { (given.share is none) == (test is :rate(_)) }
 
 fn Comparison.holds(self, value: i128, limit: i128) -> Bool {
   match self {
@@ -104,7 +108,9 @@ pub table Mistake | message: Str {
   bad_rate        | "expected an amount and /s, /m or /h, such as 10/s or 50M/s"
   bad_duration    | "`for` takes a length of time, such as 500ms"
   bad_window      | "a window takes a length of time above zero, such as 5s"
-  wrong_window    | "`over DURATION` is for cpu, faults, read and written"
+  bad_share       | "a window's share is a whole percentage from 1 to 100, as in `30% of 5s`"
+  misused_over    | "`over DURATION` is for cpu, faults, read and written"
+  misused_share   | "`SHARE% of DURATION` is for state, fds, threads and memory"
   trailing_words  | "a rule can end only with a window, then `for DURATION` and then `in PROCESS`"
 }
 
@@ -134,9 +140,13 @@ fn parse_rule(line: Str) -> Rule {
   metric = Metric.from_name(metric_name) else fail Mistake.unknown_metric
   var rule = Rule { name, metric, test: parse_test(metric, sign, value) }, rest = words[3..]
   if rest is ["over", length, ..] {
-    if rule.test is not :rate(_) { fail Mistake.wrong_window }
-    rule.window = parse_window_length(length)
+    if rule.test is :look(_) { fail Mistake.misused_over }
+    rule.window = Window { length: parse_window_length(length) }
     rest = rest[2..]
+  } else if rest is [share, "of", length, ..] and share.ends_with("%") {
+    if rule.test is :rate(_) { fail Mistake.misused_share }
+    rule.window = Window { length: parse_window_length(length), share: parse_share(share) }
+    rest = rest[3..]
   }
 
   if rest is ["for", duration, ..] {
@@ -159,6 +169,11 @@ fn parse_rule(line: Str) -> Rule {
 fn parse_window_length(text: Str) -> WindowLength {
   length = time.parse_duration(text) else fail Mistake.bad_window
   WindowLength.of(length) else fail Mistake.bad_window
+}
+
+fn parse_share(text: Str) -> Share {
+  percent = parse_count(text.trim_suffix("%")) else fail Mistake.bad_share
+  Share.of(percent) else fail Mistake.bad_share
 }
 
 fn parse_test(metric: Metric, sign: Str, value: Str) -> Test {

@@ -31,6 +31,16 @@ test "each part of a rule is read" {
   ]
 }
 
+test "a window comes between the test and the rest" {
+  [flood, slow] = parse("""
+    flood: written > 10M/s over 1s for 5s
+    slow: state is disk-wait 30% of 5s in saver
+    """)
+    else panic("there are two rules")
+  expect flood.window == Window { length: 1s } and flood.min_duration == 5s
+  expect slow.window == Window { length: 5s, share: 30 } and slow.process == "saver"
+}
+
 fn mistake_in(line: Str) -> Mistake? {
   _ = parse("first: fds > 1\n{line}") catch BadRule { line: 2, mistake } { return mistake }
   none
@@ -63,8 +73,20 @@ test mistake_in {
   "a: faults > 0/s over -1s"      => :bad_window
   "a: faults > 0/s over time"     => :bad_window
   "a: faults > 0/s over"          => :trailing_words
-  "a: fds > 1 over 1s"            => :wrong_window
-  "a: state is zombie over 1s"    => :wrong_window
+  "a: fds > 1 over 1s"            => :misused_over
+  "a: state is zombie over 1s"    => :misused_over
+  "a: fds > 1 1% of 1s"           => none
+  "a: fds > 1 100% of 1s"         => none
+  "a: fds > 1 0% of 1s"           => :bad_share
+  "a: fds > 1 101% of 1s"         => :bad_share
+  "a: fds > 1 2.5% of 1s"         => :bad_share
+  "a: fds > 1 5%% of 1s"          => :bad_share
+  "a: fds > 1 50% of 0s"          => :bad_window
+  "a: fds > 1 50 of 1s"           => :trailing_words
+  "a: fds > 1 50% of"             => :trailing_words
+  "a: cpu > 80% 50% of 1s"        => :misused_share
+  "a: cpu > 80% of 1s"            => :trailing_words
+  "a: cpu > 80% over 1s over 2s"  => :trailing_words
 }
 
 test "each comparison below, at and above its limit" {

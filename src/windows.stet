@@ -2,7 +2,7 @@
 // A reading is a sample whose mark isn't unknown.
 import ./balance
 import ./extents { Mark }
-import ./rules { Rate, RateTest }
+import ./rules { Rate, RateTest, Share }
 
 // Where a window is: the positions of its first and last readings.
 data Frame { first: Size, last: Size }
@@ -57,6 +57,24 @@ fn join(marks: [Mark], is_covered: [Bool]) -> List<Mark> {
       :clear
     },
   })
+}
+
+// How many readings meet the test before each sample, and then in all.
+fn running_counts(marks: [Mark]) -> List<Int> {
+  var counts: List<Int> = [0]
+  for at, mark in marks {
+    counts.push(counts[at] + if mark.status is :met { 1 } else { 0 })
+  }
+
+  counts
+}
+
+// A window is bad if at least this share of its readings meet the test.
+pub fn settle_by_share(marks: [Mark], size: Size, share: Share) -> List<Mark> {
+  counts = running_counts(marks)
+  bad = frames_of(marks, size)
+    .filter(frame => (counts[frame.last + 1] - counts[frame.first]) * 100 >= share * size)
+  join(marks, cover(marks.size, bad))
 }
 
 // A window is bad if its total growth over its total time meets the test, and by at least the
