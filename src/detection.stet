@@ -23,7 +23,7 @@ spec fn status_at(recording: Recording, counter: Counter, run: Run, number: Int)
 
 // A look lands on a recorded moment of the trouble, or an average over such a moment shows it.
 pub spec fn is_caught(recording: Recording, episode: Episode, run: Run) -> Bool {
-  any span in episode.extent.seen {
+  any span in episode.extent.seen.spans {
     match episode.counter {
       none => is_looked_at(span, run)
       some(counter) => any number: Int {
@@ -63,19 +63,19 @@ spec fn is_due_during(run: Run, span: Span) -> Bool {
 fn look_outcome(extent: Extent, run: Run) -> Outcome {
   // A fixed schedule catches an episode if, and only if, it looks at a tick where that was seen.
   claim if run.schedule.jitter == 0 {
-    (result is :caught) == any span in extent.seen { is_due_during(run, span) }
+    (result is :caught) == any span in extent.seen.spans { is_due_during(run, span) }
   }
 
   // It isn't said to miss one if it looks at any tick where that may have been going on.
   claim if run.schedule.jitter == 0 and result is :missed { not is_due_during(run, extent.reach) }
 
-  if extent.seen.any(span => run.looks_during(span)) { return :caught }
+  if extent.seen.spans.any(span => run.looks_during(span)) { return :caught }
   if run.looks_during(extent.reach) { :unknown } else { :missed }
 }
 
 // A counter keeps what happened between two looks, but spreads it over all the time between them.
 fn counter_outcome(recording: Recording, counter: Counter, extent: Extent, run: Run) -> Outcome {
-  for span in extent.seen {
+  for span in extent.seen.spans {
     if any_interval(recording, counter, span, run, status => status is :met) { return :caught }
   }
 

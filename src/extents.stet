@@ -1,5 +1,6 @@
 // Turns what each sample says about one rule and one process into the extents of episodes.
 import ./grid { Span, Tick }
+import ./ticks { Ticks }
 
 pub type Status = met | clear | unknown
 
@@ -8,26 +9,22 @@ pub data Mark { tick: Tick, status: Status }
 
 // `seen` has the ticks at which the trouble was recorded. `reach` adds the unknown ticks among and
 // beside those, so it's the most that the episode can have lasted.
-pub data Extent { seen: List<Span>, reach: Span } where seen.size > 0
+pub data Extent { seen: Ticks, reach: Span } where not seen.is_empty()
 
-pub fn Extent.first(self) -> Tick { @seen[0].first }
+pub fn Extent.first(self) -> Tick { @seen.spans[0].first }
 
-pub fn Extent.seen_ticks(self) -> Int { @seen.sum(span => span.size()) }
+pub fn Extent.seen_ticks(self) -> Int { @seen.size() }
 
-pub fn Extent.is_exact(self) -> Bool { @seen[0] == @reach }
+pub fn Extent.is_exact(self) -> Bool { @seen.spans[0] == @reach }
 
 spec fn was_met(tick: Int, marks: [Mark]) -> Bool {
   any mark in marks { mark.tick == tick and mark.status is :met }
 }
 
-spec fn were_all_met(spans: [Span], marks: [Mark]) -> Bool {
-  every span in spans {
+spec fn were_all_met(seen: Ticks, marks: [Mark]) -> Bool {
+  every span in seen.spans {
     every tick in span.first..=span.last { was_met(tick, marks) }
   }
-}
-
-spec fn includes(spans: [Span], tick: Int) -> Bool {
-  any span in spans { span.first <= tick <= span.last }
 }
 
 spec fn are_in_order(marks: [Mark], life: Span) -> Bool {
@@ -40,13 +37,8 @@ spec fn was_clear(tick: Int, marks: [Mark]) -> Bool {
   any mark in marks { mark.tick == tick and mark.status is :clear }
 }
 
-// Each tick is listed once, and there's an unknown tick between one span and the next.
-spec fn are_apart(spans: [Span], first: Int, last: Int) -> Bool {
-  every at, span in spans {
-    first <= span.first
-      and span.last <= last
-      and every later in at + 1..spans.size { span.last + 1 < spans[later].first }
-  }
+spec fn are_within(seen: Ticks, first: Int, last: Int) -> Bool {
+  every span in seen.spans { first <= span.first and span.last <= last }
 }
 
 // No sample shows the trouble ending inside the extent's reach, and the reach goes on each way
@@ -56,7 +48,7 @@ spec fn is_whole_spell(extent: Extent, marks: [Mark], life: Span) -> Bool {
   (every mark in marks { not (mark.status is :clear and reach.has(mark.tick)) })
     and (reach.first == life.first or was_clear(reach.first - 1, marks))
     and (reach.last == life.last or was_clear(reach.last + 1, marks))
-    and are_apart(extent.seen, reach.first, reach.last)
+    and are_within(extent.seen, reach.first, reach.last)
 }
 
 spec fn are_in_turn(extents: [Extent]) -> Bool {
@@ -76,7 +68,7 @@ pub fn find(marks: [Mark], life: Span) -> List<Extent> {
   // No recorded trouble is lost.
   claim every mark in marks {
     if mark.status is :met {
-      any extent in result { includes(extent.seen, mark.tick) }
+      any extent in result { extent.seen.has(mark.tick) }
     }
   }
 
@@ -84,7 +76,7 @@ pub fn find(marks: [Mark], life: Span) -> List<Extent> {
   claim every extent in result { is_whole_spell(extent, marks, life) }
   claim are_in_turn(result)
 
-  var extents = List<Extent>(), seen = List<Span>(), earliest = life.first
+  var extents = List<Extent>(), seen = Ticks(), earliest = life.first
   for at, mark in marks {
     // `earliest` is just after the last clear mark, and `seen` has the trouble since then.
     invariant earliest == life.first or was_clear(earliest - 1, marks)
@@ -93,9 +85,9 @@ pub fn find(marks: [Mark], life: Span) -> List<Extent> {
     }
 
     invariant if at == 0 {
-      seen.size == 0 and earliest == life.first
+      seen.is_empty() and earliest == life.first
     } else {
-      earliest <= marks[at - 1].tick + 1 and are_apart(seen, earliest, marks[at - 1].tick)
+      earliest <= marks[at - 1].tick + 1 and are_within(seen, earliest, marks[at - 1].tick)
     }
 
     invariant every extent in extents {
@@ -103,11 +95,11 @@ pub fn find(marks: [Mark], life: Span) -> List<Extent> {
     }
 
     match mark.status {
-      :met => add_tick(edit seen, mark.tick)
+      :met => seen.push(mark.tick)
       :clear => {
-        if seen.size > 0 {
+        if not seen.is_empty() {
           extents.push(Extent { seen, reach: Span { first: earliest, last: mark.tick - 1 } })
-          seen = []
+          seen = Ticks()
         }
 
         earliest = mark.tick + 1
@@ -116,7 +108,7 @@ pub fn find(marks: [Mark], life: Span) -> List<Extent> {
     }
   }
 
-  if seen.size > 0 {
+  if not seen.is_empty() {
     extents.push(Extent { seen, reach: Span { first: earliest, last: life.last } })
   }
 
@@ -124,7 +116,7 @@ pub fn find(marks: [Mark], life: Span) -> List<Extent> {
 }
 
 spec fn is_in_any(extents: [Extent], tick: Int) -> Bool {
-  any extent in extents { includes(extent.seen, tick) }
+  any extent in extents { extent.seen.has(tick) }
 }
 
 pub spec fn trouble_outside(extents: [Extent], marks: [Mark]) -> Int {
@@ -150,16 +142,4 @@ pub fn count_left_out(at_face_value: [Mark], marks: [Mark]) -> Int {
   }
 
   count
-}
-
-fn add_tick(edit spans: List<Span>, tick: Tick) {
-  claim every other: Int {
-    includes(spans, other) == (other == tick or includes(old spans, other))
-  }
-
-  if edit spans.last() is some(span) and span.last + 1 == tick {
-    span.last = tick
-  } else {
-    spans.push(Span { first: tick, last: tick })
-  }
 }

@@ -11,7 +11,7 @@ fn extents_of(picture: Str) -> Text {
   }
 
   find(marks, Span { first: -9, last: 99 })
-    .map(extent => "{extent.seen.map(span_text).join("+")} in {span_text(extent.reach)}")
+    .map(extent => "{extent.seen.spans.map(span_text).join("+")} in {span_text(extent.reach)}")
     .join(", ")
 }
 
