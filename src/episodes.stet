@@ -5,6 +5,7 @@ import ./grid { Span }
 import ./recording { Process, Recording }
 import ./rules { Rate, RateTest, Rule }
 import ./samples { Amount }
+import ./ticks { Ticks }
 import ./windows
 
 // A process's counter, kept so that a slower sampler can read it too. `totals` begins at the sample
@@ -12,8 +13,8 @@ import ./windows
 pub data Counter { test: RateTest, life: Span, first_sample: Size, totals: List<Amount?> }
 
 // One unbroken spell of one rule's trouble in one process. `process` is a position in the
-// recording's list.
-pub data Episode { process: Size, extent: Extent, counter: Frozen<Counter>? }
+// recording's list. `met` has the extent's readings that meet the test, and the rest are its dips.
+pub data Episode { process: Size, extent: Extent, met: Ticks, counter: Frozen<Counter>? }
 
 // What one rule found. `unreadable` counts the samples of its processes that lack its metric.
 // `left_out` counts those that meet its test, but are in no episode even before `for` is applied.
@@ -166,7 +167,13 @@ fn find_in_process(recording: Recording, rule: Rule, index: Size) -> Finding {
 
   episodes = extents.find(marks, life)
     .filter(extent => recording.duration_of(extent.seen_ticks()) >= rule.min_duration)
-    .map(extent => Episode { process: index, extent, counter })
+    .map(extent => Episode {
+      process: index,
+      extent,
+      met: extents.met_during(at_face_value, extent.reach),
+      counter,
+    })
+
   partly_watched = if is_partly_watched(recording, rule, process) { 1 } else { 0 }
   Finding { rule, episodes, processes: 1, unreadable, left_out, partly_watched }
 }

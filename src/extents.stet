@@ -143,3 +143,14 @@ pub fn count_left_out(at_face_value: [Mark], marks: [Mark]) -> Int {
 
   count
 }
+
+// The ticks in this span that are marked as met.
+pub fn met_during(marks: [Mark], span: Span) -> Ticks {
+  var met = Ticks()
+  for mark in marks[marks.partition_point(each => each.tick < span.first)..] {
+    if mark.tick > span.last { break }
+    if mark.status is :met { met.push(mark.tick) }
+  }
+
+  met
+}

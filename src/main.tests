@@ -6,7 +6,7 @@ import server/scenarios {
 import time
 import ./fake_proc { FakeProcess, install_kernel }
 import ./model { Night, Second, Seen, Trouble, Troubles }
-import ./samples { Change, Sample }
+import ./samples { Change, Metric, Sample }
 import ./schedule { Schedule }
 
 // A worker has a spike at 0.1s, is stopped from 0.3s to 0.7s with a gap in between, and is busy in
@@ -139,18 +139,25 @@ test "if no schedule meets the target, the most frequent one's misses are shown"
   })
 }
 
-// A recording at 100ms. Each line is a process's name and its CPU total in milliseconds at each
-// tick, where _ is a gap. Their IDs count from 7.
-fn cpu_night(lines: [Str]) -> Text {
+// A recording at 100ms. Each line is a process's name, with _ for a space, and then its value at
+// each tick, in this unit. There _ is a gap, ? is unreadable and - is the sample that it ends at.
+// Their IDs count from 7.
+fn night_of(metric: Metric, unit: Int, lines: [Str]) -> Text {
   rows = lines.map(line => line.words().list())
   var text = `{"how_often":1,"started":"2027-01-08T22:00:00Z","spacing_us":100000}` + "\n"
-  for tick, first_total in rows[0][1..] {
-    if first_total == "_" { continue }
+  for tick, first_value in rows[0][1..] {
+    if first_value == "_" { continue }
     var changes = List<Change>()
     for index, row in rows {
-      if tick == 0 { changes.push(:began(7 + index, row[0])) }
-      total_ms = row[1 + tick].to_int() else panic("a total is a number")
-      changes.push(:set(7 + index, :cpu, total_ms * 1000))
+      pid = 7 + index
+      if tick == 0 { changes.push(:began(pid, row[0].replace("_", " "))) }
+      word = row.get(1 + tick) else continue
+      changes.push(match word {
+        "-" => :ended(pid)
+        "?" => :set(pid, metric, none)
+        "S" | "D" => :set(pid, metric, word[0])
+        else => :set(pid, metric, unit * (word.to_int() else panic("a value is a number")))
+      })
     }
 
     text += json.encode(Sample { at_us: tick * 100_000, changes }) + "\n"
@@ -158,6 +165,9 @@ fn cpu_night(lines: [Str]) -> Text {
 
   text
 }
+
+// The totals are in milliseconds.
+fn cpu_night(lines: [Str]) -> Text { night_of(:cpu, 1000, lines) }
 
 test "a steady load below the limit is no episode, and one above it is one" with scenarios {
   with_tool(() => {
@@ -349,6 +359,162 @@ test "a state rule says when only one of a process's threads was watched" with s
     )
     expect run_command("episodes rec rules") == CommandResult { stdout: report }
     expect run_command("replay rec rules").stdout.lines()[..8] == report.lines()[..8]
+  })
+}
+
+test "chunks are one episode over a window, and `for` counts its dips" with scenarios {
+  with_tool(() => {
+    write_file("rec", night_of(:written, 4096, [
+      "end_of_day 0 0 0 1 1 2 2 3 3 4 4 4 4 4 4 4 4 5 5 5 5 5 5",
+      "helper 0 1 2 3 -",
+    ]))
+    write_file(
+      "rules",
+      """
+        raw: written > 10K/s in end of day
+        flood: written > 10K/s over 500ms
+        long: written > 10K/s over 500ms for 700ms in end of day
+        longer: written > 10K/s over 500ms for 800ms in end of day
+        """,
+    )
+    report = """
+      Recorded 2 processes every 100ms for 2.3s, from 2027-01-08T22:00:00.000Z.
+      It has no gaps.
+      No claim is made about events shorter than 100ms, or inside gaps.
+
+      raw: 5 episodes
+      flood: 1 episode (4 readings left out by the window)
+      long: 1 episode (1 reading left out by the window)
+      longer: 0 episodes (1 reading left out by the window)
+
+      Rule   Process     PID  First seen                Length    Met
+      raw    end of day    7  2027-01-08T22:00:00.300Z   100ms      -
+      raw    end of day    7  2027-01-08T22:00:00.500Z   100ms      -
+      raw    end of day    7  2027-01-08T22:00:00.700Z   100ms      -
+      raw    end of day    7  2027-01-08T22:00:00.900Z   100ms      -
+      raw    end of day    7  2027-01-08T22:00:01.700Z   100ms      -
+      flood  end of day    7  2027-01-08T22:00:00.300Z   700ms  400ms
+      long   end of day    7  2027-01-08T22:00:00.300Z   700ms  400ms
+
+      """
+    expect run_command("episodes rec rules") == CommandResult { stdout: report }
+  })
+}
+
+test "a share window is rounded up to whole ticks, and needs all of its share" with scenarios {
+  with_tool(() => {
+    states = night_of(:state, 1, ["saver S S S D D S S S S D D S S S S S D D S S S S S D S S S"])
+    began = `{"began":[7,"saver"]}`
+    write_file("rec", states.replace(began, began + `,{"set":[7,"threads",2]}`))
+    write_file(
+      "rules",
+      """
+        io: state is disk-wait 50% of 400ms
+        rounded: state is disk-wait 50% of 310ms
+        more: state is disk-wait 51% of 400ms
+        """,
+    )
+    report = """
+      Recorded 1 process every 100ms for 2.7s, from 2027-01-08T22:00:00.000Z.
+      It has no gaps.
+      No claim is made about events shorter than 100ms, or inside gaps.
+
+      io: 2 episodes (1 reading left out by the window) (only one thread was watched in 1 process)
+      rounded: 2 episodes (1 reading left out by the window) (only one thread was watched in 1 process)
+      more: 0 episodes (7 readings left out by the window) (only one thread was watched in 1 process)
+
+      Rule     Process  PID  First seen                Length    Met
+      io       saver      7  2027-01-08T22:00:00.300Z   800ms  400ms
+      io       saver      7  2027-01-08T22:00:01.600Z   200ms  200ms
+      rounded  saver      7  2027-01-08T22:00:00.300Z   800ms  400ms
+      rounded  saver      7  2027-01-08T22:00:01.600Z   200ms  200ms
+
+      """
+    expect run_command("episodes rec rules") == CommandResult { stdout: report }
+  })
+}
+
+test "a CPU window takes the place of the balance, and still allows for lag" with scenarios {
+  with_tool(() => {
+    write_file("rec", cpu_night([
+      "steady 0 70 160 230 320 400 489 579 659 739 809",
+      "busy 0 0 100 200 250 350 430 430 430 430 430",
+      "idle 0 50 50 50 70 70 70 120 170 220 270",
+    ]))
+    write_file(
+      "rules",
+      """
+        hot: cpu > 80% over 500ms
+        idle: cpu < 10% over 500ms in idle
+        stall: cpu <= 0% over 300ms
+        """,
+    )
+    report = """
+      Recorded 3 processes every 100ms for 1.1s, from 2027-01-08T22:00:00.000Z.
+      It has no gaps.
+      No claim is made about events shorter than 100ms, or inside gaps.
+
+      hot: 1 episode (4 readings left out by the window)
+      idle: 1 episode
+      stall: 1 episode (5 readings left out by the window)
+
+      Rule   Process  PID  First seen                Length    Met
+      hot    busy       8  2027-01-08T22:00:00.200Z   400ms  300ms
+      idle   idle       9  2027-01-08T22:00:00.200Z   500ms  400ms
+      stall  busy       8  2027-01-08T22:00:00.700Z  400ms+  400ms
+      A + marks an episode that touches unrecorded time, and may have been longer.
+
+      """
+    expect run_command("episodes rec rules") == CommandResult { stdout: report }
+  })
+}
+
+test "an `over` episode is caught by the average between two looks" with scenarios {
+  with_tool(() => {
+    write_file("rec", night_of(:written, 4096, [
+      "loader 0 0 0 1 1 2 2 3 3 4 4 4 4 4 4 4 4 4 4 5 5 5 6 6 6 6 6 6 6 6",
+    ]))
+    write_file(
+      "rules",
+      """
+        flood: written > 10K/s over 500ms
+        """,
+    )
+    report = """
+      Recorded 1 process every 100ms for 3s, from 2027-01-08T22:00:00.000Z.
+      It has no gaps.
+      No claim is made about events shorter than 100ms, or inside gaps.
+
+      flood: 2 episodes
+
+      Episodes caught from the worst / average / best start:
+      Every  Jitter  Looks/h  Starts    flood (2)  Meets 50%
+      300ms    none    12000       3  2 / 2.0 / 2        yes
+      500ms    none     7200       5  1 / 1.4 / 2        yes
+         1s    none     3600      10  0 / 0.5 / 1         no
+
+      Recommended: look every 500ms without jitter (7200 looks an hour).
+      It's the cheapest tested schedule that catches 50% of each rule's episodes from every starting offset.
+
+      Still missed when looking every 500ms without jitter, out of 5 starts:
+      Rule   Process  PID  First seen                Length    Met  Missed  Unknown  At worst start
+      flood  loader     7  2027-01-08T22:00:01.900Z   400ms  200ms       3        0  missed
+      The worst start for flood is at offset 0s, and catches 1 of 2.
+
+      """
+    expect run_command(
+      "replay rec rules --jitter 0 --target 50 --every 300ms --every 500ms --every 1s"
+    ) == CommandResult { stdout: report }
+  })
+}
+
+test "the tables have a Met column even if the rule with a window has no episodes" with scenarios {
+  with_tool(() => {
+    write_file("rules", "spike: fds > 100\nleak: fds > 999 1% of 1s")
+    expect rows_under("Rule", run_command("episodes night rules").stdout)
+      == ["spike worker 7 2027-01-08T01:00:00.100Z 100ms -"]
+    expect rows_under("Rule", run_command("replay night rules --every 200ms --jitter 0").stdout)
+      == ["spike worker 7 2027-01-08T01:00:00.100Z 100ms - 1 0 missed"]
   })
 }
 

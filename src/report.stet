@@ -56,34 +56,63 @@ pub fn overview(recording: Recording, findings: [Finding]) -> Text {
   "{coverage(recording)}\n{findings.map(rule_summary).join("\n")}\n"
 }
 
-const episode_headings: List<Text> = ["Rule", "Process", "PID", "First seen", "Length"]
-const episode_alignments: List<unicode.Align> = [:left, :left, :right, :left, :right]
+// The tables have a column named Met only if some rule has a window.
+fn has_windows(findings: [Finding]) -> Bool {
+  findings.any(finding => finding.rule.window is not none)
+}
+
+fn episode_headings(shows_met: Bool) -> List<Text> {
+  var headings: List<Text> = ["Rule", "Process", "PID", "First seen", "Length"]
+  if shows_met { headings.push("Met") }
+  headings
+}
+
+fn episode_alignments(shows_met: Bool) -> List<unicode.Align> {
+  var alignments: List<unicode.Align> = [:left, :left, :right, :left, :right]
+  if shows_met { alignments.push(:right) }
+  alignments
+}
 
 const inexact_legend =
   "A + marks an episode that touches unrecorded time, and may have been longer.\n"
 
-fn episode_cells(recording: Recording, finding: Finding, episode: Episode) -> List<Text> {
+fn episode_cells(
+  recording: Recording,
+  finding: Finding,
+  episode: Episode,
+  shows_met: Bool,
+) -> List<Text> {
   process = recording.processes[episode.process]
   first_seen = recording.header.started + recording.duration_of(episode.extent.first())
   length = length_text(recording, episode.extent.seen_ticks())
-  [
+  var cells: List<Text> = [
     finding.rule.name,
     process.name(),
     "{process.pid}",
     time.format_ms(first_seen),
     if episode.extent.is_exact() { length } else { length + "+" },
   ]
+  if shows_met {
+    cells.push(
+      if finding.rule.window is none { "-" } else { length_text(recording, episode.met.size()) }
+    )
+  }
+
+  cells
 }
 
 pub fn episode_list(recording: Recording, findings: [Finding]) -> Text {
+  shows_met = has_windows(findings)
   var text = overview(recording, findings)
-  var rows: List<List<Text>> = [episode_headings]
+  var rows: List<List<Text>> = [episode_headings(shows_met)]
   for finding in findings {
-    for episode in finding.episodes { rows.push(episode_cells(recording, finding, episode)) }
+    for episode in finding.episodes {
+      rows.push(episode_cells(recording, finding, episode, shows_met))
+    }
   }
 
   if rows.size > 1 {
-    text += "\n" + unicode.format_table(rows, episode_alignments)
+    text += "\n" + unicode.format_table(rows, episode_alignments(shows_met))
   }
 
   if findings.any(finding => finding.episodes.any(episode => not episode.extent.is_exact())) {
@@ -172,11 +201,15 @@ fn Study.recommendation(self, chosen: Schedule) -> Text {
   text
 }
 
+fn Study.episode_cells(self, finding: Finding, episode: Episode) -> List<Text> {
+  episode_cells(@recording, finding, episode, has_windows(@findings))
+}
+
 fn Study.miss_cells(self, finding: Finding, miss: Miss, worst: schedule.Run) -> List<Text> {
-  claim episode_cells(@recording, finding, finding.episodes[miss.episode]).is_prefix_of(result)
+  claim @episode_cells(finding, finding.episodes[miss.episode]).is_prefix_of(result)
 
   episode = finding.episodes[miss.episode]
-  var cells = episode_cells(@recording, finding, episode)
+  var cells = @episode_cells(finding, episode)
   cells.push("{miss.missed}")
   cells.push("{miss.unknown}")
   cells.push(detection.outcome(@recording, episode, worst).name)
@@ -203,19 +236,20 @@ fn Study.miss_list(self, replayed: Replay) -> Text {
     every episode in finding.episodes {
       @is_always_caught(episode, replayed.schedule)
         or any unicode.format_table(rows, _) returned listed {
-          result.contains(listed) and has_row_for(rows, episode_cells(@recording, finding, episode))
+          result.contains(listed) and has_row_for(rows, @episode_cells(finding, episode))
         }
     }
   }
 
   tried = replayed.schedule
-  var rows: List<List<Text>> = [episode_headings + ["Missed", "Unknown", "At worst start"]]
+  var rows: List<List<Text>> = [
+    episode_headings(has_windows(@findings)) + ["Missed", "Unknown", "At worst start"],
+  ]
   var worst_starts = "", has_inexact = false, has_unknown = false
   for at, finding in @findings {
     invariant every done in @findings[..at] {
       every episode in done.episodes {
-        @is_always_caught(episode, tried)
-          or has_row_for(rows, episode_cells(@recording, done, episode))
+        @is_always_caught(episode, tried) or has_row_for(rows, @episode_cells(done, episode))
       }
     }
 
@@ -227,7 +261,7 @@ fn Study.miss_list(self, replayed: Replay) -> Text {
     worst_starts += " {length_text(@recording, worst.offset)}, and catches {score.worst()} of {score.episodes}.\n"
     for number, miss in misses {
       invariant every done in misses[..number] {
-        has_row_for(rows, episode_cells(@recording, finding, finding.episodes[done.episode]))
+        has_row_for(rows, @episode_cells(finding, finding.episodes[done.episode]))
       }
 
       rows.push(@miss_cells(finding, miss, worst))
@@ -242,7 +276,7 @@ fn Study.miss_list(self, replayed: Replay) -> Text {
 
   var text = "\nStill missed when looking {@schedule_text(tried)}, out of {tried.start_count(@trials)} starts:\n"
   spec table_start = text.size
-  listed = unicode.format_table(rows, episode_alignments + [:right, :right])
+  listed = unicode.format_table(rows, episode_alignments(has_windows(@findings)) + [:right, :right])
   text += listed + worst_starts
   if has_inexact { text += inexact_legend }
   if has_unknown { text += unknown_legend }
