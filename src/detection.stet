@@ -4,6 +4,7 @@ import ./extents { Extent, Status }
 import ./grid { Span }
 import ./recording { Recording }
 import ./schedule { Run }
+import ./ticks { Ticks }
 
 // It's `unknown` if the answer depends on a moment that wasn't recorded.
 pub type Outcome = caught | missed | unknown
@@ -21,12 +22,13 @@ spec fn status_at(recording: Recording, counter: Counter, run: Run, number: Int)
   counter.status_between(recording, run.tick_of(number - 1), run.tick_of(number))
 }
 
-// A look lands on a recorded moment of the trouble, or an average over such a moment shows it.
+// A look lands on a reading that meets the test, or an average over a recorded moment of the
+// episode shows it.
 pub spec fn is_caught(recording: Recording, episode: Episode, run: Run) -> Bool {
-  any span in episode.extent.seen.spans {
-    match episode.counter {
-      none => is_looked_at(span, run)
-      some(counter) => any number: Int {
+  match episode.counter {
+    none => any span in episode.met.spans { is_looked_at(span, run) }
+    some(counter) => any span in episode.extent.seen.spans {
+      any number: Int {
         holds_growth(run, number, span) and status_at(recording, counter, run, number) is :met
       }
     }
@@ -37,7 +39,7 @@ pub spec fn is_caught(recording: Recording, episode: Episode, run: Run) -> Bool 
 spec fn may_be_caught(recording: Recording, episode: Episode, run: Run) -> Bool {
   reach = episode.extent.reach
   match episode.counter {
-    none => is_looked_at(reach, run)
+    none => any number: Int { episode.extent.is_unrecorded(run.tick_of(number)) }
     some(counter) => any number: Int {
       holds_growth(run, number, reach) and status_at(recording, counter, run, number) is not :clear
     }
@@ -52,7 +54,7 @@ pub fn outcome(recording: Recording, episode: Episode, run: Run) -> Outcome {
   if episode.counter is some(counter) {
     counter_outcome(recording, counter, episode.extent, run)
   } else {
-    look_outcome(episode.extent, run)
+    look_outcome(episode, run)
   }
 }
 
@@ -60,17 +62,45 @@ spec fn is_due_during(run: Run, span: Span) -> Bool {
   any tick in span.first..=span.last { run.is_due(tick) }
 }
 
-fn look_outcome(extent: Extent, run: Run) -> Outcome {
-  // A fixed schedule catches an episode if, and only if, it looks at a tick where that was seen.
+fn look_outcome(episode: Episode, run: Run) -> Outcome {
+  // A fixed schedule catches an episode if, and only if, it looks at a tick that met the test.
   claim if run.schedule.jitter == 0 {
-    (result is :caught) == any span in extent.seen.spans { is_due_during(run, span) }
+    (result is :caught) == any span in episode.met.spans { is_due_during(run, span) }
   }
 
   // It isn't said to miss one if it looks at any tick where that may have been going on.
-  claim if run.schedule.jitter == 0 and result is :missed { not is_due_during(run, extent.reach) }
+  claim if run.schedule.jitter == 0 and result is :missed {
+    every tick: Int {
+      if episode.extent.is_unrecorded(tick) { not run.is_due(tick) }
+    }
+  }
 
-  if extent.seen.spans.any(span => run.looks_during(span)) { return :caught }
-  if run.looks_during(extent.reach) { :unknown } else { :missed }
+  if not run.looks_during(episode.extent.reach) { return :missed }
+  if looks_at_any(run, episode.met) { return :caught }
+  if looks_at_unrecorded(run, episode.extent) { :unknown } else { :missed }
+}
+
+// It skips all the spans that are between two looks.
+fn looks_at_any(run: Run, ticks: Ticks) -> Bool {
+  var next = ticks.spans.first()
+  while next is some(span) {
+    look = run.look(run.first_from(span.first))
+    if look <= span.last { return true }
+    next = ticks.span_from(look)
+  }
+
+  false
+}
+
+fn looks_at_unrecorded(run: Run, extent: Extent) -> Bool {
+  var look = run.look(run.first_from(extent.reach.first))
+  while look <= extent.reach.last {
+    span = extent.seen.span_from(look) else return true
+    if look < span.first { return true }
+    look = run.look(run.first_from(span.last + 1))
+  }
+
+  false
 }
 
 // A counter keeps what happened between two looks, but spreads it over all the time between them.

@@ -1,6 +1,6 @@
 import ./samples { Metric }
 import ./schedule { Schedule }
-import ./sketches { finding_of, sketch }
+import ./sketches { finding_of, parsed, sketch }
 
 // The first episode's outcome at each offset: c for caught, m for missed and u for unknown.
 fn outcomes(metric: Metric, picture: Str, definition: Str, period: Int) -> Text {
@@ -28,6 +28,29 @@ test "a gap that a clear sample parts from the episode changes nothing" {
 test "an episode at the recording's edge may have been caught outside it" {
   expect outcomes(:fds, "90000000", "fds > 5", 4) == "cuuu"
   expect outcomes(:fds, "00000009", "fds > 5", 4) == "uuuc"
+}
+
+test "a look in a dip misses a share episode, unless another falls in unrecorded time" {
+  expect outcomes(:fds, "00909090000", "fds > 5 50% of 4s", 2) == "cm"
+  expect outcomes(:fds, "00900900000", "fds > 5 50% of 4s", 5) == "cmcmm"
+  expect outcomes(:fds, "0090 090000", "fds > 5 50% of 4s", 5) == "mccmu"
+  expect outcomes(:fds, "0?90090 000", "fds > 5 50% of 4s", 3) == "muc"
+
+  // The look at 3s is in a dip, and the one at 6s is just after the episode.
+  expect outcomes(:fds, "009009?0000", "fds > 5 50% of 4s", 3) == "umc"
+}
+
+test "an `over` episode is caught by a high average that has only a dip and a gap of it" {
+  drawn = parsed("""
+    \{"how_often":1,"started":"2027-01-08T22:00:00Z","spacing_us":1000000}
+    \{"at_us":0,"changes":[\{"began":[7,"worker"]},\{"set":[7,"faults",0]}]}
+    \{"at_us":1000000,"changes":[\{"set":[7,"faults",9]}]}
+    \{"at_us":2000000}
+    \{"at_us":4000000,"changes":[\{"set":[7,"faults",99]}]}
+    \{"at_us":5000000,"changes":[\{"set":[7,"faults",108]}]}
+    """)
+  episode = finding_of(drawn, "faults > 5/s over 3s").episodes[0]
+  expect outcome(drawn, episode, Run { schedule: Schedule { period: 3 }, offset: 1 }) == :caught
 }
 
 test "a counter keeps a burst that no look landed on, unless the average hides it" {

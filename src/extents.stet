@@ -17,6 +17,10 @@ pub fn Extent.seen_ticks(self) -> Int { @seen.size() }
 
 pub fn Extent.is_exact(self) -> Bool { @seen.spans[0] == @reach }
 
+pub spec fn Extent.is_unrecorded(self, tick: Int) -> Bool {
+  @reach.has(tick) and not @seen.has(tick)
+}
+
 spec fn was_met(tick: Int, marks: [Mark]) -> Bool {
   any mark in marks { mark.tick == tick and mark.status is :met }
 }

@@ -469,6 +469,84 @@ test "a CPU window takes the place of the balance, and still allows for lag" wit
   })
 }
 
+test "a schedule that lands only in a share episode's dips misses it" with scenarios {
+  with_tool(() => {
+    write_file("rec", night_of(:fds, 1, [
+      "pool 5 5 5 300 5 300 5 300 5 300 5 5 5 5 5 5 5 300 300 5 5 5 5 5",
+    ]))
+    write_file(
+      "rules",
+      """
+        spike: fds > 200 50% of 400ms
+        """,
+    )
+    report = """
+      Recorded 1 process every 100ms for 2.4s, from 2027-01-08T22:00:00.000Z.
+      It has no gaps.
+      No claim is made about events shorter than 100ms, or inside gaps.
+
+      spike: 2 episodes
+
+      Episodes caught from the worst / average / best start:
+      Every  Jitter  Looks/h  Starts    spike (2)  Meets 50%
+      200ms    none    18000       2  1 / 1.5 / 2        yes
+      300ms    none    12000       3  1 / 1.7 / 2        yes
+      600ms    none     6000       6  0 / 0.8 / 2         no
+
+      Recommended: look every 300ms without jitter (12000 looks an hour).
+      It's the cheapest tested schedule that catches 50% of each rule's episodes from every starting offset.
+
+      Still missed when looking every 300ms without jitter, out of 3 starts:
+      Rule   Process  PID  First seen                Length    Met  Missed  Unknown  At worst start
+      spike  pool       7  2027-01-08T22:00:01.700Z   200ms  200ms       1        0  missed
+      The worst start for spike is at offset 100ms, and catches 1 of 2.
+
+      """
+    expect run_command(
+      "replay rec rules --jitter 0 --target 50 --every 200ms --every 300ms --every 600ms"
+    ) == CommandResult { stdout: report }
+  })
+}
+
+test "a share window skips unrecorded time, and a look there is unknown" with scenarios {
+  with_tool(() => {
+    write_file("rec", night_of(:fds, 1, [
+      "pool 5 5 5 5 300 _ _ _ 5 300 ? 5 5 5 5 300 300 300 300 300 5 5 5 5",
+    ]))
+    write_file(
+      "rules",
+      """
+        spike: fds > 200 60% of 300ms
+        """,
+    )
+    report = """
+      Recorded 1 process every 100ms for 2.4s, from 2027-01-08T22:00:00.000Z.
+      It has 1 gap: 300ms in all, and 300ms at the longest.
+      No claim is made about events shorter than 100ms, or inside gaps.
+
+      spike: 2 episodes (fds couldn't be read 1 time)
+
+      Episodes caught from the worst / average / best start:
+      Every  Jitter  Looks/h  Starts    spike (2)  Meets 50%
+      200ms    none    18000       2  2 / 2.0 / 2        yes
+      500ms    none     7200       5  1 / 1.2 / 2        yes
+
+      Recommended: look every 500ms without jitter (7200 looks an hour).
+      It's the cheapest tested schedule that catches 50% of each rule's episodes from every starting offset.
+
+      Still missed when looking every 500ms without jitter, out of 5 starts:
+      Rule   Process  PID  First seen                Length    Met  Missed  Unknown  At worst start
+      spike  pool       7  2027-01-08T22:00:00.400Z  300ms+  200ms       1        3  unknown
+      The worst start for spike is at offset 0s, and catches 1 of 2.
+      A + marks an episode that touches unrecorded time, and may have been longer.
+      Unknown means that a look fell in unrecorded time. It never counts as caught.
+
+      """
+    expect run_command("replay rec rules --jitter 0 --target 50 --every 200ms --every 500ms")
+      == CommandResult { stdout: report }
+  })
+}
+
 test "an `over` episode is caught by the average between two looks" with scenarios {
   with_tool(() => {
     write_file("rec", night_of(:written, 4096, [

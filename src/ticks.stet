@@ -27,3 +27,8 @@ pub fn Ticks.push(edit self, tick: Tick) {
     @spans.push(Span { first: tick, last: tick })
   }
 }
+
+// The first span that has this tick or a later one.
+pub fn Ticks.span_from(self, tick: Int) -> Span? {
+  @spans.get(@spans.partition_point(span => span.last < tick))
+}
