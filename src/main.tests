@@ -596,6 +596,18 @@ test "the tables have a Met column even if the rule with a window has no episode
   })
 }
 
+test "a window of the wrong kind, or in the wrong place, is refused by its line" with scenarios {
+  with_tool(() => {
+    write_file("kind", "flood: written > 10K/s over 1s\nspike: fds > 200 over 1s\n")
+    write_file("place", "spike: fds > 200 50% of 1s\n\nflood: written > 10K/s in loader over 1s\n")
+    expect run_command("episodes night kind")
+      == refused("kind, line 2: `over DURATION` is for cpu, faults, read and written")
+    expect run_command("episodes night place") == refused(
+      "place, line 3: a rule can have one window, straight after its test and before `for` and `in`"
+    )
+  })
+}
+
 // A worker that has a spike for one second in every four, 100 times.
 fn clockwork() -> Text {
   var text = `{"how_often":1,"started":"2027-01-08T01:00:00Z","spacing_us":1000000}` + "\n"

@@ -95,23 +95,24 @@ pub fn Rule.covers(self, names: [Text]) -> Bool {
   names.any(name => name == wanted or name == kept)
 }
 
-pub table Mistake | message: Str {
-  no_name         | "a rule starts with a one-word name and a colon, as in `spike: fds > 100`"
-  repeated_name   | "another rule has this name"
-  incomplete      | "expected a metric, a comparison and a value, as in `fds > 100`"
-  unknown_metric  | "the metrics are state, fds, threads, memory, cpu, faults, read and written"
-  bad_state       | "expected `state is` and then running, sleeping, disk-wait, stopped or zombie"
-  bad_comparison  | "the comparisons are >, >=, < and <="
-  bad_count       | "expected a whole number, such as 100"
-  bad_size        | "expected a size, such as 500M"
-  bad_percent     | "expected a whole percentage of one core, such as 80%"
-  bad_rate        | "expected an amount and /s, /m or /h, such as 10/s or 50M/s"
-  bad_duration    | "`for` takes a length of time, such as 500ms"
-  bad_window      | "a window takes a length of time above zero, such as 5s"
-  bad_share       | "a window's share is a whole percentage from 1 to 100, as in `30% of 5s`"
-  misused_over    | "`over DURATION` is for cpu, faults, read and written"
-  misused_share   | "`SHARE% of DURATION` is for state, fds, threads and memory"
-  trailing_words  | "a rule can end only with a window, then `for DURATION` and then `in PROCESS`"
+pub table Mistake  | message: Str {
+  no_name          | "a rule starts with a one-word name and a colon, as in `spike: fds > 100`"
+  repeated_name    | "another rule has this name"
+  incomplete       | "expected a metric, a comparison and a value, as in `fds > 100`"
+  unknown_metric   | "the metrics are state, fds, threads, memory, cpu, faults, read and written"
+  bad_state        | "expected `state is` and then running, sleeping, disk-wait, stopped or zombie"
+  bad_comparison   | "the comparisons are >, >=, < and <="
+  bad_count        | "expected a whole number, such as 100"
+  bad_size         | "expected a size, such as 500M"
+  bad_percent      | "expected a whole percentage of one core, such as 80%"
+  bad_rate         | "expected an amount and /s, /m or /h, such as 10/s or 50M/s"
+  bad_duration     | "`for` takes a length of time, such as 500ms"
+  bad_window       | "a window takes a length of time above zero, such as 5s"
+  bad_share        | "a window's share is a whole percentage from 1 to 100, as in `30% of 5s`"
+  misused_over     | "`over DURATION` is for cpu, faults, read and written"
+  misused_share    | "`SHARE% of DURATION` is for state, fds, threads and memory"
+  misplaced_window | "a rule can have one window, straight after its test and before `for` and `in`"
+  trailing_words   | "a rule can end only with a window, then `for DURATION` and then `in PROCESS`"
 }
 
 pub data BadRule { line: Int, mistake: Mistake }
@@ -155,6 +156,7 @@ fn parse_rule(line: Str) -> Rule {
     rest = rest[2..]
   }
 
+  if has_window(rest) { fail Mistake.misplaced_window }
   match rest {
     [] => {}
     // A process's name may have spaces, so a misplaced `for` or a comment could pass as part of it.
@@ -164,6 +166,17 @@ fn parse_rule(line: Str) -> Rule {
   }
 
   rule
+}
+
+// It takes a duration to make a window, so that `end of day` and `hand over fist` can be names.
+fn has_window(words: [Str]) -> Bool {
+  for at, word in words {
+    if time.parse_duration(word) is none { continue }
+    if words[..at].last_items(1) is ["over"] { return true }
+    if words[..at].last_items(2) is [share, "of"] and share.ends_with("%") { return true }
+  }
+
+  false
 }
 
 fn parse_window_length(text: Str) -> WindowLength {

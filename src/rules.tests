@@ -86,7 +86,19 @@ test mistake_in {
   "a: fds > 1 50% of"             => :trailing_words
   "a: cpu > 80% 50% of 1s"        => :misused_share
   "a: cpu > 80% of 1s"            => :trailing_words
-  "a: cpu > 80% over 1s over 2s"  => :trailing_words
+  "a: cpu > 80% over 1s over 2s"  => :misplaced_window
+}
+
+test "a window is refused after `for` or a name, whether or not it would suit the rule" {
+  test = each("fds > 1", "read > 1/s")
+  tail = each("for 1s", "in saver", "for 1s in end of day", "in")
+  window = each("over 1s", "30% of 5s", "over 0s", "150% of 5s", "over 1s for 5s")
+  expect mistake_in("a: {test} {tail} {window}") == :misplaced_window
+}
+
+test "a name can have the words of a window" {
+  name = each("end of day", "hand over fist", "game over", "over", "50% of all", "best of 5s")
+  expect parse("a: fds > 1 {each("", "50% of 1s")} in {name}")[0].process == name
 }
 
 test "each comparison below, at and above its limit" {
