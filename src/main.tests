@@ -701,6 +701,10 @@ fn Expected.miss_rows(self, modeled: Night, troubles: [Trouble]) -> List<Text> {
       var row = "r{rule} {spell.life.last_name().name} {spell.life.pid}"
       row += " 2027-01-08T01:00:{spell.seen[0].zero_pad(2)}.000Z {spell.seen.size}s"
       if spell.seen != spell.ticks { row += "+" }
+      if troubles.any(each => each.window is not none) {
+        row += if spell.trouble.window is none { " -" } else { " {spell.met.size}s" }
+      }
+
       row += " {answers.count(answer => answer is :no)} {answers.count(answer => answer is :cant_tell)} "
       rows.push(
         row + match answers[worst] {

@@ -53,8 +53,37 @@ pub table Length | ms: Int {
   three_ticks    | 3000
 }
 
+pub table Width | ms: Int | readings: Int {
+  under_one     | 1       | 1
+  two           | 2000    | 2
+  over_two      | 2001    | 3
+  four          | 4000    | 4
+  seven         | 7000    | 7
+}
+
+pub table Share | percent: Int {
+  least         | 1
+  third         | 33
+  over_a_third  | 34
+  half          | 50
+  most          | 75
+  whole         | 100
+}
+
+// A counter's window has no use for the share.
+pub data Window { width: Width, share: Share }
+
 pub type Name = worker | sort
-pub data Trouble { subject: Subject, sign: Sign, limit: Limit, length: Length, name: Name? }
+
+pub data Trouble {
+  subject: Subject,
+  sign: Sign,
+  limit: Limit,
+  window: Window? = none,
+  length: Length,
+  name: Name?,
+}
+
 pub type Troubles = List<Trouble> where 1 <= it.size <= 3
 
 // The rules are named r0, r1 and r2.
@@ -66,6 +95,16 @@ pub fn rules_text(troubles: [Trouble]) -> Text {
       :faults => "r{at}: faults {trouble.sign.text} {trouble.limit.amount}/s"
       :cpu => "r{at}: cpu {trouble.sign.text} {trouble.limit.amount}%"
       :state => "r{at}: state is stopped"
+    }
+
+    if trouble.window is some(window) {
+      text += if trouble.subject is :faults | :cpu {
+        " over"
+      } else {
+        " {window.share.percent}% of"
+      }
+
+      text += " {window.width.ms}ms"
     }
 
     if trouble.length.ms > 0 { text += " for {trouble.length.ms}ms" }
@@ -202,8 +241,9 @@ fn Night.is_in_trouble(self, life: Life, trouble: Trouble, tick: Int) -> Seen {
   }
 }
 
-// The ticks between two that are known to be free of trouble, and those of them that showed it.
-pub data Spell { life: Life, trouble: Trouble, ticks: List<Int>, seen: List<Int> }
+// The ticks between two that are known to be free of trouble, those of them that were recorded, and
+// those of them that aren't dips.
+pub data Spell { life: Life, trouble: Trouble, ticks: List<Int>, seen: List<Int>, met: List<Int> }
 
 // Far enough past each end of a night for any of the tests' schedules to look there.
 const first_tick = -20
@@ -241,11 +281,50 @@ fn Night.cpu_episodes(self, life: Life, trouble: Trouble) -> List<List<Int>> {
   }
 }
 
+fn Night.is_bad(self, life: Life, trouble: Trouble, share: Share, ticks: [Int]) -> Bool {
+  if trouble.subject is :fds | :state {
+    met = ticks.count(tick => @is_in_trouble(life, trouble, tick) is :yes)
+    return met * 100 >= share.percent * ticks.size
+  }
+
+  excess = ticks.sum(tick => @excess(life, trouble, tick - 1, tick))
+  is_too_near = trouble.subject is :cpu and trouble.limit is not :zero and excess.abs() < swing
+  trouble.sign.holds(excess, 0) and not is_too_near
+}
+
+// The ticks of each episode of a rule with a window. It adds up every window afresh.
+fn Night.window_episodes(self, life: Life, trouble: Trouble, window: Window) -> List<List<Int>> {
+  readings =
+    life.readings.keys().filter(tick => @is_in_trouble(life, trouble, tick) is not :cant_tell)
+  var stretches = List<List<Int>>()
+  for end in window.width.readings..=readings.size {
+    ticks = readings[end - window.width.readings..end]
+    if not @is_bad(life, trouble, window.share, ticks) { continue }
+    if edit stretches.last() is some(stretch)
+        and not readings.any(tick => stretch[stretch.size - 1] < tick < ticks[0]) {
+      for tick in ticks { stretch.push_unique(tick) }
+    } else {
+      stretches.push(copy ticks)
+    }
+  }
+
+  stretches.map(stretch => {
+    met = stretch.filter(tick => @is_in_trouble(life, trouble, tick) is :yes)
+    stretch.filter(tick => met[0] <= tick <= met[met.size - 1])
+  })
+}
+
 // What's known of each of `all_ticks`, before `for` is applied.
 fn Night.verdicts(self, life: Life, trouble: Trouble) -> Map<Int, Seen> {
   var verdicts = Map.of(all_ticks, tick => (tick, @is_in_trouble(life, trouble, tick)))
-  if trouble.subject is not :cpu or trouble.limit is :zero { return verdicts }
-  episodes = @cpu_episodes(life, trouble)
+  episodes = if trouble.window is some(window) {
+    @window_episodes(life, trouble, window)
+  } else if trouble.subject is :cpu and trouble.limit is not :zero {
+    @cpu_episodes(life, trouble)
+  } else {
+    return verdicts
+  }
+
   for tick, edit verdict in verdicts {
     if verdict is not :cant_tell { verdict = seen_if(episodes.any(ticks => ticks.has(tick))) }
   }
@@ -268,7 +347,8 @@ pub fn Night.spells(self, trouble: Trouble) -> List<Spell> {
     for ticks in all_ticks.split_where(tick => verdicts[tick] is :no) {
       seen = ticks.filter(tick => verdicts[tick] is :yes)
       if seen.size > 0 and seen.size * 1000 >= trouble.length.ms {
-        spells.push(Spell { life, trouble, ticks: copy ticks, seen })
+        met = seen.filter(tick => @is_in_trouble(life, trouble, tick) is :yes)
+        spells.push(Spell { life, trouble, ticks: copy ticks, seen, met })
       }
     }
   }
@@ -292,7 +372,7 @@ fn Night.catches(self, spell: Spell, looks: [Int]) -> Seen {
       alarm = @alarm(spell.life, spell.trouble, looks[next - 1], looks[next])
       answers.push(if alarm is :yes { sighting } else { alarm })
     } else if looks[next] == tick {
-      answers.push(sighting)
+      answers.push(if sighting is :yes { seen_if(spell.met.has(tick)) } else { sighting })
     }
   }
 

@@ -1,5 +1,5 @@
 import ./episodes
-import ./model { Night, Seconds, Troubles }
+import ./model { Cell, Night, Second, Seconds, Trouble, Troubles }
 import ./rules
 import ./sketches { finding_of, parsed, sketch }
 
@@ -34,7 +34,30 @@ test "episodes, scores and misses agree with a model that lists every look" (
   jitter: Small,
 ) {
   set_time_limit(120s)
-  schedule = Schedule { period: slack + jitter + 1, jitter }
+  compare_with_model(seconds, troubles, Schedule { period: slack + jitter + 1, jitter })
+}
+
+// The processes that the test above draws seldom live for long enough to fill several windows.
+test "so do those of a window, in a process that lasts" (
+  drawn: [Second; 24],
+  trouble: Trouble,
+  window: model.Window,
+  slack: Small,
+  jitter: Small,
+) {
+  set_time_limit(120s)
+  seconds = drawn.map(second => {
+    cell: Cell = if second.cells[0] is :gone | :replaced { :idle } else { second.cells[0] }
+    Second { timing: second.timing, cells: [cell, :gone] }
+  })
+
+  compare_with_model(seconds, [Trouble { ..trouble, window, name: none }], Schedule {
+    period: slack + jitter + 1,
+    jitter,
+  })
+}
+
+fn compare_with_model(seconds: [Second], troubles: [Trouble], schedule: Schedule) {
   night = Night.new(seconds)
   recorded = parsed(night.recording_text())
   findings = rules.parse(model.rules_text(troubles)).map(rule => episodes.find(recorded, rule))
@@ -48,6 +71,8 @@ test "episodes, scores and misses agree with a model that lists every look" (
       == spells.map(spell => spell.life.pid)
     expect found.map(episode => (Int(episode.extent.first()), episode.extent.seen_ticks()))
       == spells.map(spell => (spell.seen[0], spell.seen.size))
+    expect found.map(episode => (episode.met.size(), episode.extent.is_exact()))
+      == spells.map(spell => (spell.met.size, spell.seen == spell.ticks))
 
     expect findings[rule].left_out == night.left_out(trouble)
 
