@@ -105,8 +105,13 @@ fn looks_at_unrecorded(run: Run, extent: Extent) -> Bool {
 
 // A counter keeps what happened between two looks, but spreads it over all the time between them.
 fn counter_outcome(recording: Recording, counter: Counter, extent: Extent, run: Run) -> Outcome {
-  for span in extent.seen.spans {
+  var next = extent.seen.spans.first()
+  while next is some(span) {
     if any_interval(recording, counter, span, run, status => status is :met) { return :caught }
+    if extent.is_exact() { break }
+
+    // A long episode can have thousands of gaps. That has tried every span up to the next look.
+    next = extent.seen.span_from(run.look(run.first_from(span.last)) + 1)
   }
 
   if any_interval(recording, counter, extent.reach, run, status => status is not :clear) {
