@@ -17,6 +17,25 @@ fn gain(test: RateTest, rate: Rate?) -> i128 {
   if test.comparison is :above | :at_least { excess } else { -excess }
 }
 
+pub spec fn growth_in(rates: [Rate?]) -> Int { rates.sum(rate => rate?.growth else 0) }
+
+pub spec fn elapsed_in(rates: [Rate?]) -> Int { rates.sum(rate => rate?.elapsed_us else 0) }
+
+// What these ticks add between them.
+pub spec fn gain_in(test: RateTest, rates: [Rate?]) -> Int {
+  excess = growth_in(rates) * test.per_us - test.amount * elapsed_in(rates)
+  if test.comparison is :above | :at_least { excess } else { -excess }
+}
+
+pub proof fn gain_splits(test: RateTest, rates: [Rate?], first: Size, end: Size) {
+  require first <= end <= rates.size
+  claim gain_in(test, rates[..end])
+    == gain_in(test, rates[..first]) + gain_in(test, rates[first..end])
+
+  prove growth_in(rates[..end]) == growth_in(rates[..first]) + growth_in(rates[first..end])
+  prove elapsed_in(rates[..end]) == elapsed_in(rates[..first]) + elapsed_in(rates[first..end])
+}
+
 // Every sample but the first has a rate, and none would meet the test if its totals didn't lag.
 pub spec fn is_safe_but_for_lag(test: RateTest, rates: [Rate?], lags: [Int]) -> Bool {
   test.per_us > 0 and lags.size == rates.size and every at, rate in rates {
@@ -46,6 +65,7 @@ spec fn rises_only_by_lag(balances: [i128], test: RateTest, lags: [Int]) -> Bool
 pub fn running_balances(test: RateTest, rates: [Rate?]) -> List<i128> {
   claim result.size == rates.size + 1 and result[0] == 0
   claim every at, rate in rates { result[at + 1] == result[at] + gain(test, rate) }
+  claim every at, balance in result { balance == gain_in(test, rates[..at]) }
   claim every lags: List<Int> {
     if is_safe_but_for_lag(test, rates, lags) { rises_only_by_lag(result, test, lags) }
   }
@@ -53,10 +73,13 @@ pub fn running_balances(test: RateTest, rates: [Rate?]) -> List<i128> {
   var balances: List<i128> = [0]
   for at, rate in rates {
     invariant balances.size == at + 1
+    invariant every done, balance in balances { balance == gain_in(test, rates[..done]) }
     invariant every lags: List<Int> {
       if is_safe_but_for_lag(test, rates, lags) { rises_only_by_lag(balances, test, lags) }
     }
 
+    proof gain_splits(test, rates, at, at + 1)
+    prove gain_in(test, rates[at..at + 1]) == gain(test, rate)
     balances.push(balances[at] + gain(test, rate))
   }
 

@@ -25,10 +25,11 @@ spec fn status_at(recording: Recording, counter: Counter, run: Run, number: Int)
 // A look lands on a reading that meets the test, or an average over a recorded moment of the
 // episode shows it.
 pub spec fn is_caught(recording: Recording, episode: Episode, run: Run) -> Bool {
-  match episode.counter {
-    none => any span in episode.met.spans { is_looked_at(span, run) }
-    some(counter) => any span in episode.extent.seen.spans {
-      any number: Int {
+  catchable = if episode.counter is none { episode.met } else { episode.extent.seen }
+  any span in catchable.spans {
+    match episode.counter {
+      none => is_looked_at(span, run)
+      some(counter) => any number: Int {
         holds_growth(run, number, span) and status_at(recording, counter, run, number) is :met
       }
     }
@@ -63,6 +64,11 @@ spec fn is_due_during(run: Run, span: Span) -> Bool {
 }
 
 fn look_outcome(episode: Episode, run: Run) -> Outcome {
+  claim (result is :caught) == any span in episode.met.spans { is_looked_at(span, run) }
+  claim (result is :missed)
+    == (result is not :caught
+      and not any number: Int { episode.extent.is_unrecorded(run.tick_of(number)) })
+
   // A fixed schedule catches an episode if, and only if, it looks at a tick that met the test.
   claim if run.schedule.jitter == 0 {
     (result is :caught) == any span in episode.met.spans { is_due_during(run, span) }
@@ -75,6 +81,22 @@ fn look_outcome(episode: Episode, run: Run) -> Outcome {
     }
   }
 
+  prove every tick in episode.extent.reach.first..=episode.extent.reach.last {
+    if run.schedule.jitter == 0 {
+      run.is_due(tick) == any number: Int { run.tick_of(number) == tick }
+    }
+  } by {
+    schedule.due_means_looked_at(run, tick)
+  }
+
+  prove every span in episode.met.spans {
+    if run.schedule.jitter == 0 and is_looked_at(span, run) { is_due_during(run, span) }
+  } by {
+    prove every number: Int {
+      if span.first <= run.tick_of(number) <= span.last { run.is_due(run.tick_of(number)) }
+    }
+  }
+
   if not run.looks_during(episode.extent.reach) { return :missed }
   if looks_at_any(run, episode.met) { return :caught }
   if looks_at_unrecorded(run, episode.extent) { :unknown } else { :missed }
@@ -82,8 +104,15 @@ fn look_outcome(episode: Episode, run: Run) -> Outcome {
 
 // It skips all the spans that are between two looks.
 fn looks_at_any(run: Run, ticks: Ticks) -> Bool {
+  claim result == any span in ticks.spans { is_looked_at(span, run) }
+
   var next = ticks.spans.first()
   while next is some(span) {
+    invariant if next is some(current) { ticks.spans.has(current) }
+    invariant every done in ticks.spans {
+      if not (next is some(current) and current.first <= done.first) { not is_looked_at(done, run) }
+    }
+
     look = run.look(run.first_from(span.first))
     if look <= span.last { return true }
     next = ticks.span_from(look)
@@ -93,8 +122,15 @@ fn looks_at_any(run: Run, ticks: Ticks) -> Bool {
 }
 
 fn looks_at_unrecorded(run: Run, extent: Extent) -> Bool {
+  claim result == any number: Int { extent.is_unrecorded(run.tick_of(number)) }
+
   var look = run.look(run.first_from(extent.reach.first))
   while look <= extent.reach.last {
+    invariant extent.reach.first <= look and any number: Int { look == run.tick_of(number) }
+    invariant every number: Int {
+      if run.tick_of(number) < look { not extent.is_unrecorded(run.tick_of(number)) }
+    }
+
     span = extent.seen.span_from(look) else return true
     if look < span.first { return true }
     look = run.look(run.first_from(span.last + 1))
@@ -105,10 +141,33 @@ fn looks_at_unrecorded(run: Run, extent: Extent) -> Bool {
 
 // A counter keeps what happened between two looks, but spreads it over all the time between them.
 fn counter_outcome(recording: Recording, counter: Counter, extent: Extent, run: Run) -> Outcome {
+  claim (result is :caught) == any span in extent.seen.spans {
+    any number: Int {
+      holds_growth(run, number, span) and status_at(recording, counter, run, number) is :met
+    }
+  }
+
+  claim (result is :missed)
+    == (result is not :caught and not any number: Int {
+      holds_growth(run, number, extent.reach)
+        and status_at(recording, counter, run, number) is not :clear
+    })
+
   var next = extent.seen.spans.first()
   while next is some(span) {
+    invariant if next is some(current) { extent.seen.spans.has(current) }
+    invariant every done in extent.seen.spans {
+      if not (next is some(current) and current.first <= done.first) {
+        every number: Int {
+          if holds_growth(run, number, done) {
+            status_at(recording, counter, run, number) is not :met
+          }
+        }
+      }
+    }
+
     if any_interval(recording, counter, span, run, status => status is :met) { return :caught }
-    if extent.is_exact() { break }
+    if extent.seen.spans.size == 1 { break }
 
     // A long episode can have thousands of gaps. That has tried every span up to the next look.
     next = extent.seen.span_from(run.look(run.first_from(span.last)) + 1)

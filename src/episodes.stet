@@ -6,7 +6,7 @@ import ./recording { Process, Recording }
 import ./rules { Rate, RateTest, Rule }
 import ./samples { Amount }
 import ./ticks { Ticks }
-import ./windows
+import ./windows { Frame }
 
 // A process's counter, kept so that a slower sampler can read it too. `totals` begins at the sample
 // with the number `first_sample`.
@@ -15,6 +15,7 @@ pub data Counter { test: RateTest, life: Span, first_sample: Size, totals: List<
 // One unbroken spell of one rule's trouble in one process. `process` is a position in the
 // recording's list. `met` has the extent's readings that meet the test, and the rest are its dips.
 pub data Episode { process: Size, extent: Extent, met: Ticks, counter: Frozen<Counter>? }
+  where met.spans.all(span => extent.reach.has(span.first) and extent.reach.has(span.last))
 
 // What one rule found. `unreadable` counts the samples of its processes that lack its metric.
 // `left_out` counts those that meet its test, but are in no episode even before `for` is applied.
@@ -134,6 +135,18 @@ fn find_in_process(recording: Recording, rule: Rule, index: Size) -> Finding {
   claim result.left_out
     == if rule.covers(chosen.names) { extents.trouble_outside(spells, sampled) } else { 0 }
 
+  // Every reading that meets the test in a bad window is in a spell, and every spell has one.
+  claim if rule.covers(chosen.names) and rule.window is not none {
+    windows.are_true_to(spells, sampled, bad_windows(recording, rule, chosen, readings, sampled))
+  }
+
+  // `met`, which is where a look can catch an episode, has just its readings that meet the test.
+  claim every episode in result.episodes {
+    every tick: Int {
+      episode.met.has(tick) == (episode.extent.seen.has(tick) and extents.was_met(tick, sampled))
+    }
+  }
+
   // The lag in the kernel's total never makes an episode by itself.
   claim every lags: List<Int> {
     if is_safe_load(recording, rule, chosen, readings, lags) { result.episodes.is_empty() }
@@ -165,7 +178,34 @@ fn find_in_process(recording: Recording, rule: Rule, index: Size) -> Finding {
     none
   }
 
-  episodes = extents.find(marks, life)
+  prove every at, mark in at_face_value {
+    marks[at].tick == mark.tick and if mark.status is :met { marks[at].status is not :unknown }
+  }
+
+  found = extents.find(marks, life)
+  prove every extent in found {
+    every mark in at_face_value {
+      if mark.status is :met and extent.reach.has(mark.tick) { extent.seen.has(mark.tick) }
+    }
+  }
+
+  prove every extent in found {
+    every tick: Int {
+      if extent.seen.has(tick) { extent.reach.has(tick) }
+    }
+  }
+
+  if rule.window is not none {
+    proof windows.spells_are_true(
+      found,
+      marks,
+      at_face_value,
+      bad_windows(recording, rule, chosen, readings, sampled),
+      life,
+    )
+  }
+
+  episodes = found
     .filter(extent => recording.duration_of(extent.seen_ticks()) >= rule.min_duration)
     .map(extent => Episode {
       process: index,
@@ -194,8 +234,11 @@ fn mark_trouble(
   values: [Amount?],
   at_face_value: [Mark],
 ) -> List<Mark> {
-  // Only a CPU limit above 0% has a balance.
-  claim if rule.metric is :cpu and rule.test is :rate(test) and test.amount > 0 {
+  // Only a CPU limit above 0% has a balance, and a window takes its place.
+  claim if rule.window is not none {
+    result
+      == windows.settle(at_face_value, bad_windows(recording, rule, process, values, at_face_value))
+  } else if rule.metric is :cpu and rule.test is :rate(test) and test.amount > 0 {
     result == balance.settle(at_face_value, test, rates_of(recording, process, values))
   } else {
     result == at_face_value
@@ -207,25 +250,79 @@ fn mark_trouble(
     }
   }
 
-  if rule.window is some(window) and window.share is some(share) {
-    return windows.settle_by_share(at_face_value, recording.ticks_in(window.length), share)
+  if rule.window is not none {
+    return windows.settle(
+      at_face_value,
+      bad_windows(recording, rule, process, values, at_face_value),
+    )
   }
 
-  :rate(test) = rule.test else return copy at_face_value
-  if rule.window is none and not rule.allows_for_lag() { return copy at_face_value }
-  rates = rates_of(recording, process, values)
-  prove every lags: List<Int> {
-    if is_safe_load(recording, rule, process, values, lags) {
-      balance.is_safe_but_for_lag(test, rates, lags)
+  if rule.allows_for_lag() and rule.test is :rate(test) {
+    balance.settle(at_face_value, test, rates_of(recording, process, values))
+  } else {
+    copy at_face_value
+  }
+}
+
+fn bad_windows(
+  recording: Recording,
+  rule: Rule,
+  process: Process,
+  values: [Amount?],
+  at_face_value: [Mark],
+) -> List<Frame> {
+  claim windows.are_in_order(result, at_face_value.size)
+  claim if rule.window is some(window) {
+    size = recording.ticks_in(window.length)
+    every frame: Frame {
+      match rule.test {
+        :look(_) => window.share is some(share)
+          and result.has(frame) == frame.is_bad_share(at_face_value, size, share)
+        :rate(test) => if test.per_us > 0 {
+          result.has(frame) == frame.is_bad_average(
+            at_face_value,
+            size,
+            test,
+            rates_of(recording, process, values),
+            rule.metric is :cpu and test.amount > 0,
+          )
+        }
+      }
     }
   }
 
-  window = rule.window else return balance.settle(at_face_value, test, rates)
+  claim every lags: List<Int> {
+    if is_safe_load(recording, rule, process, values, lags) { result.is_empty() }
+  }
+
+  window = rule.window else return []
   size = recording.ticks_in(window.length)
-  windows.settle_by_average(at_face_value, size, test, rates, rule.allows_for_lag())
+  match rule.test {
+    :look(_) => windows.bad_by_share(
+      at_face_value,
+      size,
+      window.share else panic("only a counter's window has no share"),
+    )
+    :rate(test) => windows.bad_by_average(
+      at_face_value,
+      size,
+      test,
+      rates_of(recording, process, values),
+      rule.allows_for_lag(),
+    )
+  }
 }
 
 fn rates_of(recording: Recording, process: Process, totals: [Amount?]) -> List<Rate?> {
+  claim result.size == totals.size
+  claim every rule: Rule {
+    every lags: List<Int> {
+      if is_safe_load(recording, rule, process, totals, lags) and rule.test is :rate(test) {
+        balance.is_safe_but_for_lag(test, result, lags)
+      }
+    }
+  }
+
   List.filled_by(totals.size, at => rate_at(recording, process, totals, at))
 }
 

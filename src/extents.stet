@@ -18,10 +18,10 @@ pub fn Extent.seen_ticks(self) -> Int { @seen.size() }
 pub fn Extent.is_exact(self) -> Bool { @seen.spans[0] == @reach }
 
 pub spec fn Extent.is_unrecorded(self, tick: Int) -> Bool {
-  @reach.has(tick) and not @seen.has(tick)
+  @reach.first <= tick <= @reach.last and not @seen.has(tick)
 }
 
-spec fn was_met(tick: Int, marks: [Mark]) -> Bool {
+pub spec fn was_met(tick: Int, marks: [Mark]) -> Bool {
   any mark in marks { mark.tick == tick and mark.status is :met }
 }
 
@@ -31,7 +31,7 @@ spec fn were_all_met(seen: Ticks, marks: [Mark]) -> Bool {
   }
 }
 
-spec fn are_in_order(marks: [Mark], life: Span) -> Bool {
+pub spec fn are_in_order(marks: [Mark], life: Span) -> Bool {
   every at, mark in marks {
     life.has(mark.tick) and every later in at + 1..marks.size { mark.tick < marks[later].tick }
   }
@@ -55,6 +55,12 @@ spec fn is_whole_spell(extent: Extent, marks: [Mark], life: Span) -> Bool {
     and are_within(extent.seen, reach.first, reach.last)
 }
 
+spec fn has_all_trouble(extent: Extent, marks: [Mark]) -> Bool {
+  every mark in marks {
+    if mark.status is :met and extent.reach.has(mark.tick) { extent.seen.has(mark.tick) }
+  }
+}
+
 spec fn are_in_turn(extents: [Extent]) -> Bool {
   every at, extent in extents {
     every later in at + 1..extents.size { extent.reach.last < extents[later].reach.first }
@@ -75,6 +81,8 @@ pub fn find(marks: [Mark], life: Span) -> List<Extent> {
       any extent in result { extent.seen.has(mark.tick) }
     }
   }
+
+  claim every extent in result { has_all_trouble(extent, marks) }
 
   // One spell is one episode, so no tick is in two.
   claim every extent in result { is_whole_spell(extent, marks, life) }
@@ -119,7 +127,7 @@ pub fn find(marks: [Mark], life: Span) -> List<Extent> {
   extents
 }
 
-spec fn is_in_any(extents: [Extent], tick: Int) -> Bool {
+pub spec fn is_in_any(extents: [Extent], tick: Int) -> Bool {
   any extent in extents { extent.seen.has(tick) }
 }
 
@@ -150,10 +158,25 @@ pub fn count_left_out(at_face_value: [Mark], marks: [Mark]) -> Int {
 
 // The ticks in this span that are marked as met.
 pub fn met_during(marks: [Mark], span: Span) -> Ticks {
+  proved require every at, mark in marks {
+    every later in at + 1..marks.size { mark.tick < marks[later].tick }
+  }
+
+  claim every tick: Int {
+    result.has(tick) == (span.has(tick) and was_met(tick, marks))
+  }
+
+  first = marks.partition_point(mark => mark.tick < span.first)
+  end = marks.partition_point(mark => mark.tick <= span.last)
   var met = Ticks()
-  for mark in marks[marks.partition_point(each => each.tick < span.first)..] {
-    if mark.tick > span.last { break }
-    if mark.status is :met { met.push(mark.tick) }
+  for at in first..end {
+    invariant every tick: Int {
+      met.has(tick)
+        == any done in first..at { marks[done].tick == tick and marks[done].status is :met }
+    }
+
+    prove every each in met.spans { met.has(each.last) }
+    if marks[at].status is :met { met.push(marks[at].tick) }
   }
 
   met

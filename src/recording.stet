@@ -168,6 +168,8 @@ pub fn Recording.duration_of(self, ticks: Int) -> Duration { @header.spacing_us 
 
 // Rounds up to whole ticks.
 pub fn Recording.ticks_in(self, length: Duration) -> Int {
+  claim (result - 1) * @header.spacing_us < length.micros() <= result * @header.spacing_us
+
   length.micros().ceil_div(@header.spacing_us)
 }
 

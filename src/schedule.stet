@@ -67,6 +67,15 @@ pub fn Run.first_from(self, tick: Tick) -> Int {
 // A fixed schedule looks at just the ticks that are a whole number of periods from its offset.
 pub spec fn Run.is_due(self, tick: Int) -> Bool { (tick - @offset) % @schedule.period == 0 }
 
+pub proof fn due_means_looked_at(run: Run, tick: Tick) {
+  require run.schedule.jitter == 0
+  claim run.is_due(tick) == any number: Int { run.tick_of(number) == tick }
+
+  prove if run.is_due(tick) {
+    run.tick_of((tick - run.offset) / run.schedule.period) == tick
+  }
+}
+
 pub fn Run.looks_during(self, span: Span) -> Bool {
   claim if @schedule.jitter == 0 {
     result == any tick in span.first..=span.last { @is_due(tick) }

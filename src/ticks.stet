@@ -30,5 +30,12 @@ pub fn Ticks.push(edit self, tick: Tick) {
 
 // The first span that has this tick or a later one.
 pub fn Ticks.span_from(self, tick: Int) -> Span? {
+  claim if result is some(found) { @spans.has(found) and tick <= found.last }
+  claim every span in @spans {
+    if tick <= span.last {
+      result is some(found) and (found == span or found.last + 1 < span.first)
+    }
+  }
+
   @spans.get(@spans.partition_point(span => span.last < tick))
 }
