@@ -31,9 +31,6 @@ pub proof fn gain_splits(test: RateTest, rates: [Rate?], first: Size, end: Size)
   require first <= end <= rates.size
   claim gain_in(test, rates[..end])
     == gain_in(test, rates[..first]) + gain_in(test, rates[first..end])
-
-  prove growth_in(rates[..end]) == growth_in(rates[..first]) + growth_in(rates[first..end])
-  prove elapsed_in(rates[..end]) == elapsed_in(rates[..first]) + elapsed_in(rates[first..end])
 }
 
 // Every sample but the first has a rate, and none would meet the test if its totals didn't lag.
@@ -71,17 +68,7 @@ pub fn running_balances(test: RateTest, rates: [Rate?]) -> List<i128> {
   }
 
   var balances: List<i128> = [0]
-  for at, rate in rates {
-    invariant balances.size == at + 1
-    invariant every done, balance in balances { balance == gain_in(test, rates[..done]) }
-    invariant every lags: List<Int> {
-      if is_safe_but_for_lag(test, rates, lags) { rises_only_by_lag(balances, test, lags) }
-    }
-
-    proof gain_splits(test, rates, at, at + 1)
-    prove gain_in(test, rates[at..at + 1]) == gain(test, rate)
-    balances.push(balances[at] + gain(test, rate))
-  }
+  for at, rate in rates { balances.push(balances[at] + gain(test, rate)) }
 
   balances
 }

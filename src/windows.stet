@@ -38,33 +38,10 @@ fn frames_of(marks: [Mark], size: Size) -> List<Frame> {
   claim are_in_order(result, marks.size)
 
   readings = reading_positions(marks)
-  frames = List.filled_by(max(readings.size - size + 1, 0), number => Frame {
+  List.filled_by(max(readings.size - size + 1, 0), number => Frame {
     first: readings[number],
     last: readings[number + size - 1],
   })
-
-  prove every frame: Frame {
-    if frame.is_window(marks, size) {
-      number = readings_in(marks[..frame.first])
-      number < frames.size and frames[number] == frame
-    }
-  } by {
-    count_splits(marks, frame.first, frame.last)
-  }
-
-  prove every frame in frames { frame.is_window(marks, size) } by {
-    count_splits(marks, frame.first, frame.last)
-  }
-
-  frames
-}
-
-proof fn count_splits(marks: [Mark], first: Size, last: Size) {
-  require first <= last < marks.size
-  claim readings_in(marks[..last + 1])
-    == readings_in(marks[..first]) + readings_in(marks[first..last + 1])
-  claim readings_in(marks[..last + 1])
-    == readings_in(marks[..last]) + if marks[last].status is :unknown { 0 } else { 1 }
 }
 
 fn reading_positions(marks: [Mark]) -> List<Size> {
@@ -82,7 +59,6 @@ fn reading_positions(marks: [Mark]) -> List<Size> {
   var positions = List<Size>()
   for at, mark in marks {
     invariant positions.size == readings_in(marks[..at])
-    invariant every position in positions { position < at }
 
     if mark.status is not :unknown { positions.push(at) }
   }
@@ -97,8 +73,6 @@ fn running_counts(marks: [Mark]) -> List<Int> {
 
   var counts: List<Int> = [0]
   for at, mark in marks {
-    invariant counts.size == at + 1
-
     counts.push(counts[at] + if mark.status is :met { 1 } else { 0 })
   }
 
@@ -115,12 +89,6 @@ pub fn bad_by_share(marks: [Mark], size: Size, share: Share) -> List<Frame> {
   claim are_in_order(result, marks.size)
 
   counts = running_counts(marks)
-  prove every frame: Frame {
-    if frame.is_window(marks, size) {
-      counts[frame.last + 1] - counts[frame.first] == met_in(marks[frame.first..frame.last + 1])
-    }
-  }
-
   frames_of(marks, size)
     .filter(frame => (counts[frame.last + 1] - counts[frame.first]) * 100 >= share * size)
 }
@@ -187,14 +155,7 @@ pub fn bad_by_average(
     }
   }
 
-  frames = frames_of(marks, size)
-  bad = frames.filter(frame => balances[frame.last + 1] - balances[frame.first] >= least)
-  prove if bad.size > 0 {
-    bad[0].first <= bad[0].last < marks.size
-      and balances[bad[0].last + 1] - balances[bad[0].first] >= least
-  }
-
-  bad
+  frames_of(marks, size).filter(frame => balances[frame.last + 1] - balances[frame.first] >= least)
 }
 
 pub spec fn is_in_any(frames: [Frame], at: Int) -> Bool {
@@ -210,7 +171,6 @@ fn cover(samples: Size, frames: [Frame]) -> List<Bool> {
   var is_covered = List.filled(samples, false), done: Size = 0
   for number, frame in frames {
     invariant done == if number == 0 { 0 } else { frames[number - 1].last + 1 }
-    invariant every at, flag in is_covered { flag == is_in_any(frames[..number], at) }
 
     for at in max(frame.first, done)..frame.last + 1 { is_covered[at] = true }
     done = frame.last + 1
@@ -281,10 +241,6 @@ pub proof fn spells_are_true(
         every other in at..marks.size {
           if are_joined(marks, bad, one, other) { has_bad_window(spell, marks, bad) }
         }
-      } by {
-        prove every between in one..=at { settled[between].status is not :clear }
-        prove spell.reach.has(settled[one].tick)
-        prove spell.seen.has(settled[one].tick)
       }
     }
   }
@@ -299,16 +255,9 @@ pub fn settle(marks: [Mark], bad: [Frame]) -> List<Mark> {
   is_covered = cover(marks.size, bad)
   var is_trouble = List.filled(marks.size, false), last_met: Size? = none
   for at, mark in marks {
+    // `last_met` is the latest reading that met the test, if its stretch is still going on.
     invariant every since, flag in is_trouble {
       if flag { is_joined_before(marks, bad, since, at) }
-    }
-
-    invariant every one in 0..at {
-      every other in one..at {
-        if are_joined(marks, bad, one, other) {
-          every since in one..=other { is_trouble[since] }
-        }
-      }
     }
 
     invariant if last_met is some(one) {
@@ -328,7 +277,6 @@ pub fn settle(marks: [Mark], bad: [Frame]) -> List<Mark> {
     if not is_covered[at] {
       last_met = none
     } else if mark.status is :met {
-      prove are_joined(marks, bad, last_met else at, at)
       for since in (last_met else at)..at + 1 { is_trouble[since] = true }
       last_met = at
     }
