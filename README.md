@@ -39,9 +39,9 @@ warns about each named process whose group and session are both led by no named 
 The file is lines of JSON (src/samples.stet). It can be read while it grows, and after a kill.
 
 ## Rules
-A rules file has one rule to a line, `NAME: TEST [for DURATION] [in PROCESS]`, and lines of comment
-that start with `#`. An *episode* is one spell in which one process meets one rule's test. `for`
-leaves out shorter ones, and `in` keeps to the processes with that name.
+A rules file has one rule to a line, `NAME: TEST [WINDOW] [for DURATION] [in PROCESS]`, and lines of
+comment that start with `#`. An *episode* is one spell in which one process meets one rule's test.
+`for` leaves out shorter ones, and `in` keeps to the processes with that name.
 
     spike: fds > 200
     stuck: state is stopped for 2s in worker
@@ -65,10 +65,38 @@ and yet lose a short `cpu > 80%` in the average.
 running, sleeping or disk-wait, its line counts the processes that it covers that were ever recorded
 with more than one thread, as in `(only one thread was watched in 2 processes)`.
 
+### Windows
+    flood: written > 10M/s over 1s for 5s
+    slow: state is disk-wait 30% of 5s in saver
+
+**Use a window when trouble flickers,** as a flood that's written in chunks does, or a slow disk. It
+joins the flickers into one episode, and leaves out a lone blip, such as a logger's flush. Make it long
+enough to hold several flickers. **Use `for` when trouble is steady,** and only matters if it lasts,
+as with a stopped worker. `for` joins nothing, so by itself it drops every piece of a flickering flood.
+Use both for flickering trouble that has to last. The window comes first, and `for` then drops the
+short episodes that it made.
+
+A *reading* is a tick at which a process has a value for the metric, or for a counter, a rate. A
+*window* is any run of as many consecutive readings of one process as the duration has ticks, rounded
+up. It skips ticks without a reading, and a process with too few readings has no episodes.
+- `SHARE% of DURATION` is for state, fds, threads and memory. A window is *bad* if at least that share
+  of its readings meet the test. The share is a whole number from 1 to 100.
+- `over DURATION` is for cpu, faults, read and written. A window is bad if its total growth, over its
+  total time, meets the test. For a `cpu` limit above 0%, the time used also has to be 30ms or more
+  from what the limit allows.
+- Bad windows that overlap, or have no reading between them, give one episode, from their first reading
+  that meets the test through their last. Its other readings are *dips*.
+- `Length` and `for` count the dips. The tables gain a column, `Met`, which doesn't.
+- A reading that meets the test, but is in no episode even before `for` is applied, is counted on the
+  rule's line, as in `(4 readings left out by the window)`.
+
+A slower sampler has no window. A look in a dip doesn't catch a share episode, and an `over` episode
+is caught by the average between two looks, as any counter's is.
+
 ### CPU episodes
-The kernel's CPU total can lag, so swings of under 30ms are ignored, at any spacing. Each `cpu` rule
-keeps a *balance* for each process. A tick that has a rate adds the CPU time used, less what the limit
-allows in the time that elapsed. For `<` and `<=` it subtracts that. Other ticks add nothing.
+The kernel's CPU total can lag, so swings of under 30ms are ignored, at any spacing. A `cpu` rule with
+no window keeps a *balance* for each process. A tick that has a rate adds the CPU time used, less what
+the limit allows in the time that elapsed. For `<` and `<=` it subtracts that. Other ticks add nothing.
 - There's an episode once the balance is 30ms or more above its lowest since the last one was over.
 - It's over once the balance is 30ms or more below its highest in that episode, or when the process
   or the recording ends.
@@ -99,7 +127,9 @@ The exit code is 0 for success, 1 if nothing could be recommended or recorded, 2
 On four cores, recording 500 processes at 100ms took 10% of one. Every process on the machine adds a
 little to each sweep, so 1ms is too fine where there are several hundred. Eight hours of 20 busy
 processes made a 190 MB file, and replaying its 57,000 episodes took 17 seconds. A finer grid has more
-starts to try, so at 1ms, 2,400 episodes took 22 seconds, and 36,000 take minutes.
+starts to try, so at 1ms, 2,400 episodes took 22 seconds, and 36,000 take minutes. An hour's window
+finds a night's episodes as quickly as a second's. Its episodes can be far longer, which added three
+seconds to the replay in the worst case that we tried.
 
 ## What's proved, and what's tested
 The proofs cover runs that finish. They don't rule out a panic, or running out of memory.
@@ -122,23 +152,29 @@ The proofs cover runs that finish. They don't rule out a panic, or running out o
   compared exactly. A process may be read up to half a tick after that, so a slow sweep skews a rate.
 - Proved: one spell of trouble is one episode, which reaches each way until a sample shows that it
   has ended. No tick of a process is in two of a rule's episodes, none is made up, and none is lost
-  unless `for` or `in` leaves it out. For a `cpu` limit above 0%, the balance says which ticks are
-  trouble.
+  unless `for` or `in` leaves it out. A rule's window says which ticks are trouble, if it has one, and
+  otherwise for a `cpu` limit above 0%, the balance does.
+- Proved: the bad windows are just those described above, and each stretch of them is one episode,
+  from its first reading that meets the test through its last. So every reading that meets the test
+  in a bad window is in exactly one episode, unless `for` drops it, and every episode has such a
+  reading.
 - Proved: given the balance and the size of swing that counts, a CPU episode's ticks run from its low
   through its high as described above, and no such climb is missed.
 - Proved: a load that stays on the safe side of a CPU limit above 0% makes no episode, if its totals
-  lag by under 30ms and never go down, and the process has no gap or unreadable total.
+  lag by under 30ms and never go down, and the process has no gap or unreadable total. That's so with
+  any window, or none.
 - Proved: a reading that meets a rule is in one episode, or is dropped with one by `for`, or else is
   in the rule's count of those left out, which has no others.
 - Only tested: reading the rules and the recorded values, whether a state or a level meets a rule,
-  which names `in` matches, and the length that `for` goes by. So are the exact amount that a tick
-  adds to the balance, that a swing of 30ms is enough, and the count of processes with several threads.
+  which names `in` matches, and the length that `for` goes by. So are that a swing of 30ms is enough
+  for the balance, the length under `Met`, and the count of processes with several threads.
 
 **Replaying**
 - Proved: a schedule catches a state, fds, threads or memory episode if and only if it looks at a
-  tick where that was seen. It catches a counter's if and only if two consecutive looks both find
-  the process in the recording, have some of the episode between them, and give an average that meets
-  the test. It isn't said to miss one if the answer depends on an unknown moment.
+  reading of it that meets the test, so never by a look in a dip. It catches a counter's if and only if
+  two consecutive looks both find the process in the recording, have some of the episode between them,
+  and give an average that meets the test. It isn't said to miss one if the answer depends on an unknown
+  moment inside the episode or next to it.
 - Proved: each score in a report is the number of that rule's episodes that its schedule catches from
   that start. A fixed schedule is scored at every offset, and none does worse than its worst case.
 - Proved: the recommended schedule meets your target for every rule from every tested start, and no
@@ -150,4 +186,4 @@ The proofs cover runs that finish. They don't rule out a panic, or running out o
   out all this. That includes the numbers in its tables, and the "sure choice" beside a jittered one.
 
 Finding and replaying are also compared with a slow model (src/model.tests), as far as the printed
-tables. It draws several processes and rules, with gaps, late samples and reused IDs.
+tables. It draws several processes and rules, with windows, gaps, late samples and reused IDs.
