@@ -315,6 +315,26 @@ fn bad_windows(
 
 fn rates_of(recording: Recording, process: Process, totals: [Amount?]) -> List<Rate?> {
   claim result.size == totals.size
+
+  // Balances and windows add up the real growth and the real time since the tick before.
+  claim every at, rate in result {
+    sample = process.first + at
+    if at > 0
+        and recording.was_taken(
+          sample - 1,
+          recording.times[sample] / recording.header.spacing_us - 1,
+        )
+        and totals[at - 1] is some(before)
+        and totals[at] is some(after)
+        and before <= after {
+      rate is some(known)
+        and known.growth == after - before
+        and known.elapsed_us == recording.times[sample] - recording.times[sample - 1]
+    } else {
+      rate is none
+    }
+  }
+
   claim every rule: Rule {
     every lags: List<Int> {
       if is_safe_load(recording, rule, process, totals, lags) and rule.test is :rate(test) {
