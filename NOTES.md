@@ -1,7 +1,10 @@
 # Notes
 
 ## Open questions about the spec
-None.
+- With `--now`, today's misses are to take the place of the recommended schedule's. But that one can
+  miss an episode that today's always catches, as when we look more often than we need to, and rule 5
+  says that it's shown. So in just that case both tables are printed, in the order of `--all-misses`.
+  Is that what you want, or should the recommended schedule's table have only those episodes?
 
 ## Rules that must always hold
 1. A fixed schedule's worst case really is its worst: every starting offset on the grid is tried.
@@ -19,6 +22,8 @@ None.
 10. Every reading that meets the test in a bad window is in exactly one episode, unless `for` drops
     that episode, and no episode is without a bad window.
 11. A look that lands in a dip never catches a share episode.
+12. With `--now`, every episode that today's schedule can miss is shown.
+13. No episode is called cured unless the recommended schedule catches it from every tested start.
 
 ## Other rules that a user would notice
 - A process joins the job if its parent is a member, or a member started its group or its session,
@@ -50,8 +55,11 @@ None.
 - One high average catches every episode of its rule and process between those two looks.
 - The kernel adds a reaped child's `read` and `written` to its parent's. They count as unreadable in
   that sample, so that the parent gets no false burst. One that reaps in every tick has no rate.
-- The usual periods are rounded down to the recording's grid. One from `--every` has to be on it.
+- The usual periods are rounded down to the recording's grid. One from `--every` or `--now` has to be
+  on it, and no longer than the recording, even if there are no episodes.
+- The period from `--now` is tried with jitter too, but only the fixed schedule is today's.
 - The target is for each rule by itself, at that rule's worst start.
 - The cheapest schedule has the fewest looks an hour. At the same period, fixed beats jittered.
-- If no schedule meets the target, the misses of the most frequent one are shown.
+- If no schedule meets the target, the misses of the most frequent one are shown, or with `--now`,
+  today's.
 - A recording's incomplete last line is left out with a warning. Any other damage is an error.
