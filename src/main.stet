@@ -15,7 +15,7 @@ import ./replay
 import ./report
 import ./rules { Rule }
 import ./samples { Pid, Spacing }
-import ./schedule { Period, Trials }
+import ./schedule { Period, Schedule, Trials }
 
 // Records a job's processes in fine detail, then replays slower sampling schedules to show which
 // short events each one would miss.
@@ -36,6 +36,7 @@ data ReplayOptions {
   // the percentage of each rule's episodes to catch from the worst start
   target: advice.Target = 95,
   periods: List<Duration>,  // a period to try, in place of the usual ones
+  now: Duration?,  // today's fixed period, to show what it misses and what would be cured
   jitter: advice.JitterPercent = 50,  // the longest random delay, as a percentage of the period
   seed: Int = 1,  // chooses the random delays
   all_misses: Bool,  // list what every schedule misses, and not just the recommended one
@@ -48,7 +49,10 @@ RecordOptions is cli.Cli {
 }
 
 ReplayOptions is cli.Cli {
-  target as "--target PERCENT", periods as "--every PERIOD", jitter as "--jitter PERCENT"
+  target as "--target PERCENT",
+  periods as "--every PERIOD",
+  now as "--now PERIOD",
+  jitter as "--jitter PERCENT"
 }
 
 // The job is only watched, and the only file that's ever changed is one that didn't exist before.
@@ -162,11 +166,15 @@ fn list_episodes(recording_file: cli.File, rules_file: cli.File) -> u8 {
   succeeded
 }
 
+fn period_from(option: Str, recorded: Recording, every: Duration) -> Period {
+  advice.period_of(recorded, every) catch problem {
+    fail refusal("{option} {time.format_duration(every)} {problem.message}")
+  }
+}
+
 fn periods_to_try(recorded: Recording, asked: [Duration]) -> List<Period> {
   if asked.is_empty() { return advice.default_periods(recorded) }
-  asked.map(every => advice.period_of(recorded, every) catch problem {
-    fail refusal("--every {time.format_duration(every)} {problem.message}")
-  })
+  asked.map(every => period_from("--every", recorded, every))
 }
 
 fn compare_schedules(recording_file: cli.File, rules_file: cli.File, options: ReplayOptions) -> u8 {
@@ -199,7 +207,10 @@ fn compare_schedules(recording_file: cli.File, rules_file: cli.File, options: Re
 
   defined = load_rules(rules_file)
   recorded = load_recording(recording_file)
-  schedules = advice.schedules(periods_to_try(recorded, options.periods), options.jitter)
+  var periods = periods_to_try(recorded, options.periods)
+  now = options.now.map(every => period_from("--now", recorded, every))
+  if now is some(period) { periods.push(period) }
+  schedules = advice.schedules(periods, options.jitter)
   findings = defined.map(rule => episodes.find(recorded, rule))
   if findings.all(finding => finding.episodes.is_empty()) {
     print(report.overview(recorded, findings))
@@ -210,7 +221,16 @@ fn compare_schedules(recording_file: cli.File, rules_file: cli.File, options: Re
   trials = Trials { count: jitter_trials, seed: options.seed }
   replays = schedules.map(each => replay.replay(recorded, findings, each, trials))
   chosen = advice.cheapest(replays, options.target)
-  study = report.Study { recording: recorded, findings, replays, trials, target: options.target }
+  today = now.map(period => schedules.find(Schedule { period }) else panic("each period is tried"))
+  study = report.Study {
+    recording: recorded,
+    findings,
+    replays,
+    trials,
+    target: options.target,
+    today,
+  }
+
   print(study.text(chosen, options.all_misses))
   if chosen is none { no_result } else { succeeded }
 }

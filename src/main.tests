@@ -658,6 +658,48 @@ test "every schedule's misses can be listed, and a seed repeats its jitter" with
   })
 }
 
+test "today's period is tried just as one from --every is, with jitter too" with scenarios {
+  with_tool(() => {
+    now = each("200ms", "300ms", "1.2s")
+    tried = rows_under("Every", run_command("replay night rules --every 300ms --now {now}").stdout)
+    expect tried.count(row => row.starts_with(now)) == 2
+    expect tried
+      == rows_under("Every", run_command("replay night rules --every 300ms --every {now}").stdout)
+  })
+}
+
+test "the line about today's schedule follows all the recommendation's notes" with scenarios {
+  with_tool(() => {
+    write_file("more", trouble + "leak: fds > 999")
+    expect run_command("replay night more --now 300ms").stdout.contains("""
+      Record more finely to judge it.
+      This says nothing about leak, which has no episodes.
+      Today's schedule, every 300ms without jitter, doesn't meet the target.
+
+
+      """)
+  })
+}
+
+test "a period that --every would refuse is refused for --now" with scenarios {
+  with_tool(() => {
+    write_file("leak", "leak: fds > 999")
+    command = "replay night {each("rules", "leak")}"
+    expect run_command("{command} --now 250ms")
+      == refused("--now 250ms isn't a whole number of the recording's ticks")
+    expect run_command("{command} --now 1.3s") == refused("--now 1.3s is longer than the recording")
+    result = run_command("{command} --now {each("0s", "-1s", "soon", "9999999999999h")}")
+    expect result.exit_code == 2 and result.stdout.is_empty() and result.stderr.contains("--now")
+  })
+}
+
+test "with no episodes, --now adds nothing to the report" with scenarios {
+  with_tool(() => {
+    write_file("leak", "leak: fds > 999")
+    expect run_command("replay night leak --now 1s") == run_command("replay night leak")
+  })
+}
+
 // What the model expects of one schedule. `answers` is by rule, then by start, then by episode.
 data Expected { tried: Schedule, answers: List<List<List<Seen>>> }
 

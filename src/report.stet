@@ -129,6 +129,7 @@ pub data Study {
   replays: [Replay],
   trials: Trials,
   target: Target,
+  today: Size?,  // the position of the replay of today's schedule, if `--now` named one
 }
 
 fn Study.schedule_text(self, schedule: Schedule) -> Text {
@@ -199,6 +200,11 @@ fn Study.recommendation(self, chosen: Schedule) -> Text {
   }
 
   text
+}
+
+fn Study.verdict_on_today(self, replayed: Replay) -> Text {
+  verdict = if advice.meets(replayed, @target) { "meets" } else { "doesn't meet" }
+  "Today's schedule, {@schedule_text(replayed.schedule)}, {verdict} the target.\n"
 }
 
 fn Study.episode_cells(self, finding: Finding, episode: Episode) -> List<Text> {
@@ -308,6 +314,7 @@ pub fn Study.text(self, chosen: Size?, shows_all_misses: Bool) -> Text {
     text += "\nNo tested schedule catches {@target_text()} of each rule's episodes from every start.\n"
   }
 
+  if @today is some(at) { text += @verdict_on_today(@replays[at]) }
   for at, replayed in @replays {
     if shows_all_misses or at == (chosen else 0) { text += @miss_list(replayed) }
   }
