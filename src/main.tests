@@ -681,6 +681,60 @@ test "the line about today's schedule follows all the recommendation's notes" wi
   })
 }
 
+// The worker has spikes of 100ms, 300ms, 500ms and 1.2s.
+fn four_spikes() -> Text {
+  night_of(:fds, 100, [
+    "worker 0 0 3 0 0 0 0 0 3 3 3 0 0 0 0 3 3 3 3 3 0 0 0 0 0 3 3 3 3 3 3 3 3 3 3 3 3 0 0 0",
+  ])
+}
+
+fn replay_spikes(recorded: Str, options: Str) -> CommandResult {
+  write_file("rec", recorded)
+  write_file("rules", "spike: fds > 200\n")
+  run_command("replay rec rules --jitter 0 {options}")
+}
+
+// The period of each schedule whose misses are listed, or that's said to have none.
+fn listed_periods(report: Str) -> List<Str> {
+  report.split_text("when looking every ").list()[1..].map(rest => rest.cut(' ').0)
+}
+
+test "today's misses take the place of the usual ones" with scenarios {
+  with_tool(() => {
+    options = "--every 200ms --every 300ms --now 1s --target {each(75, 95)}"
+    expect listed_periods(replay_spikes(four_spikes(), options).stdout) == ["1s"]
+  })
+}
+
+test "a faster schedule today doesn't hide what the recommended one would miss" with scenarios {
+  with_tool(() => {
+    // At 100ms nothing is missed, at 200ms and 300ms the first spike is, and at 500ms two are.
+    for (now, every, listed) in [
+      ("100ms", "300ms", "100ms 300ms"),
+      ("200ms", "500ms", "200ms 500ms"),
+      ("200ms", "300ms", "200ms"),
+    ] {
+      report = replay_spikes(four_spikes(), "--target 50 --every {every} --now {now}").stdout
+      expect report.contains("Recommended: look every {every} ")
+      expect listed_periods(report).join(" ") == listed
+    }
+  })
+}
+
+test "a slower schedule today doesn't hide it either" with scenarios {
+  with_tool(() => {
+    // Every 200ms can land only in the first episode's dips, which every 300ms can't. But
+    // every 300ms can step over both of the others, and so falls short.
+    write_file("rec", night_of(:fds, 1, ["pool 0 0 0 9 0 9 0 9 0 0 0 0 9 9 0 0 0 0 9 9 0 0 0 0"]))
+    write_file("rules", "spike: fds > 5 50% of 200ms")
+    report = run_command("replay rec rules --jitter 0 --target 60 --every 200ms --now 300ms").stdout
+    expect report.contains("Recommended: look every 200ms ")
+    expect listed_periods(report) == ["200ms", "300ms"]
+    expect rows_under("Rule", report)
+      == ["spike pool 7 2027-01-08T22:00:00.300Z 500ms 300ms 1 0 missed"]
+  })
+}
+
 test "a period that --every would refuse is refused for --now" with scenarios {
   with_tool(() => {
     write_file("leak", "leak: fds > 999")

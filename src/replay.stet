@@ -106,6 +106,23 @@ pub proof fn worst_is_worst(
     == findings[rule].episodes.count(episode => is_caught(recording, episode, run))
 }
 
+pub fn always_catches(
+  recording: Recording,
+  episode: Episode,
+  schedule: Schedule,
+  trials: Trials,
+) -> Bool {
+  claim result == every start in 0..schedule.start_count(trials) {
+    is_caught(recording, episode, schedule.run(start, trials))
+  }
+
+  for start in 0..schedule.start_count(trials) {
+    if outcome(recording, episode, schedule.run(start, trials)) is not :caught { return false }
+  }
+
+  true
+}
+
 // An episode that isn't caught from every start, and from how many it's missed or unknown.
 // `episode` is a position in its rule's list.
 pub data Miss { episode: Size, missed: Size, unknown: Size }

@@ -290,8 +290,24 @@ fn Study.miss_list(self, replayed: Replay) -> Text {
   text
 }
 
-// `chosen` is the recommended replay's position. If there's none, the misses that are shown are
-// those of the first, which looks most often.
+// Whether one schedule can miss an episode that the other always catches.
+fn Study.misses_more(self, one: Schedule, other: Schedule) -> Bool {
+  @findings.any(finding => {
+    replay.misses(@recording, finding.episodes, one, @trials).any(
+      miss => replay.always_catches(@recording, finding.episodes[miss.episode], other, @trials)
+    )
+  })
+}
+
+// Whether the misses of the replay at this position are listed without `--all-misses`. Usually
+// they're the recommended one's, or else those of the first, which looks most often. Today's take
+// their place, but never so as to hide an episode that the recommended schedule can miss.
+fn Study.shows_misses(self, at: Size, chosen: Size?) -> Bool {
+  today = @today else return at == (chosen else 0)
+  at == today or (chosen == at and @misses_more(@replays[at].schedule, @replays[today].schedule))
+}
+
+// `chosen` is the recommended replay's position.
 pub fn Study.text(self, chosen: Size?, shows_all_misses: Bool) -> Text {
   // The schedule that's recommended is the chosen one, and its misses are in the report.
   claim before Study.recommendation(_, schedule) {
@@ -300,11 +316,12 @@ pub fn Study.text(self, chosen: Size?, shows_all_misses: Bool) -> Text {
 
   claim if chosen is some(at) { result.contains(@recommendation(@replays[at].schedule)) }
   claim every at, replayed in @replays {
-    if shows_all_misses or at == (chosen else 0) { result.contains(@miss_list(replayed)) }
+    if shows_all_misses or @shows_misses(at, chosen) { result.contains(@miss_list(replayed)) }
   }
 
   claim before Study.miss_list(_, replayed) {
-    shows_all_misses or replayed == @replays[chosen else 0]
+    shows_all_misses
+      or any at, shown in @replays { replayed == shown and @shows_misses(at, chosen) }
   }
 
   var text = overview(@recording, @findings) + @comparison()
@@ -316,7 +333,7 @@ pub fn Study.text(self, chosen: Size?, shows_all_misses: Bool) -> Text {
 
   if @today is some(at) { text += @verdict_on_today(@replays[at]) }
   for at, replayed in @replays {
-    if shows_all_misses or at == (chosen else 0) { text += @miss_list(replayed) }
+    if shows_all_misses or @shows_misses(at, chosen) { text += @miss_list(replayed) }
   }
 
   text
