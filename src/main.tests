@@ -694,6 +694,252 @@ fn replay_spikes(recorded: Str, options: Str) -> CommandResult {
   run_command("replay rec rules --jitter 0 {options}")
 }
 
+const four_spikes_overview = """
+  Recorded 1 process every 100ms for 4s, from 2027-01-08T22:00:00.000Z.
+  It has no gaps.
+  No claim is made about events shorter than 100ms, or inside gaps.
+
+  spike: 4 episodes
+
+  """
+
+test "today's misses are marked as cured or not" with scenarios {
+  with_tool(() => {
+    report = """
+
+      Episodes caught from the worst / average / best start:
+      Every  Jitter  Looks/h  Starts    spike (4)  Meets 75%
+      200ms    none    18000       2  3 / 3.5 / 4        yes
+      300ms    none    12000       3  3 / 3.3 / 4        yes
+         1s    none     3600      10  1 / 1.9 / 3         no
+
+      Recommended: look every 300ms without jitter (12000 looks an hour).
+      It's the cheapest tested schedule that catches 75% of each rule's episodes from every starting offset.
+      Today's schedule, every 1s without jitter, doesn't meet the target.
+
+      Still missed when looking every 1s without jitter, out of 10 starts:
+      Rule   Process  PID  First seen                Length  Missed  Unknown  At worst start  Cured
+      spike  worker     7  2027-01-08T22:00:00.200Z   100ms       9        0  missed          no
+      spike  worker     7  2027-01-08T22:00:00.800Z   300ms       7        0  missed          yes
+      spike  worker     7  2027-01-08T22:00:01.500Z   500ms       5        0  missed          yes
+      The worst start for spike is at offset 100ms, and catches 1 of 4.
+
+      """
+    expect replay_spikes(four_spikes(), "--target 75 --every 200ms --every 300ms --now 1s")
+      == CommandResult { stdout: four_spikes_overview + report }
+  })
+}
+
+test "today's period joins the usual ones, and can be recommended" with scenarios {
+  with_tool(() => {
+    report = """
+
+      Episodes caught from the worst / average / best start:
+      Every  Jitter  Looks/h  Starts    spike (4)  Meets 50%
+      100ms    none    36000       1  4 / 4.0 / 4        yes
+      200ms    none    18000       2  3 / 3.5 / 4        yes
+      500ms    none     7200       5  2 / 2.8 / 3        yes
+      600ms    none     6000       6  2 / 2.5 / 3        yes
+         1s    none     3600      10  1 / 1.9 / 3         no
+         2s    none     1800      20  0 / 1.1 / 2         no
+
+      Recommended: look every 600ms without jitter (6000 looks an hour).
+      It's the cheapest tested schedule that catches 50% of each rule's episodes from every starting offset.
+      Today's schedule, every 600ms without jitter, meets the target.
+
+      Still missed when looking every 600ms without jitter, out of 6 starts:
+      Rule   Process  PID  First seen                Length  Missed  Unknown  At worst start  Cured
+      spike  worker     7  2027-01-08T22:00:00.200Z   100ms       5        0  missed          no
+      spike  worker     7  2027-01-08T22:00:00.800Z   300ms       3        0  missed          no
+      spike  worker     7  2027-01-08T22:00:01.500Z   500ms       1        0  caught          no
+      The worst start for spike is at offset 0s, and catches 2 of 4.
+
+      """
+    expect replay_spikes(four_spikes(), "--target 50 --now 600ms")
+      == CommandResult { stdout: four_spikes_overview + report }
+  })
+}
+
+test "a period that --every and --now both name is tried once" with scenarios {
+  with_tool(() => {
+    report = """
+
+      Episodes caught from the worst / average / best start:
+      Every  Jitter  Looks/h  Starts    spike (4)  Meets 75%
+      200ms    none    18000       2  3 / 3.5 / 4        yes
+      300ms    none    12000       3  3 / 3.3 / 4        yes
+         1s    none     3600      10  1 / 1.9 / 3         no
+
+      Recommended: look every 300ms without jitter (12000 looks an hour).
+      It's the cheapest tested schedule that catches 75% of each rule's episodes from every starting offset.
+      Today's schedule, every 300ms without jitter, meets the target.
+
+      Still missed when looking every 300ms without jitter, out of 3 starts:
+      Rule   Process  PID  First seen                Length  Missed  Unknown  At worst start  Cured
+      spike  worker     7  2027-01-08T22:00:00.200Z   100ms       2        0  missed          no
+      The worst start for spike is at offset 0s, and catches 3 of 4.
+
+      """
+    expect replay_spikes(
+      four_spikes(),
+      "--target 75 --every 200ms --every 300ms --every 1s --now 300ms",
+    ) == CommandResult { stdout: four_spikes_overview + report }
+  })
+}
+
+test "if nothing is recommended, no miss is called cured or not" with scenarios {
+  with_tool(() => {
+    report = """
+
+      Episodes caught from the worst / average / best start:
+      Every  Jitter  Looks/h  Starts    spike (4)  Meets 95%
+      200ms    none    18000       2  3 / 3.5 / 4         no
+      500ms    none     7200       5  2 / 2.8 / 3         no
+         1s    none     3600      10  1 / 1.9 / 3         no
+
+      No tested schedule catches 95% of each rule's episodes from every start.
+      Today's schedule, every 1s without jitter, doesn't meet the target.
+
+      Still missed when looking every 1s without jitter, out of 10 starts:
+      Rule   Process  PID  First seen                Length  Missed  Unknown  At worst start  Cured
+      spike  worker     7  2027-01-08T22:00:00.200Z   100ms       9        0  missed          -
+      spike  worker     7  2027-01-08T22:00:00.800Z   300ms       7        0  missed          -
+      spike  worker     7  2027-01-08T22:00:01.500Z   500ms       5        0  missed          -
+      The worst start for spike is at offset 100ms, and catches 1 of 4.
+
+      """
+    expect replay_spikes(four_spikes(), "--every 200ms --every 500ms --now 1s")
+      == CommandResult { exit_code: 1, stdout: four_spikes_overview + report }
+  })
+}
+
+test "today's table keeps the Met column and the closing lines" with scenarios {
+  with_tool(() => {
+    var recorded = """
+      \{"how_often":1,"started":"2027-01-08T22:00:00Z","spacing_us":100000}
+      \{"at_us":0,"changes":[\{"began":[7,"saver"]},\{"set":[7,"state",83]},\{"began":[8,"writer"]},\{"set":[8,"written",0]}]}
+
+      """
+    for tick in 1..40 {
+      if tick == 27 { continue }
+      is_waiting = tick is 4 | 5 | 7 | 8 | 10 | 11 | 24..=26
+      changes: List<Change> = [
+        :set(7, :state, if is_waiting { 'D' } else { 'S' }),
+        :set(8, :written, (tick - 13).clamp(0, 3) * 307_200),
+      ]
+      recorded += json.encode(Sample { at_us: tick * 100_000, changes }) + "\n"
+    }
+
+    write_file("rec", recorded)
+    write_file(
+      "rules",
+      "slow: state is disk-wait 50% of 400ms in saver\nflood: written > 1M/s in writer\n",
+    )
+    report = """
+      Recorded 2 processes every 100ms for 4s, from 2027-01-08T22:00:00.000Z.
+      It has 1 gap: 100ms in all, and 100ms at the longest.
+      No claim is made about events shorter than 100ms, or inside gaps.
+
+      slow: 2 episodes
+      flood: 1 episode
+
+      Episodes caught from the worst / average / best start:
+      Every  Jitter  Looks/h  Starts     slow (2)    flood (1)  Meets 95%
+      200ms    none    18000       2  2 / 2.0 / 2  1 / 1.0 / 1        yes
+      300ms    none    12000       3  1 / 1.7 / 2  1 / 1.0 / 1         no
+         1s    none     3600      10  0 / 0.9 / 2  0 / 0.0 / 0         no
+
+      Recommended: look every 200ms without jitter (18000 looks an hour).
+      It's the cheapest tested schedule that catches 95% of each rule's episodes from every starting offset.
+      Today's schedule, every 1s without jitter, doesn't meet the target.
+
+      Still missed when looking every 1s without jitter, out of 10 starts:
+      Rule   Process  PID  First seen                Length    Met  Missed  Unknown  At worst start  Cured
+      slow   saver      7  2027-01-08T22:00:00.400Z   800ms  600ms       4        0  missed          yes
+      slow   saver      7  2027-01-08T22:00:02.400Z  300ms+  300ms       6        1  missed          yes
+      flood  writer     8  2027-01-08T22:00:01.400Z   300ms      -      10        0  missed          yes
+      The worst start for slow is at offset 200ms, and catches 0 of 2.
+      The worst start for flood is at offset 0s, and catches 0 of 1.
+      A + marks an episode that touches unrecorded time, and may have been longer.
+      Unknown means that a look fell in unrecorded time. It never counts as caught.
+
+      """
+    expect run_command("replay rec rules --jitter 0 --every 200ms --every 300ms --now 1s")
+      == CommandResult { stdout: report }
+  })
+}
+
+test "of all the schedules' misses, only today's have the Cured column" with scenarios {
+  with_tool(() => {
+    report = """
+
+      Episodes caught from the worst / average / best start:
+      Every  Jitter  Looks/h  Starts    spike (4)  Meets 75%
+      300ms    none    12000       3  3 / 3.3 / 4        yes
+         1s    none     3600      10  1 / 1.9 / 3         no
+         2s    none     1800      20  0 / 1.1 / 2         no
+
+      Recommended: look every 300ms without jitter (12000 looks an hour).
+      It's the cheapest tested schedule that catches 75% of each rule's episodes from every starting offset.
+      Today's schedule, every 1s without jitter, doesn't meet the target.
+
+      Still missed when looking every 300ms without jitter, out of 3 starts:
+      Rule   Process  PID  First seen                Length  Missed  Unknown  At worst start
+      spike  worker     7  2027-01-08T22:00:00.200Z   100ms       2        0  missed
+      The worst start for spike is at offset 0s, and catches 3 of 4.
+
+      Still missed when looking every 1s without jitter, out of 10 starts:
+      Rule   Process  PID  First seen                Length  Missed  Unknown  At worst start  Cured
+      spike  worker     7  2027-01-08T22:00:00.200Z   100ms       9        0  missed          no
+      spike  worker     7  2027-01-08T22:00:00.800Z   300ms       7        0  missed          yes
+      spike  worker     7  2027-01-08T22:00:01.500Z   500ms       5        0  missed          yes
+      The worst start for spike is at offset 100ms, and catches 1 of 4.
+
+      Still missed when looking every 2s without jitter, out of 20 starts:
+      Rule   Process  PID  First seen                Length  Missed  Unknown  At worst start
+      spike  worker     7  2027-01-08T22:00:00.200Z   100ms      19        0  missed
+      spike  worker     7  2027-01-08T22:00:00.800Z   300ms      17        0  missed
+      spike  worker     7  2027-01-08T22:00:01.500Z   500ms      15        0  missed
+      spike  worker     7  2027-01-08T22:00:02.500Z    1.2s       8        0  missed
+      The worst start for spike is at offset 0s, and catches 0 of 4.
+
+      """
+    expect replay_spikes(
+      four_spikes(),
+      "--target 75 --every 300ms --every 2s --now 1s --all-misses",
+    ) == CommandResult { stdout: four_spikes_overview + report }
+  })
+}
+
+test "if today's schedule misses nothing, a sentence says so" with scenarios {
+  with_tool(() => {
+    recorded =
+      night_of(:fds, 100, ["worker 0 0 0 3 3 3 3 3 0 0 0 0 0 0 3 3 3 3 3 3 3 0 0 0 0 0 0 0 0 0"])
+    report = """
+      Recorded 1 process every 100ms for 3s, from 2027-01-08T22:00:00.000Z.
+      It has no gaps.
+      No claim is made about events shorter than 100ms, or inside gaps.
+
+      spike: 2 episodes
+
+      Episodes caught from the worst / average / best start:
+      Every  Jitter  Looks/h  Starts    spike (2)  Meets 95%
+      200ms    none    18000       2  2 / 2.0 / 2        yes
+      500ms    none     7200       5  2 / 2.0 / 2        yes
+         1s    none     3600      10  0 / 1.2 / 2         no
+
+      Recommended: look every 500ms without jitter (7200 looks an hour).
+      It's the cheapest tested schedule that catches 95% of each rule's episodes from every starting offset.
+      Today's schedule, every 500ms without jitter, meets the target.
+
+      Nothing is missed from any tested start when looking every 500ms without jitter.
+
+      """
+    expect replay_spikes(recorded, "--every 200ms --every 1s --now 500ms")
+      == CommandResult { stdout: report }
+  })
+}
+
 // The period of each schedule whose misses are listed, or that's said to have none.
 fn listed_periods(report: Str) -> List<Str> {
   report.split_text("when looking every ").list()[1..].map(rest => rest.cut(' ').0)

@@ -211,6 +211,15 @@ fn Study.episode_cells(self, finding: Finding, episode: Episode) -> List<Text> {
   episode_cells(@recording, finding, episode, has_windows(@findings))
 }
 
+fn Study.cured_cell(self, episode: Episode, chosen: Size?) -> Text {
+  at = chosen else return "-"
+  if replay.always_catches(@recording, episode, @replays[at].schedule, @trials) {
+    "yes"
+  } else {
+    "no"
+  }
+}
+
 fn Study.miss_cells(self, finding: Finding, miss: Miss, worst: schedule.Run) -> List<Text> {
   claim @episode_cells(finding, finding.episodes[miss.episode]).is_prefix_of(result)
 
@@ -236,21 +245,25 @@ spec fn has_row_for(rows: [List<Text>], cells: [Text]) -> Bool {
   any at in 1..rows.size { cells.is_prefix_of(rows[at]) }
 }
 
-// Lists each episode that this schedule doesn't catch from every start.
-fn Study.miss_list(self, replayed: Replay) -> Text {
+// Lists each episode that the schedule at this position doesn't catch from every start. If that's
+// today's, it also says which of them the chosen one would cure.
+fn Study.miss_list(self, position: Size, chosen: Size?) -> Text {
   claim every finding in @findings {
     every episode in finding.episodes {
-      @is_always_caught(episode, replayed.schedule)
+      @is_always_caught(episode, @replays[position].schedule)
         or any unicode.format_table(rows, _) returned listed {
           result.contains(listed) and has_row_for(rows, @episode_cells(finding, episode))
         }
     }
   }
 
+  replayed = @replays[position]
   tried = replayed.schedule
+  shows_cured = @today == position
   var rows: List<List<Text>> = [
     episode_headings(has_windows(@findings)) + ["Missed", "Unknown", "At worst start"],
   ]
+  if shows_cured { rows[0].push("Cured") }
   var worst_starts = "", has_inexact = false, has_unknown = false
   for at, finding in @findings {
     invariant every done in @findings[..at] {
@@ -270,8 +283,11 @@ fn Study.miss_list(self, replayed: Replay) -> Text {
         has_row_for(rows, @episode_cells(finding, finding.episodes[done.episode]))
       }
 
-      rows.push(@miss_cells(finding, miss, worst))
-      if not finding.episodes[miss.episode].extent.is_exact() { has_inexact = true }
+      episode = finding.episodes[miss.episode]
+      var cells = @miss_cells(finding, miss, worst)
+      if shows_cured { cells.push(@cured_cell(episode, chosen)) }
+      rows.push(cells)
+      if not episode.extent.is_exact() { has_inexact = true }
       if miss.unknown > 0 { has_unknown = true }
     }
   }
@@ -315,14 +331,11 @@ pub fn Study.text(self, chosen: Size?, shows_all_misses: Bool) -> Text {
   }
 
   claim if chosen is some(at) { result.contains(@recommendation(@replays[at].schedule)) }
-  claim every at, replayed in @replays {
-    if shows_all_misses or @shows_misses(at, chosen) { result.contains(@miss_list(replayed)) }
+  claim every at in 0..@replays.size {
+    if shows_all_misses or @shows_misses(at, chosen) { result.contains(@miss_list(at, chosen)) }
   }
 
-  claim before Study.miss_list(_, replayed) {
-    shows_all_misses
-      or any at, shown in @replays { replayed == shown and @shows_misses(at, chosen) }
-  }
+  claim before Study.miss_list(_, at, _) { shows_all_misses or @shows_misses(at, chosen) }
 
   var text = overview(@recording, @findings) + @comparison()
   if chosen is some(at) {
@@ -332,8 +345,8 @@ pub fn Study.text(self, chosen: Size?, shows_all_misses: Bool) -> Text {
   }
 
   if @today is some(at) { text += @verdict_on_today(@replays[at]) }
-  for at, replayed in @replays {
-    if shows_all_misses or @shows_misses(at, chosen) { text += @miss_list(replayed) }
+  for at in 0..@replays.size {
+    if shows_all_misses or @shows_misses(at, chosen) { text += @miss_list(at, chosen) }
   }
 
   text
