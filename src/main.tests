@@ -1061,6 +1061,30 @@ fn Expected.miss_rows(self, modeled: Night, troubles: [Trouble]) -> List<Text> {
   rows
 }
 
+// The rule and the position of each episode that some start doesn't catch, in the table's order.
+fn Expected.uncaught(self) -> List<(Int, Int)> {
+  var found = List<(Int, Int)>()
+  for rule, starts in @answers {
+    for at in 0..starts[0].size {
+      if starts.any(row => row[at] is not :yes) { found.push((rule, at)) }
+    }
+  }
+
+  found
+}
+
+fn Expected.cured_rows(self, modeled: Night, troubles: [Trouble], best: Expected?) -> List<Text> {
+  var rows = @miss_rows(modeled, troubles)
+  for at, episode in @uncaught() {
+    rows[at] += match best {
+      none => " -"
+      some(chosen) => if chosen.uncaught().has(episode) { " no" } else { " yes" }
+    }
+  }
+
+  rows
+}
+
 fn Expected.worst_start_lines(self) -> List<Text> {
   var lines = List<Text>()
   for rule, starts in @answers {
@@ -1083,7 +1107,13 @@ fn rows_under(heading: Str, report: Str) -> List<Text> {
   copy rows[..rows.find_where(row => row.is_empty() or row.starts_with("The worst")) else rows.size]
 }
 
+// The rows of each list of misses. The sentence that nothing is missed counts as an empty one.
+fn miss_tables(report: Str) -> List<List<Text>> {
+  report.split_text("when looking every ").list()[1..].map(rest => rows_under("Rule", rest))
+}
+
 type ShortPeriod = Int where 1 <= it <= 3
+type Position = Int where 0 <= it <= 2
 
 table Goal     | percent: Int {
   some_of_them | 20
@@ -1098,12 +1128,14 @@ test "the table, the recommendation and its misses agree with the model" (
   fastest: ShortPeriod,
   has_jitter: Bool,
   goal: Goal,
+  now_position: Position,
 ) with scenarios {
   set_time_limit(120s)
   modeled = Night.new(seconds + [Second { timing: :on_time, cells: [:gone, :gone] }])
   spells = troubles.map(each => modeled.spells(each))
   var expected = List<Expected>()
-  for period in [fastest, fastest + 1, 5] {
+  periods = [fastest, fastest + 1, 5]
+  for period in periods {
     for jitter in Set.of([0, if has_jitter { period / 2 } else { 0 }]) {
       tried = Schedule { period, jitter }
       answers = spells.map(each => modeled.answers(each, tried, Trials { count: 200, seed: 1 }))
@@ -1142,6 +1174,29 @@ test "the table, the recommendation and its misses agree with the model" (
     } else {
       expect result.exit_code == 1 and not result.stdout.contains("Recommended")
     }
+
+    // The same again, with one of the periods named as today's.
+    now = periods[now_position]
+    today =
+      expected.first_where(each => each.tried == Schedule { period: now }) else panic("it's tried")
+    compared =
+      run_command("replay drawn wishes {options.replace("--every {now}s", "--now {now}s")}")
+    verdict = if today.meets(goal.percent) { "meets" } else { "doesn't meet" }
+    expect compared.exit_code == result.exit_code
+    expect compared.stdout.starts_with(
+      result.stdout.split_text("\n\n").list()[..4].join("\n\n")
+        + "\nToday's schedule, every {now}s without jitter, {verdict} the target.\n\n"
+    )
+
+    var tables: List<List<Text>> = [today.cured_rows(modeled, troubles, best)]
+    if best is some(chosen) and not Set.of(today.uncaught()).has_all(Set.of(chosen.uncaught())) {
+      tables.insert(
+        if chosen.tried.period < now { 0 } else { 1 },
+        chosen.miss_rows(modeled, troubles),
+      )
+    }
+
+    expect miss_tables(compared.stdout) == tables
   })
 }
 
