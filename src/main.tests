@@ -967,6 +967,32 @@ test "a faster schedule today doesn't hide what the recommended one would miss" 
   })
 }
 
+test "the recommended schedule's table doesn't repeat today's, and says so" with scenarios {
+  with_tool(() => {
+    options = "--target 50 --every 500ms"
+    expect replay_spikes(four_spikes(), "{options} --now 200ms").stdout.ends_with("""
+      Still missed when looking every 200ms without jitter, out of 2 starts:
+      Rule   Process  PID  First seen                Length  Missed  Unknown  At worst start  Cured
+      spike  worker     7  2027-01-08T22:00:00.200Z   100ms       1        0  missed          no
+      The worst start for spike is at offset 100ms, and catches 3 of 4.
+
+      Still missed when looking every 500ms without jitter, out of 5 starts:
+      Rule   Process  PID  First seen                Length  Missed  Unknown  At worst start
+      spike  worker     7  2027-01-08T22:00:00.800Z   300ms       2        0  missed
+      The worst start for spike is at offset 100ms, and catches 2 of 4.
+      This schedule's other misses are in today's table.
+
+      """)
+
+    // The table is whole if today's has no rows, or if every schedule's misses were asked for.
+    whole = replay_spikes(four_spikes(), options).stdout.split_text("\n\n").list()[4]
+    for more in ["--now 100ms", "--now 200ms --all-misses"] {
+      report = replay_spikes(four_spikes(), "{options} {more}").stdout
+      expect report.ends_with(whole) and listed_periods(report).size == 2
+    }
+  })
+}
+
 test "a slower schedule today doesn't hide it either" with scenarios {
   with_tool(() => {
     // Every 200ms can land only in the first episode's dips, which every 300ms can't. But
@@ -975,8 +1001,8 @@ test "a slower schedule today doesn't hide it either" with scenarios {
     write_file("rules", "spike: fds > 5 50% of 200ms")
     report = run_command("replay rec rules --jitter 0 --target 60 --every 200ms --now 300ms").stdout
     expect report.contains("Recommended: look every 200ms ")
-    expect listed_periods(report) == ["200ms", "300ms"]
-    expect rows_under("Rule", report)
+    expect listed_periods(report) == ["300ms", "200ms"]
+    expect miss_tables(report)[1]
       == ["spike pool 7 2027-01-08T22:00:00.300Z 500ms 300ms 1 0 missed"]
   })
 }
@@ -1189,11 +1215,14 @@ test "the table, the recommendation and its misses agree with the model" (
     )
 
     var tables: List<List<Text>> = [today.cured_rows(modeled, troubles, best)]
-    if best is some(chosen) and not Set.of(today.uncaught()).has_all(Set.of(chosen.uncaught())) {
-      tables.insert(
-        if chosen.tried.period < now { 0 } else { 1 },
-        chosen.miss_rows(modeled, troubles),
-      )
+    if best is some(chosen) {
+      rows = chosen.miss_rows(modeled, troubles)
+      var unlisted = List<Text>()
+      for at, episode in chosen.uncaught() {
+        if not today.uncaught().has(episode) { unlisted.push(rows[at]) }
+      }
+
+      if not unlisted.is_empty() { tables.push(unlisted) }
     }
 
     expect miss_tables(compared.stdout) == tables

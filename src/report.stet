@@ -246,8 +246,9 @@ spec fn has_row_for(rows: [List<Text>], cells: [Text]) -> Bool {
 }
 
 // Lists each episode that the schedule at this position doesn't catch from every start. If that's
-// today's, it also says which of them the chosen one would cure.
-fn Study.miss_list(self, position: Size, chosen: Size?) -> Text {
+// today's, it also says which of them the chosen one would cure. `listed_already` is today's
+// schedule, if its misses aren't to be repeated.
+fn Study.miss_list(self, position: Size, chosen: Size?, listed_already: Schedule? = none) -> Text {
   claim every finding in @findings {
     every episode in finding.episodes {
       @is_always_caught(episode, @replays[position].schedule)
@@ -264,7 +265,7 @@ fn Study.miss_list(self, position: Size, chosen: Size?) -> Text {
     episode_headings(has_windows(@findings)) + ["Missed", "Unknown", "At worst start"],
   ]
   if shows_cured { rows[0].push("Cured") }
-  var worst_starts = "", has_inexact = false, has_unknown = false
+  var worst_starts = "", has_inexact = false, has_unknown = false, has_repeats = false
   for at, finding in @findings {
     invariant every done in @findings[..at] {
       every episode in done.episodes {
@@ -272,7 +273,15 @@ fn Study.miss_list(self, position: Size, chosen: Size?) -> Text {
       }
     }
 
-    misses = replay.misses(@recording, finding.episodes, tried, @trials)
+    var misses = replay.misses(@recording, finding.episodes, tried, @trials)
+    if listed_already is some(other) {
+      count = misses.size
+      misses.retain(
+        miss => replay.always_catches(@recording, finding.episodes[miss.episode], other, @trials)
+      )
+      if misses.size < count { has_repeats = true }
+    }
+
     if misses.is_empty() { continue }
     score = replayed.scores[at]
     worst = tried.run(score.worst_start(), @trials)
@@ -293,6 +302,7 @@ fn Study.miss_list(self, position: Size, chosen: Size?) -> Text {
   }
 
   if rows.size == 1 {
+    if listed_already is not none { return "" }
     return "\nNothing is missed from any tested start when looking {@schedule_text(tried)}.\n"
   }
 
@@ -302,26 +312,17 @@ fn Study.miss_list(self, position: Size, chosen: Size?) -> Text {
   text += listed + worst_starts
   if has_inexact { text += inexact_legend }
   if has_unknown { text += unknown_legend }
+  if has_repeats {
+    text += "This schedule's other misses are in today's table.\n"
+  }
+
   prove appears_at(text, listed, table_start)
   text
 }
 
-// Whether one schedule can miss an episode that the other always catches.
-fn Study.misses_more(self, one: Schedule, other: Schedule) -> Bool {
-  @findings.any(finding => {
-    replay.misses(@recording, finding.episodes, one, @trials).any(
-      miss => replay.always_catches(@recording, finding.episodes[miss.episode], other, @trials)
-    )
-  })
-}
-
-// Whether the misses of the replay at this position are listed without `--all-misses`. Usually
-// they're the recommended one's, or else those of the first, which looks most often. Today's take
-// their place, but never so as to hide an episode that the recommended schedule can miss.
-fn Study.shows_misses(self, at: Size, chosen: Size?) -> Bool {
-  today = @today else return at == (chosen else 0)
-  at == today or (chosen == at and @misses_more(@replays[at].schedule, @replays[today].schedule))
-}
+// The position of the replay whose misses are always listed: today's, or else the recommended one,
+// or else the first, which looks most often.
+fn Study.featured(self, chosen: Size?) -> Size { @today else chosen else 0 }
 
 // `chosen` is the recommended replay's position.
 pub fn Study.text(self, chosen: Size?, shows_all_misses: Bool) -> Text {
@@ -332,10 +333,12 @@ pub fn Study.text(self, chosen: Size?, shows_all_misses: Bool) -> Text {
 
   claim if chosen is some(at) { result.contains(@recommendation(@replays[at].schedule)) }
   claim every at in 0..@replays.size {
-    if shows_all_misses or @shows_misses(at, chosen) { result.contains(@miss_list(at, chosen)) }
+    if shows_all_misses or at == @featured(chosen) { result.contains(@miss_list(at, chosen)) }
   }
 
-  claim before Study.miss_list(_, at, _) { shows_all_misses or @shows_misses(at, chosen) }
+  claim before Study.miss_list(_, at, _, listed_already) {
+    shows_all_misses or at == @featured(chosen) or (chosen == at and listed_already is not none)
+  }
 
   var text = overview(@recording, @findings) + @comparison()
   if chosen is some(at) {
@@ -346,7 +349,12 @@ pub fn Study.text(self, chosen: Size?, shows_all_misses: Bool) -> Text {
 
   if @today is some(at) { text += @verdict_on_today(@replays[at]) }
   for at in 0..@replays.size {
-    if shows_all_misses or @shows_misses(at, chosen) { text += @miss_list(at, chosen) }
+    if shows_all_misses or at == @featured(chosen) { text += @miss_list(at, chosen) }
+  }
+
+  // Today's table mustn't hide an episode that only the recommended schedule can miss.
+  if not shows_all_misses and @today is some(today) and chosen is some(at) and at != today {
+    text += @miss_list(at, chosen, @replays[today].schedule)
   }
 
   text
