@@ -196,6 +196,16 @@ fn compare_schedules(recording_file: cli.File, rules_file: cli.File, options: Re
       }
   }
 
+  // Today's schedule is the fixed one with the period that --now gave.
+  claim before report.Study.text(study, _, _) {
+    match options.now {
+      none => study.today is none
+      some(every) => study.today is some(at)
+        and study.replays[at].schedule.is_fixed()
+        and study.recording.duration_of(study.replays[at].schedule.period) == every
+    }
+  }
+
   claim after report.Study.text returned text { print(text) called }
 
   // There's a report unless no rule has any episodes.

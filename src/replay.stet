@@ -136,7 +136,7 @@ pub fn misses(
   // An episode that's left out is caught from every start.
   claim every at in 0..episodes.size {
     result.any(miss => miss.episode == at) or every start in 0..schedule.start_count(trials) {
-      outcome(recording, episodes[at], schedule.run(start, trials)) is :caught
+      is_caught(recording, episodes[at], schedule.run(start, trials))
     }
   }
 

@@ -212,6 +212,11 @@ fn Study.episode_cells(self, finding: Finding, episode: Episode) -> List<Text> {
 }
 
 fn Study.cured_cell(self, episode: Episode, chosen: Size?) -> Text {
+  claim result == match chosen {
+    none => "-"
+    some(at) => if @is_always_caught(episode, @replays[at].schedule) { "yes" } else { "no" }
+  }
+
   at = chosen else return "-"
   if replay.always_catches(@recording, episode, @replays[at].schedule, @trials) {
     "yes"
@@ -240,6 +245,16 @@ spec fn Study.is_always_caught(self, episode: Episode, tried: Schedule) -> Bool 
   }
 }
 
+spec fn Study.needs_row(
+  self,
+  episode: Episode,
+  tried: Schedule,
+  listed_already: Schedule?,
+) -> Bool {
+  not @is_always_caught(episode, tried)
+    and if listed_already is some(other) { @is_always_caught(episode, other) } else { true }
+}
+
 // The first row has the headings.
 spec fn has_row_for(rows: [List<Text>], cells: [Text]) -> Bool {
   any at in 1..rows.size { cells.is_prefix_of(rows[at]) }
@@ -251,10 +266,23 @@ spec fn has_row_for(rows: [List<Text>], cells: [Text]) -> Bool {
 fn Study.miss_list(self, position: Size, chosen: Size?, listed_already: Schedule? = none) -> Text {
   claim every finding in @findings {
     every episode in finding.episodes {
-      @is_always_caught(episode, @replays[position].schedule)
+      not @needs_row(episode, @replays[position].schedule, listed_already)
         or any unicode.format_table(rows, _) returned listed {
           result.contains(listed) and has_row_for(rows, @episode_cells(finding, episode))
         }
+    }
+  }
+
+  // Each of today's rows ends by saying whether its own episode is cured, and no other table does.
+  claim if @today != position { Study.cured_cell never called }
+  claim before unicode.format_table(rows, _) {
+    @today != position or every row in rows[1..] {
+      any finding in @findings {
+        any episode in finding.episodes {
+          @episode_cells(finding, episode).is_prefix_of(row)
+            and row.last() == @cured_cell(episode, chosen)
+        }
+      }
     }
   }
 
@@ -269,7 +297,8 @@ fn Study.miss_list(self, position: Size, chosen: Size?, listed_already: Schedule
   for at, finding in @findings {
     invariant every done in @findings[..at] {
       every episode in done.episodes {
-        @is_always_caught(episode, tried) or has_row_for(rows, @episode_cells(done, episode))
+        not @needs_row(episode, tried, listed_already)
+          or has_row_for(rows, @episode_cells(done, episode))
       }
     }
 
@@ -280,6 +309,10 @@ fn Study.miss_list(self, position: Size, chosen: Size?, listed_already: Schedule
         miss => replay.always_catches(@recording, finding.episodes[miss.episode], other, @trials)
       )
       if misses.size < count { has_repeats = true }
+    }
+
+    prove every index, episode in finding.episodes {
+      if @needs_row(episode, tried, listed_already) { misses.any(miss => miss.episode == index) }
     }
 
     if misses.is_empty() { continue }
@@ -324,6 +357,13 @@ fn Study.miss_list(self, position: Size, chosen: Size?, listed_already: Schedule
 // or else the first, which looks most often.
 fn Study.featured(self, chosen: Size?) -> Size { @today else chosen else 0 }
 
+proof fn adding_keeps_parts(text: [u8], more: [u8]) {
+  claim (text + more).contains(more)
+  claim every piece: [u8] {
+    if text.contains(piece) { (text + more).contains(piece) }
+  }
+}
+
 // `chosen` is the recommended replay's position.
 pub fn Study.text(self, chosen: Size?, shows_all_misses: Bool) -> Text {
   // The schedule that's recommended is the chosen one, and its misses are in the report.
@@ -336,8 +376,23 @@ pub fn Study.text(self, chosen: Size?, shows_all_misses: Bool) -> Text {
     if shows_all_misses or at == @featured(chosen) { result.contains(@miss_list(at, chosen)) }
   }
 
+  claim if chosen is some(at) {
+    result.contains(@miss_list(at, chosen))
+      or (@today is some(today)
+        and result.contains(@miss_list(at, chosen, @replays[today].schedule)))
+  }
+
+  // Today's schedule is judged if there is one, and its misses are in the report.
+  claim if @today is some(at) {
+    result.contains(@verdict_on_today(@replays[at])) and result.contains(@miss_list(at, chosen))
+  } else {
+    Study.verdict_on_today never called
+  }
+
   claim before Study.miss_list(_, at, _, listed_already) {
-    shows_all_misses or at == @featured(chosen) or (chosen == at and listed_already is not none)
+    shows_all_misses
+      or at == @featured(chosen)
+      or (chosen == at and @today is some(today) and listed_already == @replays[today].schedule)
   }
 
   var text = overview(@recording, @findings) + @comparison()
@@ -347,14 +402,31 @@ pub fn Study.text(self, chosen: Size?, shows_all_misses: Bool) -> Text {
     text += "\nNo tested schedule catches {@target_text()} of each rule's episodes from every start.\n"
   }
 
-  if @today is some(at) { text += @verdict_on_today(@replays[at]) }
+  if @today is some(at) {
+    verdict = @verdict_on_today(@replays[at])
+    proof adding_keeps_parts(text, verdict)
+    text += verdict
+  }
+
   for at in 0..@replays.size {
-    if shows_all_misses or at == @featured(chosen) { text += @miss_list(at, chosen) }
+    invariant if chosen is some(best) { text.contains(@recommendation(@replays[best].schedule)) }
+    invariant if @today is some(today) { text.contains(@verdict_on_today(@replays[today])) }
+    invariant every done in 0..at {
+      if shows_all_misses or done == @featured(chosen) { text.contains(@miss_list(done, chosen)) }
+    }
+
+    if shows_all_misses or at == @featured(chosen) {
+      listed = @miss_list(at, chosen)
+      proof adding_keeps_parts(text, listed)
+      text += listed
+    }
   }
 
   // Today's table mustn't hide an episode that only the recommended schedule can miss.
   if not shows_all_misses and @today is some(today) and chosen is some(at) and at != today {
-    text += @miss_list(at, chosen, @replays[today].schedule)
+    unlisted = @miss_list(at, chosen, @replays[today].schedule)
+    proof adding_keeps_parts(text, unlisted)
+    text += unlisted
   }
 
   text
