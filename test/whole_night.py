@@ -31,6 +31,9 @@ began = time.monotonic()
 report = subprocess.run([os.environ["PROGRAM"], "replay", "night", "rules"],
                         capture_output=True, text=True, check=True).stdout
 print(f"replay took {time.monotonic() - began:.1f}s")
+open("rules", "w").write("spike: fds > 100\n")
+compared = subprocess.run([os.environ["PROGRAM"], *"replay night rules --every 5s --now 1m --target 80".split()],
+                          capture_output=True, text=True, check=True).stdout
 os.remove("night")
 
 assert int(re.search(r"^busy: ([\d,]+) episodes", report, re.M)[1].replace(",", "")) > 50_000, report
@@ -43,3 +46,9 @@ for every, period in [("1s", 10), ("10s", 100), ("1m0s", 600)]:
             caught[offset] += 1
     row = re.search(rf"^ *{every} +none +\d+ +{period} +(\d+) / ([\d.]+) / (\d+)", report, re.M)
     assert row.groups() == (str(min(caught)), f"{sum(caught) / period:.1f}", str(max(caught))), row.group()
+
+# Once a minute can miss any of the spikes, and every 5s is sure of just those that last that long.
+assert "Recommended: look every 5s without jitter" in compared, compared
+rows = [line.split() for line in compared.splitlines() if line.startswith("spike ") and "worker" in line]
+assert [(int(row[5]), row[8]) for row in rows] == [
+    (600 - len(spike), "yes" if len(spike) >= 50 else "no") for spike in spikes], compared
