@@ -117,6 +117,7 @@ recording. To choose the periods, repeat `--every`.
   run from every offset, and at least 200 times, so its worst case is only the worst that was seen.
 - `--target` (95) is the percentage of *each* rule's episodes to catch from the worst start.
 - `--all-misses` lists what every schedule misses, and not just the recommended one.
+- `--now PERIOD` names the fixed schedule that you use today, to show what a change would cure.
 
 No claim is made about events shorter than the recording's spacing, or inside its gaps. Where the
 answer depends on such a moment, it's *unknown*, which never counts as caught.
@@ -130,6 +131,26 @@ processes made a 190 MB file, and replaying its 57,000 episodes took 17 seconds.
 starts to try, so at 1ms, 2,400 episodes took 22 seconds, and 36,000 take minutes. An hour's window
 finds a night's episodes as quickly as a second's. Its episodes can be far longer, which added three
 seconds to the replay in the worst case that we tried.
+
+### What today's schedule misses
+    tmp/how-often replay tmp/demo.jsonl demo/rules --target 80 --now 5s
+
+The period is tried along with the others, and can be recommended like any of them. The report says
+whether it meets the target, and lists its misses in place of the usual ones. This is shortened too:
+
+    Recommended: look every 500ms without jitter (7200 looks an hour).
+    Today's schedule, every 5s without jitter, doesn't meet the target.
+
+    Still missed when looking every 5s without jitter, out of 50 starts:
+    Rule   Process   PID  First seen                Length  Missed  Unknown  At worst start  Cured
+    spike  sleep    4154  2027-01-09T08:33:59.859Z   300ms      47        0  missed          no
+    spike  sleep    4158  2027-01-09T08:34:03.459Z    1.5s      35        0  missed          yes
+
+- `Cured` is `yes` if the recommended schedule catches the episode from every tested start, `no` if it
+  doesn't, and `-` if nothing is recommended. For a jittered one, another run could do worse.
+- If the recommended schedule can miss episodes that today's always catches, a second table lists them.
+- `--all-misses` lists each schedule's misses once, and only today's have the new column.
+- The exit code is 0 if there's a recommendation, even if today's schedule falls short.
 
 ## What's proved, and what's tested
 The proofs cover runs that finish. They don't rule out a panic, or running out of memory.
@@ -180,10 +201,14 @@ The proofs cover runs that finish. They don't rule out a panic, or running out o
 - Proved: the recommended schedule meets your target for every rule from every tested start, and no
   slower one that was tested does. Fixed wins a tie. If none is recommended, either none meets
   the target or no rule has any episodes.
-- Proved: the report that's printed has a table of the recommended schedule's misses, with a row for
-  every episode that some tested start doesn't catch.
+- Proved: the report that's printed has a row for every episode that the recommended schedule doesn't
+  catch from some tested start. It's in that schedule's table, or with `--now`, it may be in today's.
+- Proved: today's schedule is the fixed one with the period from `--now`, and its table has a row for
+  every episode that some start doesn't catch. A row ends in `yes` if and only if the recommended
+  schedule catches that episode from every tested start.
 - Only tested: which periods are tried, that jitter's delays vary, and how the report words and lays
-  out all this. That includes the numbers in its tables, and the "sure choice" beside a jittered one.
+  out all this. That includes the numbers in its tables, the "sure choice" beside a jittered one, what
+  the line about today's schedule says, and that the second table repeats none of today's rows.
 
 Finding and replaying are also compared with a slow model (src/model.tests), as far as the printed
 tables. It draws several processes and rules, with windows, gaps, late samples and reused IDs.
