@@ -155,60 +155,67 @@ whether it meets the target, and lists its misses in place of the usual ones. Th
 ## What's proved, and what's tested
 The proofs cover runs that finish. They don't rule out a panic, or running out of memory.
 
+They're about the answers that are worked out. **How those are printed is only tested:** the wording,
+the layout, each number and time, and the exit code. So is all of the list that `episodes` prints.
+
 **Recording**
-- Proved: a sample holds what one sweep found, and its time is what the clock showed just before that
-  sweep. The clock showed the same tick once the sweep was over. No tick gets two samples.
+- Proved: each sample comes from one *sweep*, or pass over /proc, that began and ended in the same
+  tick. It's given the time at which that sweep began, and no tick gets two samples.
 - Proved: the program starts and signals no process, and changes files only by creating, adding to
   and syncing a new one. Unless it's killed, it syncs the file after its last write, even if an error
   ends the recording.
 - Proved: the job begins with just the processes that you named, and each is one that /proc lists.
 - Only tested: reading /proc and following the job, on a real job, and on a fake /proc where
-  processes come and go and IDs are reused. So are the file's header and its list of changes, that a
-  sweep which is on time does get written, what's left after a signal, a full disk or a power cut,
-  and the warning about orphans.
+  processes come and go and IDs are reused.
+- Only tested: that every sweep which is on time is written, and that the file has the values that
+  it found. So are what's left after a signal, a full disk or a power cut, and the warning about
+  workers that can be missed.
 
 **Finding episodes,** given each process's recorded values
 - Proved: a tick stands for the sample that was taken in it. A gap, an unreadable value and growth
-  across a gap are unknown. A rate is worked out from the times at which the two sweeps began, and
-  compared exactly. A process may be read up to half a tick after that, so a slow sweep skews a rate.
+  across a gap are unknown. A rate is the growth over the time between the starts of two sweeps, and
+  is compared exactly.
 - Proved: one spell of trouble is one episode, which reaches each way until a sample shows that it
   has ended. No tick of a process is in two of a rule's episodes, none is made up, and none is lost
-  unless `for` or `in` leaves it out. A rule's window says which ticks are trouble, if it has one, and
-  otherwise for a `cpu` limit above 0%, the balance does.
+  unless `for` or `in` leaves it out. If the rule has a window or a CPU balance, that says which ticks
+  are trouble.
 - Proved: the bad windows are just those described above, and each stretch of them is one episode,
   from its first reading that meets the test through its last. So every reading that meets the test
   in a bad window is in exactly one episode, unless `for` drops it, and every episode has such a
   reading.
-- Proved: given the balance and the size of swing that counts, a CPU episode's ticks run from its low
-  through its high as described above, and no such climb is missed.
-- Proved: a load that stays on the safe side of a CPU limit above 0% makes no episode, if its totals
-  lag by under 30ms and never go down, and the process has no gap or unreadable total. That's so with
-  any window, or none.
+- Proved: given a CPU balance, each big enough rise is one episode, from its low through its high, as
+  described above. That the right balance is used, and that 30ms is big enough, are only tested.
+- Proved: a load that stays on the safe side of a CPU limit above 0% makes no episode, with any window
+  or none. That's if the process has no gap or unreadable total, and its totals never go down, and
+  each is under 30ms behind what it had used when the sweep began, and never ahead.
+  **A slow sweep can break that last condition,** since it reads a process up to half a tick late. So
+  a job of hundreds of processes on a busy machine can get false CPU episodes (REVIEWS.md).
 - Proved: a reading that meets a rule is in one episode, or is dropped with one by `for`, or else is
   in the rule's count of those left out, which has no others.
 - Only tested: reading the rules and the recorded values, whether a state or a level meets a rule,
-  which names `in` matches, and the length that `for` goes by. So are that a swing of 30ms is enough
-  for the balance, the length under `Met`, and the count of processes with several threads.
+  which names `in` matches, the lengths that `for` and `Met` go by, and the count of processes with
+  several threads.
 
 **Replaying**
 - Proved: a schedule catches a state, fds, threads or memory episode if and only if it looks at a
-  reading of it that meets the test, so never by a look in a dip. It catches a counter's if and only if
-  two consecutive looks both find the process in the recording, have some of the episode between them,
-  and give an average that meets the test. It isn't said to miss one if the answer depends on an unknown
-  moment inside the episode or next to it.
-- Proved: each score in a report is the number of that rule's episodes that its schedule catches from
-  that start. A fixed schedule is scored at every offset, and none does worse than its worst case.
+  reading of it that meets the test, so never by a look in a dip.
+- Proved: it catches a counter's episode if and only if two consecutive looks both find the process in
+  the recording, have some of the episode between them, and give an average that meets the test.
+- Proved: an episode isn't judged missed if the answer depends on an unknown moment inside it or next
+  to it. Adding up the `Missed` and `Unknown` columns is only tested.
+- Proved: a schedule is judged by how many of each rule's episodes it catches from each start. A fixed
+  one is judged at every offset, and none does worse than its worst case.
 - Proved: the recommended schedule meets your target for every rule from every tested start, and no
   slower one that was tested does. Fixed wins a tie. If none is recommended, either none meets
   the target or no rule has any episodes.
-- Proved: the report that's printed has a row for every episode that the recommended schedule doesn't
-  catch from some tested start. It's in that schedule's table, or with `--now`, it may be in today's.
+- Proved: the report has a row for every episode that the recommended schedule can fail to catch from
+  a tested start. It's in that schedule's table, or with `--now`, it may be in today's.
 - Proved: today's schedule is the fixed one with the period from `--now`, and its table has a row for
-  every episode that some start doesn't catch. A row ends in `yes` if and only if the recommended
+  every episode that some start doesn't catch. `Cured` is `yes` if and only if the recommended
   schedule catches that episode from every tested start.
-- Only tested: which periods are tried, that jitter's delays vary, and how the report words and lays
-  out all this. That includes the numbers in its tables, the "sure choice" beside a jittered one, what
-  the line about today's schedule says, and that the second table repeats none of today's rows.
+- Only tested: which periods are tried, and for jitter, how long its delays can be, that they vary,
+  and how many runs it gets. So are the "sure choice" beside a jittered recommendation, the line on
+  whether today's schedule meets the target, and that the second table repeats none of today's rows.
 
 Finding and replaying are also compared with a slow model (src/model.tests), as far as the printed
 tables. It draws several processes and rules, with windows, gaps, late samples and reused IDs.
