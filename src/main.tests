@@ -1386,6 +1386,27 @@ test "a stop is recorded, and the recording ends with the job" with scenarios {
   })
 }
 
+test "a job that hands over while /proc is being read hasn't ended" with scenarios {
+  with_job(() => {
+    process = start_command("record 7 -o new --every 1s")
+    wait(1500ms)
+    install(FakeProcess { pid: 8, group: 7 })
+    set_state("Z")
+
+    // Process 8 is listed, but starts 9 and ends before it's read.
+    set_disk_fault(:stalled("/proc/8/stat"))
+    wait(600ms)
+    install(FakeProcess { pid: 9, group: 7, state: "T" })
+    write_file("/proc/8/stat", FakeProcess { pid: 8, group: 7, state: "Z" }.stat())
+    set_disk_fault(:ok)
+    wait(2400ms)
+    write_file("/proc/9/stat", FakeProcess { pid: 9, group: 7, state: "Z" }.stat())
+    expect process.wait_for_exit(1s) == 0
+    expect process.stderr() == "how-often: recorded 6 of 6 ticks\n"
+    expect run_command("episodes new rules").stdout.contains("stuck: 1 episode\n")
+  })
+}
+
 test "a recorder that's held up leaves a gap, and drops a sweep that's late in its tick"
     with scenarios {
   with_job(() => {
