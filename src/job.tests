@@ -1,6 +1,7 @@
 import system { FakeDisk }
 import ./fake_proc { FakeProcess, install_kernel, remove_process }
 import ./machine { Machine, Start, Step }
+import ./restless { Move, Restless }
 
 with Fs, Disk, FileInfo, FileControl = FakeDisk.new()
 
@@ -125,4 +126,47 @@ test "each sweep has all of the job and nothing else, however IDs are reused" (
     expect job.pids() == modeled.sweep()
     if job.is_over() { return }
   }
+}
+
+type IdsLeft = Int where 0 <= it <= 40
+
+// The job may have a second named process, 12, which ends while the chain is still going.
+test "a job goes on until its last step ends, whatever happens in the middle of a sweep" (
+  moves: [[Move; 16]; 5],
+  ids_left: IdsLeft,
+  has_second: Bool,
+) {
+  install_kernel()
+  var proc = Restless.new(ids_left)
+  FakeProcess { pid: 12 }.install()
+  var job = Job.attach(if has_second { [10, 12] } else { [10] }, 99, procfs.read_kernel())
+  for round in 0..4 {
+    if round == 2 { remove_process(12) }
+    proc.plan(moves[round])
+    with Fs = edit proc { _ = job.sweep() }
+    expect not job.is_over()
+  }
+
+  found = job.pids()
+  expect found.has(proc.running_step())
+  for pid in found {
+    expect procfs.read_stat(pid) is :found(stat) and stat.session == 10
+  }
+
+  // The stranger's chain can delay the end by one sweep, in which the IDs wrap around.
+  proc.end_job()
+  for _ in 0..2 {
+    proc.plan(moves[4].filter(move => move is not :job(_)))
+    with Fs = edit proc { _ = job.sweep() }
+    if job.is_over() { return }
+  }
+
+  expect job.is_over()
+}
+
+test "an outsider that has moved to the job's group keeps the job going" {
+  var job = attached()
+  Fs.files["/proc/20/stat"] = FakeProcess { pid: 20, group: 10 }.stat().into_bytes()
+  remove_process(10)
+  expect job.pids() == [20] and not job.is_over()
 }
