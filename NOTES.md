@@ -24,6 +24,7 @@
 11. A look that lands in a dip never catches a share episode.
 12. With `--now`, every episode that today's schedule can miss is shown.
 13. No episode is called cured unless the recommended schedule catches it from every tested start.
+14. `record` never takes a running job for one that has ended, however quickly it hands over.
 
 ## Other rules that a user would notice
 - A process joins the job if its parent is a member, or a member started its group or its session,
@@ -31,7 +32,8 @@
 - A new member is taken not to have existed at the sample before. An outsider that moves to one of
   the job's groups joins within 100 sweeps.
 - `record` refuses a thread's ID.
-- The recorder leaves itself out, and stops when only zombies are left.
+- The recorder leaves itself out, and stops when only zombies are left. If it can't be sure of that,
+  as when process IDs wrap around during a sweep, it looks again at the next tick.
 - A sweep that doesn't end in the first half of its tick is dropped, which leaves a gap.
 - A recording is synced only when `record` ends. An earlier power cut can lose samples, or leave a
   damaged line, and then the file is refused until it's cut off before that line.

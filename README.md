@@ -165,8 +165,8 @@ the layout, each number and time, and the exit code. So is all of the list that 
   and syncing a new one. Unless it's killed, it syncs the file after its last write, even if an error
   ends the recording.
 - Proved: the job begins with just the processes that you named, and each is one that /proc lists.
-- Only tested: reading /proc and following the job, on a real job, and on a fake /proc where
-  processes come and go and IDs are reused.
+- Only tested: reading /proc, following the job and telling when it has ended. That's on real jobs,
+  and on a fake /proc where IDs are reused, and processes come and go in the middle of a sweep.
 - Only tested: that every sweep which is on time is written, and that the file has the values that
   it found. So are what's left after a signal, a full disk or a power cut, and the warning about
   workers that can be missed.

@@ -1,24 +1,32 @@
 // Follows a job's processes as they come and go.
+import io
 import ./procfs { Kernel, Listing, Reading, Stat }
 import ./samples { Metric, Pid }
 import ./snapshot { Entry, Snapshot }
 
 // A member stays one until it ends, even if it's orphaned. `members` has each one's latest stat.
-// `groups` has the IDs of the groups and sessions that members started and are still in, which may
-// outlast their leaders. `outsiders` saves reading every other process on the machine in each
-// sweep.
+// `groups` has the IDs of the groups and sessions that members started and in which something may
+// still be running. Those can outlast their leaders. `outsiders` saves reading every other process
+// on the machine in each sweep.
 pub type Job {
   kernel: Kernel,
   recorder: Pid,
   members: Map<Pid, Stat>,
+  named_sessions: Set<Int>,
   groups: Set<Pid> = Set(),
-  outsiders: Listing = Map(),
+  outsiders: Map<Pid, Outsider> = Map(),
   sweeps: Int = 0,
 }
+
+// It can only move to one of the job's groups if it's in a named process's session.
+data Outsider { folder: io.Stat?, session: Int }
 
 // Each outsider is looked at again once in this many sweeps, in case it has moved to one of the
 // job's groups.
 const recheck_sweeps = 100
+
+// If the machine hands out more IDs than this during a sweep, the sweep can't catch up with them.
+const most_new_ids = 10_000
 
 pub data NoSuchProcess { pid: Pid }
 pub data OnlyAThread { id: Pid }
@@ -45,7 +53,7 @@ pub fn Job.attach(roots: [Pid], recorder: Pid, kernel: Kernel) -> Job {
     members[pid] = stat
   }
 
-  Job { kernel, recorder, members }
+  Job { kernel, recorder, members, named_sessions: Set.of(members.map((_, stat) => stat.session)) }
 }
 
 // The members whose group and session no member leads. If a worker of theirs is orphaned before
@@ -55,26 +63,87 @@ pub fn Job.leaderless(self) -> List<Pid> {
 }
 
 // It doesn't wait for zombies, since their parent may be waiting for the recorder.
-pub fn Job.is_over(self) -> Bool { @members.all((_, stat) => stat.has_exited()) }
+pub fn Job.is_over(self) -> Bool { @have_members_exited() and @groups.is_empty() }
+
+fn Job.have_members_exited(self) -> Bool { @members.all((_, stat) => stat.has_exited()) }
 
 pub fn Job.sweep(edit self) -> Snapshot {
+  newest = procfs.newest_id()
   var snapshot: Snapshot = Map()
   known = @members.keys()
   for pid in known { @visit(pid, edit snapshot) }
+
+  // A group that its members have left may still have an outsider that moved there.
+  if not @groups_in_use().has_all(@groups) {
+    @outsiders.retain((_, outsider) => not @named_sessions.has(outsider.session))
+  }
 
   // A member that has ended may have left workers in its group, unless another process has its ID.
   listed = procfs.list_processes()
   var leaders = Set.of(known).union(@groups)
   leaders.retain(pid => @members.has(pid) or not listed.has(pid))
   for pid in @adopt(listed, edit leaders) { @visit(pid, edit snapshot) }
-  @groups = @groups_in_use().intersection(leaders)
+  @groups = @groups_to_keep(leaders, newest)
   if @is_over() { Map() } else { snapshot }
 }
 
 fn Job.groups_in_use(self) -> Set<Pid> {
   var ids = Set<Pid>()
-  for _, stat in @members { ids.extend(stat.leaders()) }
+  for _, stat in @members {
+    if not stat.has_exited() { ids.extend(stat.leaders()) }
+  }
+
   ids
+}
+
+// A sweep can miss a job that's handing over, so before it ends the job or forgets an ID, it makes
+// sure that nothing else is running there. If it can't, the next sweep tries again.
+fn Job.groups_to_keep(self, leaders: Set<Pid>, newest: Pid?) -> Set<Pid> {
+  var in_use = @groups_in_use()
+  if @have_members_exited() or leaders.any(pid => not @members.has(pid) and not in_use.has(pid)) {
+    missed = @find_missed(newest) else return leaders
+    for stat in missed { in_use.extend(stat.leaders()) }
+  }
+
+  in_use.intersection(leaders)
+}
+
+// The running processes and threads that a sweep missed, or none if it can't be sure of having
+// them all. `newest` is from just before that sweep.
+//
+// One that has ended by the time that it's read can only have left children with later IDs. So this
+// reads each new ID in turn, until no more have been handed out. It begins with another listing,
+// for the forks that had their IDs before the sweep, but didn't show until after it.
+fn Job.find_missed(self, newest: Pid?) -> List<Stat>? {
+  listed = procfs.list_ids().filter(pid => not @members.has(pid) and not @outsiders.has(pid))
+  var running = List<Stat>()
+  has_any_ended = @read_running(listed, edit running)
+
+  // Without the newest ID, only a listing in which nothing had ended can be trusted.
+  first = newest else return if has_any_ended { none } else { running }
+  var done = first
+  loop {
+    latest = try procfs.newest_id()
+    if latest == done { return running }
+    if latest < done or latest - first > most_new_ids { return none }
+    _ = @read_running(List.filled_by(latest - done, n => done + 1 + n), edit running)
+    done = latest
+  }
+}
+
+// Adds those of these processes that are running, and returns whether any of them had ended.
+fn Job.read_running(self, ids: [Pid], edit running: List<Stat>) -> Bool {
+  var has_any_ended = false
+  for pid in ids {
+    if pid == @recorder { continue }
+    match take procfs.read_stat(pid) {
+      :found(stat) if not stat.has_exited() => running.push(stat)
+      :found(_) | :gone => has_any_ended = true
+      :unreadable => {}
+    }
+  }
+
+  has_any_ended
 }
 
 fn Job.visit(edit self, pid: Pid, edit snapshot: Snapshot) {
@@ -107,8 +176,8 @@ fn Job.adopt(edit self, listed: Listing, edit leaders: Set<Pid>) -> List<Pid> {
   @sweeps += 1
   turn = @sweeps % recheck_sweeps
   @outsiders.retain(
-    (pid, folder) => folder is not none
-      and listed.get(pid) == some(folder)
+    (pid, outsider) => outsider.folder is not none
+      and listed.get(pid) == some(outsider.folder)
       and pid % recheck_sweeps != turn
   )
 
@@ -130,7 +199,10 @@ fn Job.adopt(edit self, listed: Listing, edit leaders: Set<Pid>) -> List<Pid> {
     }
   }
 
-  for pid, _ in newcomers { @outsiders[pid] = listed[pid] }
+  for pid, stat in newcomers {
+    @outsiders[pid] = Outsider { folder: listed[pid], session: stat.session }
+  }
+
   adopted
 }
 

@@ -170,3 +170,18 @@ test "an outsider that has moved to the job's group keeps the job going" {
   remove_process(10)
   expect job.pids() == [20] and not job.is_over()
 }
+
+test "a handover isn't taken for the end where the newest ID is hidden" (moves: [[Move; 16]; 4]) {
+  install_kernel()
+  var proc = Restless.new(40)
+  proc.hide_newest()
+  var job = Job.attach([10], 99, procfs.read_kernel())
+  for planned in moves {
+    proc.plan(planned)
+    with Fs = edit proc { _ = job.sweep() }
+    expect not job.is_over()
+  }
+
+  proc.end_job()
+  expect job.pids().is_empty() and job.is_over()
+}

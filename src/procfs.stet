@@ -96,14 +96,21 @@ pub type Listing = Map<Pid, io.Stat?>
 
 pub fn list_processes() -> Listing {
   // A security policy may forbid looking up some of the entries, and one is enough to fail `list`.
-  entries = io.list("/proc") catch _ {
-    return Map.of(io.list_names("/proc").filter_map(pid_named), pid => (pid, none))
-  }
+  entries = io.list("/proc") catch _ { return Map.of(list_ids(), pid => (pid, none)) }
 
   Map.of_pairs(entries.filter_map(entry => (try pid_named(entry.name), some(entry.stat))))
 }
 
+pub fn list_ids() -> List<Pid> { io.list_names("/proc").filter_map(pid_named) }
+
 fn pid_named(name: Str) -> Pid? { Pid.of(try name.parse_digits(10)) }
+
+// The last ID that the kernel gave to a process or a thread. It hands them out in order, until they
+// wrap around. Some containers hide it.
+pub fn newest_id() -> Pid? {
+  line = io.read("/proc/loadavg") catch _ { return none }
+  Pid.of(try (try line.words().last()).parse_digits(10))
+}
 
 pub type Lookup = found(Stat) | gone | unreadable
 

@@ -14,6 +14,7 @@ data Chain { session: Int, running: Int, forking: Int? = none }
 pub type Restless {
   moves: List<Move> = [],
   newest: Int,
+  shows_newest: Bool = true,
   job: Chain,
   stranger: Chain = Chain { session: 20, running: 20 },
 }
@@ -24,9 +25,18 @@ const highest_id = 999
 // The job's chain begins with its leader, which is process 10.
 pub fn Restless.new(ids_left: Int) -> Restless {
   for pid in [10, 20] { FakeProcess { pid, group: pid, session: pid }.install() }
-  var restless = Restless { newest: highest_id - ids_left - 1, job: Chain { session: 10, running: 10 } }
+  var restless = Restless {
+    newest: highest_id - ids_left - 1,
+    job: Chain { session: 10, running: 10 },
+  }
+
   _ = restless.next_id()
   restless
+}
+
+pub fn Restless.hide_newest(edit self) {
+  @shows_newest = false
+  io.remove("/proc/loadavg")
 }
 
 pub fn Restless.plan(edit self, moves: [Move]) { @moves = moves.reversed() }
@@ -39,7 +49,7 @@ pub fn Restless.end_job(self) {
 
 fn Restless.next_id(edit self) -> Int {
   @newest = if @newest == highest_id { 300 } else { @newest + 1 }
-  io.save("/proc/loadavg", "0.20 0.18 0.12 1/80 {@newest}\n")
+  if @shows_newest { io.save("/proc/loadavg", "0.20 0.18 0.12 1/80 {@newest}\n") }
   @newest
 }
 
@@ -48,7 +58,12 @@ fn Restless.advance(edit self, chain: Chain, action: Action) -> Chain {
   if action is :begins_fork { return Chain { ..chain, forking: child } }
   step = FakeProcess { pid: chain.running, group: chain.session, session: chain.session }
   FakeProcess { ..step, pid: child }.install()
-  if action is :hands_over { remove_process(step.pid) } else { FakeProcess { ..step, state: "Z" }.install() }
+  if action is :hands_over {
+    remove_process(step.pid)
+  } else {
+    FakeProcess { ..step, state: "Z" }.install()
+  }
+
   Chain { session: chain.session, running: child }
 }
 
