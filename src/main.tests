@@ -1420,6 +1420,20 @@ test "a recorder that's held up leaves a gap, and drops a sweep that's late in i
   })
 }
 
+test "ticks that are lost at the end of a recording are a gap" with scenarios {
+  with_job(() => {
+    process = start_command("record 7 -o new --for 3s")
+    wait(950ms)
+    main_host().pause(3s)
+    expect process.wait_for_exit(1m) == 0
+    expect process.stderr()
+      .starts_with("how-often: recorded 10 of 30 ticks\nhow-often: over a tenth")
+    report = run_command("{each("episodes", "replay")} new rules").stdout
+    expect report.starts_with("Recorded 1 process every 100ms for 3s,")
+    expect report.contains("It has 1 gap: 2s in all, and 2s at the longest.")
+  })
+}
+
 // When each sample of the recording named new was taken, in seconds and whole tenths.
 fn sample_times() -> Text {
   text = read_file("new") else panic("there's a recording")
