@@ -1434,6 +1434,49 @@ test "ticks that are lost at the end of a recording are a gap" with scenarios {
   })
 }
 
+// What happens to the recorder from 0.7s into one second until 0.7s into the next. That has all of
+// one tick's first half, so the tick is lost unless the recorder is free.
+type Hindrance = free | paused | stalled
+type Hindrances = List<Hindrance> where it.size <= 6
+type Stop = limit | signal | job_ends
+
+test "however a recording ends, it lasts until then, and its gaps are just the ticks that it lost" (
+  hindrances: Hindrances,
+  stop: Stop,
+) with scenarios {
+  set_time_limit(120s)
+  with_job(() => {
+    limit = if stop is :limit { "--for {hindrances.size + 1}s" } else { "" }
+    process = start_command("record 7 -o new --every 1s {limit}")
+    wait(700ms)
+    for at, hindrance in hindrances {
+      if hindrance is :paused { main_host().pause(1s) }
+      if hindrance is :stalled { set_disk_fault(:stalled("/proc/7/io"), optional: true) }
+      wait(900ms)
+      if stop is :job_ends and at == hindrances.size - 1 { set_state("Z") }
+      wait(100ms)
+      set_disk_fault(:ok)
+    }
+
+    if stop is :signal { process.signal(:int) }
+    if stop is :job_ends { set_state("Z") }
+    expect process.wait_for_exit(1m) == 0
+
+    // A recorder that's free only learns at the next tick that the job has ended.
+    var is_lost = [false] + hindrances.map(hindrance => hindrance is not :free)
+    if stop is :job_ends and is_lost.last() == false { is_lost.push(false) }
+    gaps = is_lost.split_where(lost => not lost).map(run => run.size).filter(size => size > 0)
+    expect process.stderr()
+      .starts_with("how-often: recorded {is_lost.size - gaps.sum()} of {is_lost.size} tick")
+    lines = run_command("episodes new rules").stdout.lines().map(line => copy line)
+    expect lines[0].starts_with("Recorded 1 process every 1s for {is_lost.size}s,")
+    expect lines[1] == match gaps.max() {
+      none => "It has no gaps."
+      some(longest) => "It has {gaps.size.with_noun("gap", "gaps")}: {gaps.sum()}s in all, and {longest}s at the longest."
+    }
+  })
+}
+
 // When each sample of the recording named new was taken, in seconds and whole tenths.
 fn sample_times() -> Text {
   text = read_file("new") else panic("there's a recording")
