@@ -25,6 +25,7 @@
 12. With `--now`, every episode that today's schedule can miss is shown.
 13. No episode is called cured unless the recommended schedule catches it from every tested start.
 14. `record` never takes a running job for one that has ended, however quickly it hands over.
+15. When `record` ends normally, every tick that it lost is reported as a gap.
 
 ## Other rules that a user would notice
 - A process joins the job if its parent is a member, or a member started its group or its session,
@@ -35,6 +36,9 @@
 - The recorder leaves itself out, and stops when only zombies are left. If it can't be sure of that,
   as when process IDs wrap around during a sweep, it looks again at the next tick.
 - A sweep that doesn't end in the first half of its tick is dropped, which leaves a gap.
+- A recording lasts until `record` stopped, or until `--for` ran out if that's sooner. A tick that it
+  still had time to sample when it stopped isn't part of it. A recording that's still growing, or that
+  a kill or an error ended, lasts through its last sample.
 - A recording is synced only when `record` ends. An earlier power cut can lose samples, or leave a
   damaged line, and then the file is refused until it's cut off before that line.
 - Time before and after the recording, and a metric that couldn't be read, count as gaps do.

@@ -30,7 +30,8 @@ The last command prints a report like this one, which is shortened:
 ## Recording
 `record PID... -o FILE` follows those processes and their descendants until they end, until `--for`
 runs out, or until Ctrl-C. It samples every 100ms, or as `--every` says, down to 1ms. A tick that it
-can't sample in time is a *gap*. Run it as the job's user or as root, or some metrics can't be read.
+can't sample in time is a *gap*, even at the very end. Run it as the job's user or as root, or some
+metrics can't be read.
 
 Start the job with `setsid` if you can. Unless it has a process group or a session of its own, a
 worker whose parent ends at once, as in `(worker &)`, isn't found. So before it samples, `record`

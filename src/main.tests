@@ -1536,7 +1536,11 @@ test "a sweep that's interrupted isn't recorded as a fact about the job" with sc
     process.signal(:int)
     set_disk_fault(:ok)
     expect process.wait_for_exit(1m) == 0
-    expect not run_command("episodes new rules").stdout.contains("couldn't be read")
+    listing = run_command("episodes new rules").stdout
+    expect not listing.contains("couldn't be read")
+
+    // There was still time to sample that tick, so it wasn't lost.
+    expect listing.contains("It has no gaps.")
   })
 }
 

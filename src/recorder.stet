@@ -4,7 +4,7 @@ import json
 import tasks
 import unix
 import ./job { Job }
-import ./samples { Header, Micros, Sample, Spacing }
+import ./samples { Ending, Header, Micros, Sample, Spacing }
 import ./snapshot { Snapshot }
 
 // A sweep has to begin and end in the first half of one tick. A later one would stand for a moment
@@ -13,6 +13,15 @@ fn is_punctual(begun: Micros, finished: Micros, spacing: Spacing) -> Bool {
   claim if result { begun / spacing == finished / spacing }
 
   begun / spacing == finished / spacing and finished % spacing <= spacing / 2
+}
+
+// How many ticks it's too late to sample, of those that begin before the limit.
+fn overdue_ticks(now: Micros, spacing: Spacing, limit: Duration) -> Int {
+  claim every tick: Size {
+    (tick < result) == (tick * spacing + spacing / 2 < now and tick * spacing < limit.micros())
+  }
+
+  min((now - spacing / 2).ceil_div(spacing), limit.micros().ceil_div(spacing))
 }
 
 // This clock keeps going while the machine is suspended, so that shows as a gap.
@@ -66,6 +75,13 @@ fn write_sample(file: io.File, at_us: Micros, before: Snapshot, after: Snapshot)
   file.add(json.encode(Sample { at_us, changes: snapshot.changes(before, after) }) + "\n")
 }
 
+fn write_ending(file: io.File, ended_us: Micros) {
+  claim before json.encode<Ending>(ending) { ending.ended_us == ended_us }
+
+  line = json.encode(Ending { ended_us }) + "\n"
+  as_cleanup(() => file.add(line))
+}
+
 // Records until the job ends, the limit is reached or the task is canceled.
 fn record_samples(edit job: Job, file: io.File, spacing: Spacing, limit: Duration) -> Tally {
   // A sweep's time is what the clock showed just before it began.
@@ -88,14 +104,30 @@ fn record_samples(edit job: Job, file: io.File, spacing: Spacing, limit: Duratio
       or (last write_sample(_, _, _, previous) returned _ and identical(previous, base))
   }
 
+  // The tally has every tick that was overdue when the recorder stopped, and the file lasts as
+  // long.
+  claim if succeeds {
+    last micros_since returned stopped and overdue_ticks(stopped, spacing, limit) <= result.ticks
+  }
+
+  claim if succeeds and result.ticks > 0 {
+    (last write_ending(_, ended_us) returned _ and ended_us == result.ticks * spacing)
+      or (write_ending never called
+        and last write_sample(_, at_us, _, _) returned _
+        and at_us / spacing == result.ticks - 1)
+  }
+
   origin = clock_nanos()
   write_header(file, spacing)
 
-  var tally = Tally {}, written: Snapshot = Map(), has_warned = false
+  var tally = Tally {}, written: Snapshot = Map(), ticks_written = 0, has_warned = false
   loop {
     invariant every write_sample(_, earlier, _, _) returned _ { earlier / spacing < tally.ticks }
     invariant (write_sample never called and written.is_empty())
       or (last write_sample(_, _, _, previous) returned _ and identical(previous, written))
+    invariant ticks_written <= tally.ticks
+    invariant ticks_written == 0
+      or (last write_sample(_, at_us, _, _) returned _ and at_us / spacing == ticks_written - 1)
 
     begun = micros_since(origin)
     if begun * 1us >= limit { break }
@@ -111,6 +143,7 @@ fn record_samples(edit job: Job, file: io.File, spacing: Spacing, limit: Duratio
         write_sample(file, begun, written, swept)
         if not swept.is_empty() { tally.has_seen_job = true }
         written = swept
+        ticks_written = tally.ticks
         tally.samples += 1
       }
 
@@ -127,12 +160,15 @@ fn record_samples(edit job: Job, file: io.File, spacing: Spacing, limit: Duratio
     if Timer.sleep(max(wait, 0s)) is not :woke { break }
   }
 
+  tally.ticks = max(tally.ticks, overdue_ticks(micros_since(origin), spacing, limit))
+  if ticks_written < tally.ticks { write_ending(file, tally.ticks * spacing) }
   tally
 }
 
 pub fn record(edit job: Job, file: io.File, spacing: Spacing, limit: Duration) -> Tally {
-  claim never uses io.File.add except [write_header, write_sample]
+  claim never uses io.File.add except [write_header, write_sample, write_ending]
   claim never uses write_sample except [record_samples]
+  claim never uses write_ending except [record_samples]
 
   // However the recording ends, a sync follows all that was written. Success means that it worked.
   claim after io.File.add returned _ { io.File.sync called }

@@ -2,7 +2,7 @@
 // number is less than its tick.
 import json
 import ./grid { Span, Tick, far }
-import ./samples { Amount, Change, Header, Metric, Micros, Pid, Sample, Spacing }
+import ./samples { Amount, Change, Ending, Header, Metric, Micros, Pid, Sample, Spacing }
 
 data Step { sample: Size, value: Amount? }
 
@@ -19,12 +19,14 @@ pub type Process {
 // Ticks that were recorded one after another, and the number of the first one's sample.
 data Stretch { ticks: Span, first_sample: Size }
 
+// `final_length` is set if the recorder said how many ticks there were.
 pub type Recording {
   pub readonly header: Header,
   pub readonly times: List<Micros> = [],
   pub readonly processes: List<Process> = [],
   stretches: List<Stretch> = [],
   living: Map<Pid, Size> = Map(),
+  final_length: Tick? = none,
 }
   // Each sample is at a later tick than the one before, and the stretches have just those ticks.
   claim are_rising(@times, @header.spacing_us)
@@ -36,6 +38,9 @@ pub type Recording {
     every later in at + 1..@stretches.size { stretch.ticks.last < @stretches[later].ticks.first }
   }
   claim if @stretches.last() is some(stretch) { stretch.end_sample() == @times.size }
+  claim if @final_length is some(length) {
+    every stretch in @stretches { stretch.ticks.last < length }
+  }
 
   // Nothing is filed under a process after it has ended.
   claim every pid, index in @living {
@@ -84,6 +89,8 @@ pub table Damage  | message: Str {
   unknown_process | "this sample changes a process that isn't running"
   began_twice     | "this sample begins a process that's already running"
   never_sampled   | "this sample both begins and ends a process"
+  ends_too_soon   | "this line ends the recording before its last sample"
+  after_the_end   | "this line comes after the end of the recording"
 }
 
 pub data Unreadable { line: Int, reason: Text }
@@ -93,6 +100,7 @@ pub fn Recording.new(header: Header) -> Recording { Recording { header } }
 pub fn Recording.add(edit self, sample: Sample) {
   claim @times == if succeeds { old @times + [sample.at_us] } else { old @times }
 
+  if @final_length is not none { fail Damage.after_the_end }
   tick = sample.at_us / @header.spacing_us
   if tick < @length() { fail Damage.out_of_order }
 
@@ -104,6 +112,15 @@ pub fn Recording.add(edit self, sample: Sample) {
   } else {
     @stretches.push(Stretch { ticks: Span { first: tick, last: tick }, first_sample: number })
   }
+}
+
+pub fn Recording.finish(edit self, ending: Ending) {
+  claim if succeeds { @length() == ending.ended_us.ceil_div(@header.spacing_us) }
+
+  if @final_length is not none { fail Damage.after_the_end }
+  length = ending.ended_us.ceil_div(@header.spacing_us)
+  if length < @length() { fail Damage.ends_too_soon }
+  @final_length = length
 }
 
 fn Recording.apply(edit self, change: Change, sample: Size) {
@@ -139,21 +156,44 @@ pub fn parse<E>(next_line: fn() -> List<u8>? fails E) -> Recording {
   var recording = Recording.new(header), line = 1
   while next_line() is some(bytes) {
     line += 1
-    sample = json.decode_strict<Sample>(bytes) catch e { fail Unreadable { line, reason: "{e}" } }
+    sample = json.decode_strict<Sample>(bytes) catch e {
+      ending = json.decode_strict<Ending>(bytes) catch _ { fail Unreadable { line, reason: "{e}" } }
+      recording.finish(ending) catch damage { fail Unreadable { line, reason: damage.message } }
+      continue
+    }
+
     recording.add(sample) catch damage { fail Unreadable { line, reason: damage.message } }
   }
 
   recording
 }
 
-// The number of ticks up to the last sample, including gaps.
+// The number of ticks, including gaps. Without an Ending, the last is the last sample's.
 pub fn Recording.length(self) -> Int {
+  if @final_length is some(length) { return length }
   if @stretches.last() is some(stretch) { stretch.ticks.last + 1 } else { 0 }
 }
 
 pub fn Recording.gaps(self) -> List<Span> {
+  // The gaps have just the recording's ticks that have no sample.
+  claim every tick: Int {
+    result.any(gap => gap.has(tick)) == (0 <= tick < @length() and not @has_tick(tick))
+  }
+
+  prove every tick: Int {
+    @has_tick(tick) == any stretch in @stretches { stretch.ticks.has(tick) }
+  } by {
+    prove @has_tick(tick) == (@sample_at(tick) is not none)
+  }
+
   var gaps = List<Span>(), next = 0
-  for stretch in @stretches {
+  for at, stretch in @stretches {
+    invariant next == if at == 0 { 0 } else { @stretches[at - 1].ticks.last + 1 }
+    invariant every tick: Int {
+      gaps.any(gap => gap.has(tick))
+        == (0 <= tick < next and not any done in @stretches[..at] { done.ticks.has(tick) })
+    }
+
     if next < stretch.ticks.first {
       gaps.push(Span { first: next, last: stretch.ticks.first - 1 })
     }
@@ -161,6 +201,7 @@ pub fn Recording.gaps(self) -> List<Span> {
     next = stretch.ticks.last + 1
   }
 
+  if next < @length() { gaps.push(Span { first: next, last: @length() - 1 }) }
   gaps
 }
 

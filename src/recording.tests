@@ -31,6 +31,18 @@ test "a tick with no sample is a gap" {
     == [none, 0, 1, 2, none, none, 3, 4, none]
 }
 
+test "an ending adds the ticks that were lost after the last sample" {
+  recording = parsed(reused_id + "\n" + `{"ended_us":9000}`)
+  expect recording.length() == 9 and recording.sample_at(8) is none
+  expect recording.gaps() == [Span { first: 3, last: 4 }, Span { first: 7, last: 8 }]
+  expect parsed(header + "\n" + `{"ended_us":2000}`).gaps() == [Span { first: 0, last: 1 }]
+}
+
+test "nothing can follow an ending" {
+  lines = [reused_id, `{"ended_us":9000}`, each(`{"at_us":9000}`, `{"ended_us":9000}`)]
+  expect parsed(lines.join("\n")) fails Unreadable { line: 8, .. }
+}
+
 test "damage is reported with its line" {
   expect parsed("") fails Unreadable { line: 1, .. }
   expect parsed(header.replace(":1,", ":2,")) fails Unreadable { line: 1, .. }
@@ -42,6 +54,7 @@ test "damage is reported with its line" {
     `{"at_us":7000,"changes":[{"set":[7,"fds",-1]}]}`,
     `{"at_us":7000,"chanqes":[]}`,
     `{"at_us":70`,
+    `{"ended_us":6000}`,
   )
   expect parsed("{reused_id}\n{bad}") fails Unreadable { line: 7, .. }
 }

@@ -1,5 +1,6 @@
 // The lines of a recording, each of which is JSON. The first is a Header, and each of the others is
-// one whole Sample, so a recorder that's killed as it writes loses only its last line.
+// one whole Sample, so a recorder that's killed as it writes loses only its last line. If the
+// recording ends in a gap, an Ending comes last.
 import json { Json }
 
 // A gauge says how things are now. A counter is a total that has grown since its process began.
@@ -38,5 +39,9 @@ pub type Change =
 // `at_us` counts from the header's `started`. A tick that has no sample is a gap.
 pub data Sample { at_us: Micros, changes: List<Change> = [] }
 
+// `ended_us` is the end of the recording's last tick.
+pub data Ending { ended_us: Micros }
+
 pub Header is Json { is_saved = true }
 pub Sample is Json { is_saved = true }
+pub Ending is Json { is_saved = true }
