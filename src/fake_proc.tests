@@ -11,14 +11,19 @@ pub data FakeProcess {
   threads: Int = 1,
   start_time: Int = 500,
   reaped_faults: Int = 0,
+  user_ticks: Int = 20,
   written: Int = 0,
   pages: Int = 35,
   fds: Int = 0,
 }
 
 pub fn FakeProcess.stat(self) -> Text {
-  "{@pid} ({@name}) {@state} {@parent} {@group} {@session} 0 -1 4194304 84 {@reaped_faults} 6 0 20 5 0 0 20 0"
-    + " {@threads} 0 {@start_time} 475136 {@pages} 18446744073709551615 0\n"
+  "{@pid} ({@name}) {@state} {@parent} {@group} {@session} 0 -1 4194304 84 {@reaped_faults} 6 0"
+    + " {@user_ticks} 5 0 0 20 0 {@threads} 0 {@start_time} 475136 {@pages} 18446744073709551615 0\n"
+}
+
+pub fn FakeProcess.traffic(self) -> Text {
+  "rchar: 3980\nwchar: {@written}\nread_bytes: 1\nwrite_bytes: 2\n"
 }
 
 pub fn FakeProcess.install(self) { @install_at("/proc/{@pid}") }
@@ -29,7 +34,7 @@ pub fn FakeProcess.install_as_thread_of(self, pid: Int) { @install_at("/proc/{pi
 fn FakeProcess.install_at(self, folder: Path) {
   io.make_folders("{folder}/fd")
   for fd in 0..@fds { io.save("{folder}/fd/{fd}", "") }
-  io.save("{folder}/io", "rchar: 3980\nwchar: {@written}\nread_bytes: 1\nwrite_bytes: 2\n")
+  io.save("{folder}/io", @traffic())
   io.save("{folder}/stat", @stat())
 }
 

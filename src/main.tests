@@ -1524,6 +1524,37 @@ test "a change that a dropped sweep saw is in the next sample, at that sample's 
   })
 }
 
+// Process 8 uses one whole core, and writes 100 KB a second. Its totals go up every 10ms.
+fn spin(edit spinner: FakeProcess, length: Duration) {
+  for _ in 0..length / 10ms {
+    wait(10ms)
+    spinner.user_ticks += 1
+    spinner.written += 1000
+    main_host().edit_disk(disk => {
+      disk.write_file("/proc/8/stat", spinner.stat())
+      disk.write_file("/proc/8/io", spinner.traffic())
+    })
+  }
+}
+
+test "a thread that one sweep is slow to reach doesn't use more than a core" with scenarios {
+  with_job(() => {
+    var spinner = FakeProcess { pid: 8, parent: 7, name: "loop" }
+    install(spinner)
+    process = start_command("record 7 -o new --every 1s --for 4s")
+    spin(edit spinner, 1800ms)
+    set_disk_fault(:stalled("/proc/7/io"))
+    spin(edit spinner, 500ms)
+    set_disk_fault(:ok)
+    spin(edit spinner, 1s)
+    expect process.wait_for_exit(1m) == 0
+    write_file("rules", "over: cpu > 100%\nbusy: cpu > 20%\n")
+    listing = run_command("episodes new rules").stdout
+    expect listing.contains("It has no gaps.")
+    expect listing.contains("over: 0 episodes") and listing.contains("busy: 1 episode")
+  })
+}
+
 test "a sweep that's interrupted isn't recorded as a fact about the job" with scenarios {
   with_job(() => {
     process = start_command("record 7 -o new --every 1s")
