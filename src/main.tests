@@ -1555,6 +1555,52 @@ test "a thread that one sweep is slow to reach doesn't use more than a core" wit
   })
 }
 
+// Where a sweep is held up: before it reaches the spinner, in reading it, or after that.
+table Snag        | path: Str {
+  earlier_process | "/proc/7/stat"
+  descriptors     | "/proc/8/fd"
+  traffic         | "/proc/8/io"
+  stat            | "/proc/8/stat"
+  later_process   | "/proc/9/io"
+}
+
+type Twentieths = Int where 0 <= it <= 7
+
+test "a steady load is judged by its real rate, wherever sweeps are held up" (
+  delays: [(Snag, Twentieths); 4],
+) with scenarios {
+  set_time_limit(120s)
+  with_job(() => {
+    var spinner = FakeProcess { pid: 8, parent: 7, name: "loop" }
+    install(spinner)
+    install(FakeProcess { pid: 9, parent: 7 })
+    process = start_command("record 7 -o new --every 1s --for 5s")
+    spin(edit spinner, 900ms)
+    for (snag, twentieths) in delays {
+      set_disk_fault(:stalled(snag.path), optional: true)
+      spin(edit spinner, 100ms + twentieths * 50ms)
+      set_disk_fault(:ok)
+      spin(edit spinner, 900ms - twentieths * 50ms)
+    }
+
+    expect process.wait_for_exit(1m) == 0
+    for (episodes, definitions) in [
+      (0, ["cpu > 100%", "cpu < 100%", "written > 105000/s", "written < 95000/s"]),
+      (1, ["cpu > 95%", "cpu < 105%", "written > 95000/s", "written < 105000/s"]),
+    ] {
+      var text = ""
+      for at, definition in definitions {
+        text += "r{at}: {definition} in loop\nw{at}: {definition} over 2s in loop\n"
+      }
+
+      write_file("rules", text)
+      listing = run_command("episodes new rules").stdout
+      expect listing.contains("It has no gaps.") and listing.count(": {episodes} episode") == 8
+      expect not listing.contains("couldn't be read")
+    }
+  })
+}
+
 test "a sweep that's interrupted isn't recorded as a fact about the job" with scenarios {
   with_job(() => {
     process = start_command("record 7 -o new --every 1s")
