@@ -15,8 +15,8 @@
 6. Recording never disturbs the job, and never overwrites an earlier recording.
 7. A sample is never filed under a tick at which it wasn't taken.
 8. A load that stays on the safe side of a CPU limit above 0% makes no episode, if its totals lag by
-   under 30ms and the recording has no gaps. That's so with a window or without. A limit of 0% is
-   outside this rule.
+   under 30ms and the recording has no gaps. That's so with a window or without, however large the job
+   and however busy the machine. A limit of 0% is outside this rule.
 9. Every reading that meets a rule is in one episode, or is dropped with one by `for`, or is counted
    as left out.
 10. Every reading that meets the test in a bad window is in exactly one episode, unless `for` drops
@@ -55,6 +55,10 @@
   stopped.
 - A rate needs two samples of the same process, and a slower sampler needs two looks at it. What a
   process did before the first look or after the last is lost.
+- A rate goes by when that process was read, which in a large job is some time after its sample's.
+  Recordings from before those times were kept go by the samples' own.
+- The time of a read is usually known to 2ms, and at worst to 5ms, which counts toward rule 8's 30ms.
+  If five tries can't do as well as that, the process's counters are unreadable in that sample.
 - A counter catches an episode when its average between two consecutive looks meets the rule, and
   the episode was recorded between them, if only in a dip. A look that merely lands in a burst
   catches nothing.

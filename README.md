@@ -174,8 +174,8 @@ the layout, each number and time, and the exit code. So is all of the list that 
 
 **Finding episodes,** given each process's recorded values
 - Proved: a tick stands for the sample that was taken in it. A gap, an unreadable value and growth
-  across a gap are unknown. A rate is the growth over the time between the starts of two sweeps, and
-  is compared exactly.
+  across a gap are unknown. A rate is the growth over the time between the two reads of that process,
+  as the recording gives it, and is compared exactly.
 - Proved: one spell of trouble is one episode, which reaches each way until a sample shows that it
   has ended. No tick of a process is in two of a rule's episodes, none is made up, and none is lost
   unless `for` or `in` leaves it out. If the rule has a window or a CPU balance, that says which ticks
@@ -188,9 +188,8 @@ the layout, each number and time, and the exit code. So is all of the list that 
   described above. That the right balance is used, and that 30ms is big enough, are only tested.
 - Proved: a load that stays on the safe side of a CPU limit above 0% makes no episode, with any window
   or none. That's if the process has no gap or unreadable total, and its totals never go down, and
-  each is under 30ms behind what it had used when the sweep began, and never ahead.
-  **A slow sweep can break that last condition,** since it reads a process up to half a tick late. So
-  a job of hundreds of processes on a busy machine can get false CPU episodes (REVIEWS.md).
+  each is under 30ms behind what it had used at the time that's recorded for its read, and never
+  ahead. That those times are right to a few milliseconds, however slow the sweep, is only tested.
 - Proved: a reading that meets a rule is in one episode, or is dropped with one by `for`, or else is
   in the rule's count of those left out, which has no others.
 - Only tested: reading the rules and the recorded values, whether a state or a level meets a rule,

@@ -8,9 +8,15 @@ import ./samples { Amount }
 import ./ticks { Ticks }
 import ./windows { Frame }
 
-// A process's counter, kept so that a slower sampler can read it too. `totals` begins at the sample
-// with the number `first_sample`.
-pub data Counter { test: RateTest, life: Span, first_sample: Size, totals: List<Amount?> }
+// A process's counter, kept so that a slower sampler can read it too. `process` is a position in
+// the recording's list, and `totals` begins at the sample with the number `first_sample`.
+pub data Counter {
+  test: RateTest,
+  process: Size,
+  life: Span,
+  first_sample: Size,
+  totals: List<Amount?>,
+}
 
 // One unbroken spell of one rule's trouble in one process. `process` is a position in the
 // recording's list. `met` has the extent's readings that meet the test, and the rest are its dips.
@@ -93,6 +99,8 @@ spec fn is_safe_load(
   totals: [Amount?],
   lags: [Int],
 ) -> Bool {
+  opaque
+
   rule.metric is :cpu
     and rule.test is :rate(test)
     and test.amount > 0
@@ -102,7 +110,7 @@ spec fn is_safe_load(
     and (every lag in lags { 0 <= lag < 30_000 })
     and every at in 1..totals.size {
       sample = process.first + at
-      elapsed_us = recording.times[sample] - recording.times[sample - 1]
+      elapsed_us = recording.read_time(process, sample) - recording.read_time(process, sample - 1)
       recording.was_taken(sample - 1, recording.times[sample] / recording.header.spacing_us - 1)
         and totals[at - 1] is some(before)
         and totals[at] is some(after)
@@ -158,6 +166,7 @@ fn find_in_process(recording: Recording, rule: Rule, index: Size) -> Finding {
       :look(_) => episode.counter is none
       :rate(test) => episode.counter is some(counter)
         and counter.test == test
+        and counter.process == index
         and counter.life == recording.possible_life(chosen)
         and counter.first_sample == chosen.first
         and counter.totals == readings
@@ -173,7 +182,7 @@ fn find_in_process(recording: Recording, rule: Rule, index: Size) -> Finding {
   life = recording.possible_life(process)
   left_out = extents.count_left_out(at_face_value, marks)
   counter = if rule.test is :rate(test) {
-    Frozen.of(Counter { test, life, first_sample: process.first, totals: values })
+    Frozen.of(Counter { test, process: index, life, first_sample: process.first, totals: values })
   } else {
     none
   }
@@ -329,7 +338,8 @@ fn rates_of(recording: Recording, process: Process, totals: [Amount?]) -> List<R
         and before <= after {
       rate is some(known)
         and known.growth == after - before
-        and known.elapsed_us == recording.times[sample] - recording.times[sample - 1]
+        and known.elapsed_us
+          == recording.read_time(process, sample) - recording.read_time(process, sample - 1)
     } else {
       rate is none
     }
@@ -391,7 +401,7 @@ fn mark_samples(
           test,
           values[at - 1],
           values[at],
-          recording.times[sample] - recording.times[sample - 1],
+          recording.read_time(process, sample) - recording.read_time(process, sample - 1),
         )
       } else {
         mark.status is :unknown
@@ -422,7 +432,8 @@ fn status_of(is_met: Bool) -> Status {
 fn rate_at(recording: Recording, process: Process, totals: [Amount?], at: Size) -> Rate? {
   sample = process.first + at
   if at == 0 or recording.tick_of(sample - 1) != recording.tick_of(sample) - 1 { return none }
-  rate_between(totals[at - 1], totals[at], recording.times[sample] - recording.times[sample - 1])
+  elapsed_us = recording.read_time(process, sample) - recording.read_time(process, sample - 1)
+  rate_between(totals[at - 1], totals[at], elapsed_us)
 }
 
 // A counter that has gone down was reset, and nobody knows how much it had grown by then.
@@ -444,7 +455,7 @@ pub fn Counter.status_between(self, recording: Recording, earlier: Int, later: I
   spec is_alive = @life.has(earlier) and @life.has(later)
   claim if not is_alive { result is :clear }
 
-  // The average is over the time that really passed between the two samples.
+  // The average is over the time that really passed between the two readings.
   claim every one in 0..recording.times.size {
     every other in 0..recording.times.size {
       if is_alive and recording.was_taken(one, earlier) and recording.was_taken(other, later) {
@@ -453,7 +464,8 @@ pub fn Counter.status_between(self, recording: Recording, earlier: Int, later: I
           @test,
           @totals[one - @first_sample],
           @totals[other - @first_sample],
-          recording.times[other] - recording.times[one],
+          recording.read_time(recording.processes[@process], other)
+            - recording.read_time(recording.processes[@process], one),
         )
       }
     }
@@ -468,7 +480,8 @@ pub fn Counter.status_between(self, recording: Recording, earlier: Int, later: I
   if not @life.has(earlier) or not @life.has(later) { return :clear }
   before = recording.sample_at(earlier) else return :unknown
   after = recording.sample_at(later) else return :unknown
-  elapsed_us = recording.times[after] - recording.times[before]
+  process = recording.processes[@process]
+  elapsed_us = recording.read_time(process, after) - recording.read_time(process, before)
   rate = rate_between(@totals[before - @first_sample], @totals[after - @first_sample], elapsed_us)
   rate_status(@test, rate)
 }

@@ -67,11 +67,12 @@ pub fn Job.is_over(self) -> Bool { @have_members_exited() and @groups.is_empty()
 
 fn Job.have_members_exited(self) -> Bool { @members.all((_, stat) => stat.has_exited()) }
 
-pub fn Job.sweep(edit self) -> Snapshot {
+// `begun_at` is the time, by `procfs.clock_nanos`, that the snapshot stands for.
+pub fn Job.sweep(edit self, begun_at: Int) -> Snapshot {
   newest = procfs.newest_id()
   var snapshot: Snapshot = Map()
   known = @members.keys()
-  for pid in known { @visit(pid, edit snapshot) }
+  for pid in known { @visit(pid, begun_at, edit snapshot) }
 
   // A group that its members have left may still have an outsider that moved there.
   if not @groups_in_use().has_all(@groups) {
@@ -82,7 +83,7 @@ pub fn Job.sweep(edit self) -> Snapshot {
   listed = procfs.list_processes()
   var leaders = Set.of(known).union(@groups)
   leaders.retain(pid => @members.has(pid) or not listed.has(pid))
-  for pid in @adopt(listed, edit leaders) { @visit(pid, edit snapshot) }
+  for pid in @adopt(listed, edit leaders) { @visit(pid, begun_at, edit snapshot) }
   @groups = @groups_to_keep(leaders, newest)
   if @is_over() { Map() } else { snapshot }
 }
@@ -146,11 +147,11 @@ fn Job.read_running(self, ids: [Pid], edit running: List<Stat>) -> Bool {
   has_any_ended
 }
 
-fn Job.visit(edit self, pid: Pid, edit snapshot: Snapshot) {
+fn Job.visit(edit self, pid: Pid, begun_at: Int, edit snapshot: Snapshot) {
   previous = @members[pid]
   match procfs.visit(pid, previous.start_time, @kernel) {
     :seen(reading) => {
-      snapshot[pid] = entry_of(reading, previous, @kernel)
+      snapshot[pid] = entry_of(reading, previous, begun_at, @kernel)
       @members[pid] = reading.stat
     }
     :unreadable => snapshot[pid] = Entry { start_time: previous.start_time, name: previous.name }
@@ -158,11 +159,12 @@ fn Job.visit(edit self, pid: Pid, edit snapshot: Snapshot) {
   }
 }
 
-fn entry_of(reading: Reading, previous: Stat, kernel: Kernel) -> Entry {
+fn entry_of(reading: Reading, previous: Stat, begun_at: Int, kernel: Kernel) -> Entry {
   // When a process reaps a child, the kernel adds all that the child read and wrote to the parent's
   // totals. That would look like a second burst, so those totals are left out of this one sample.
   has_reaped = reading.stat.reaped_faults != previous.reaped_faults
   var entry = Entry { start_time: reading.stat.start_time, name: reading.stat.name }
+  if reading.read_at is some(nanos) { entry.late_us = (nanos - begun_at) / 1000 }
   for metric in Metric.all {
     if has_reaped and metric is :read | :written { continue }
     if reading.value(metric, kernel) is some(value) { entry.values[metric] = value }

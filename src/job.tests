@@ -1,9 +1,10 @@
 import system { FakeDisk }
+import unix
 import ./fake_proc { FakeProcess, install_kernel, remove_process }
 import ./machine { Machine, Start, Step }
 import ./restless { Move, Restless }
 
-with Fs, Disk, FileInfo, FileControl = FakeDisk.new()
+with Fs, Disk, FileInfo, FileControl = FakeDisk.new(), Process = unix.FakeProcess.new()
 
 // The job is process 10, the recorder is its child 11, and 20 is somebody else's.
 fn attached() -> Job {
@@ -16,7 +17,7 @@ fn attached() -> Job {
   job
 }
 
-fn Job.pids(edit self) -> List<Pid> { @sweep().keys().sorted() }
+fn Job.pids(edit self) -> List<Pid> { @sweep(0).keys().sorted() }
 
 test "descendants join at once in any order, and stay when they're orphaned" {
   var job = attached()
@@ -85,22 +86,22 @@ test "a child with an outsider's old ID joins at once, even if folders can't be 
 test "an outsider that moves to the job's group is found in the end" {
   var job = attached()
   Fs.files["/proc/20/stat"] = FakeProcess { pid: 20, group: 10 }.stat().into_bytes()
-  for _ in 1..recheck_sweeps { _ = job.sweep() }
+  for _ in 1..recheck_sweeps { _ = job.sweep(0) }
   expect job.pids() == [10, 20]
 }
 
 test "a member that can't be read hasn't ended" {
   var job = attached()
   Fs.denied = ["/proc/10/stat"]
-  expect job.sweep()[10].values.is_empty() and not job.is_over()
+  expect job.sweep(0)[10].values.is_empty() and not job.is_over()
 }
 
 test "what a reaped child wrote doesn't appear as a step in its parent's counter" {
   var job = attached()
   FakeProcess { pid: 10, reaped_faults: 70, written: 5000 }.install()
-  values = job.sweep()[10].values
+  values = job.sweep(0)[10].values
   expect values.get(:read) is none and values.get(:written) is none and values.has(:cpu)
-  expect job.sweep()[10].values.get(:written) == 5000
+  expect job.sweep(0)[10].values.get(:written) == 5000
 }
 
 test "there has to be a process to attach to" {
@@ -143,7 +144,7 @@ test "a job goes on until its last step ends, whatever happens in the middle of 
   for round in 0..4 {
     if round == 2 { remove_process(12) }
     proc.plan(moves[round])
-    with Fs = edit proc { _ = job.sweep() }
+    with Fs = edit proc { _ = job.sweep(0) }
     expect not job.is_over()
   }
 
@@ -157,7 +158,7 @@ test "a job goes on until its last step ends, whatever happens in the middle of 
   proc.end_job()
   for _ in 0..2 {
     proc.plan(moves[4].filter(move => move is not :job(_)))
-    with Fs = edit proc { _ = job.sweep() }
+    with Fs = edit proc { _ = job.sweep(0) }
     if job.is_over() { return }
   }
 
@@ -178,7 +179,7 @@ test "a handover isn't taken for the end where the newest ID is hidden" (moves: 
   var job = Job.attach([10], 99, procfs.read_kernel())
   for planned in moves {
     proc.plan(planned)
-    with Fs = edit proc { _ = job.sweep() }
+    with Fs = edit proc { _ = job.sweep(0) }
     expect not job.is_over()
   }
 

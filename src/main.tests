@@ -1423,7 +1423,7 @@ test "a recorder that's held up leaves a gap, and drops a sweep that's late in i
 test "ticks that are lost at the end of a recording are a gap" with scenarios {
   with_job(() => {
     process = start_command("record 7 -o new --for 3s")
-    wait(950ms)
+    wait(990ms)
     main_host().pause(3s)
     expect process.wait_for_exit(1m) == 0
     expect process.stderr()

@@ -27,7 +27,8 @@ pub table Timing | late_us: Int? {
   gap            | none
 }
 
-pub data Second { timing: Timing, cells: [Cell; 2] }
+// In a slow sweep, the second process is read halfway through what's left of the second.
+pub data Second { timing: Timing, cells: [Cell; 2], is_slow: Bool = false }
 pub type Seconds = List<Second> where it.size <= 24
 
 pub type Subject = fds | faults | cpu | state
@@ -120,8 +121,13 @@ data Reading { fds: Int, faults: Int, is_stopped: Bool, threads: Int }
 fn Reading.cpu_us(self) -> Int { @faults * 5000 }
 
 // One process. `names` has an entry for each tick at which it was sampled, and `readings` for those
-// at which it could be read too.
-pub data Life { pid: Int, names: Map<Int, Name> = Map(), readings: Map<Int, Reading> = Map() }
+// at which it could be read too. `times` says when it was read.
+pub data Life {
+  pid: Int,
+  names: Map<Int, Name> = Map(),
+  readings: Map<Int, Reading> = Map(),
+  times: Map<Int, Int> = Map(),
+}
 
 // `times` has each tick that was sampled, and the lives are in the order that they began.
 pub data Night { times: Map<Int, Int> = Map(), lives: List<Life> = [] }
@@ -140,6 +146,8 @@ pub fn Night.new(seconds: [Second]) -> Night {
       }
 
       night.lives[living[slot]].show(tick, cell)
+      delay_us = if second.is_slow { slot * (1_000_000 - late_us) / 2 } else { 0 }
+      night.lives[living[slot]].times[tick] = night.times[tick] + delay_us
     }
   }
 
@@ -161,7 +169,13 @@ pub fn Night.recording_text(self) -> Text {
   var text = `{"how_often":1,"started":"2027-01-08T01:00:00Z","spacing_us":1000000}` + "\n"
   var previous = -1
   for tick, at_us in @times {
-    changes = @lives.flat_map(life => life.changes(previous, tick))
+    var changes = @lives.flat_map(life => life.changes(previous, tick))
+    for life in @lives {
+      if life.times.get(tick) is some(read_us) and read_us > at_us {
+        changes.push(:late(life.pid, read_us - at_us))
+      }
+    }
+
     text += json.encode(Sample { at_us, changes }) + "\n"
     previous = tick
   }
@@ -224,7 +238,7 @@ fn Night.excess(self, life: Life, trouble: Trouble, earlier: Int, later: Int) ->
     (after.faults - before.faults) * 1_000_000
   }
 
-  used - trouble.limit.amount * (@times[later] - @times[earlier])
+  used - trouble.limit.amount * (life.times[later] - life.times[earlier])
 }
 
 fn Night.is_in_trouble(self, life: Life, trouble: Trouble, tick: Int) -> Seen {

@@ -1,5 +1,6 @@
 // Reads processes from Linux's /proc.
 import io
+import unix
 import ./samples { Amount, Metric, Pid }
 
 // What /proc/PID/stat says, in the kernel's own units. `start_time` tells apart two processes that
@@ -158,8 +159,31 @@ fn view_through_living_thread(pid: Pid, kernel: Kernel) -> View? {
   none
 }
 
+// This clock keeps going while the machine is suspended, so that shows as a gap.
+pub fn clock_nanos() -> Int { Process.read_clock(:since_boot) }
+
+// A process's io and stat, and the clock just after they were read, if that's known closely enough.
+data Totals { traffic: List<u8>, lookup: Lookup, read_at: Int? }
+
+const most_tries = 5
+
+// A read that was interrupted could have been made at any time in between, so it's made again. Each
+// try may take a millisecond more than the last, since thousands of threads are slow to add up.
+fn read_totals(pid: Pid) -> Totals {
+  var tries = 0
+  loop {
+    tries += 1
+    before = clock_nanos()
+    traffic = io.read("/proc/{pid}/io") catch _ { [] }
+    lookup = read_stat(pid)
+    after = clock_nanos()
+    if after - before <= tries * 1_000_000 { return Totals { traffic, lookup, read_at: after } }
+    if tries == most_tries { return Totals { traffic, lookup, read_at: none } }
+  }
+}
+
 // What's none couldn't be read, usually because the process is another user's.
-pub data Reading { stat: Stat, view: View?, read: Amount?, written: Amount? }
+pub data Reading { stat: Stat, view: View?, read: Amount?, written: Amount?, read_at: Int? }
 
 pub type Visit = seen(Reading) | gone | unreadable
 
@@ -167,8 +191,8 @@ pub type Visit = seen(Reading) | gone | unreadable
 // they weren't those of a newer process with the same ID.
 pub fn visit(pid: Pid, start_time: Int, kernel: Kernel) -> Visit {
   fds = count_descriptors("/proc/{pid}", kernel)
-  traffic = io.read("/proc/{pid}/io") catch _ { [] }
-  match take read_stat(pid) {
+  Totals { traffic, lookup, read_at } = read_totals(pid)
+  match take lookup {
     :found(stat) if stat.start_time == start_time => :seen(Reading {
       view: if stat.has_exited() {
         view_of(stat, fds: 0)
@@ -179,6 +203,7 @@ pub fn visit(pid: Pid, start_time: Int, kernel: Kernel) -> Visit {
       },
       read: io_field(traffic, "rchar:"),
       written: io_field(traffic, "wchar:"),
+      read_at,
       stat,
     })
     :found(_) | :gone => :gone
@@ -187,6 +212,8 @@ pub fn visit(pid: Pid, start_time: Int, kernel: Kernel) -> Visit {
 }
 
 pub fn Reading.value(self, metric: Metric, kernel: Kernel) -> Amount? {
+  // A total would give a false rate without the time at which it was read.
+  if metric.kind is :counter and @read_at is none { return none }
   match metric {
     :state => Int((try @view).state)
     :fds => (try @view).fds

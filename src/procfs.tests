@@ -1,8 +1,10 @@
+import sim
 import system { FakeDisk }
+import unix
 import ./fake_proc { FakeProcess, install_kernel }
 import ./rules { Rule }
 
-with Fs, Disk, FileInfo, FileControl = FakeDisk.new()
+with Fs, Disk, FileInfo, FileControl = FakeDisk.new(), Process = unix.FakeProcess.new()
 
 test "a name can't pass for other fields" {
   name = each("sort", "a) T 9 (b", "two\nlines", "")
@@ -143,4 +145,38 @@ test "a process has its descriptors and its memory for as long as any of its thr
   }
 
   expect values_of(11)[..4] == expected
+}
+
+// Each call takes this long.
+type SlowFs { delay: Duration }
+
+SlowFs is Fs {
+  fn read(self, at: system.At, max_bytes: Int) -> Fs.read {
+    _ = Timer.sleep(@delay)
+    Fs.read(at, max_bytes)
+  }
+
+  forward begin,
+    write,
+    list,
+    list_with_stat,
+    stat_path,
+    prefetch,
+    mkdir,
+    mkdir_above,
+    rename,
+    remove
+}
+
+test "counters that are always slow to read are kept, unless it's too unclear when they were read" {
+  sim.set_max_delay(0ms)
+  install_kernel()
+  FakeProcess { pid: 7 }.install()
+  with Fs = SlowFs { delay: 2ms } {
+    expect values_of(7)[3..] == [35 * 16384, 250_000, 6, 3980, 0]
+  }
+
+  with Fs = SlowFs { delay: 3ms } {
+    expect values_of(7)[3..] == [35 * 16384, none, none, none, none]
+  }
 }

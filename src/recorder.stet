@@ -4,6 +4,7 @@ import json
 import tasks
 import unix
 import ./job { Job }
+import ./procfs { clock_nanos }
 import ./samples { Ending, Header, Micros, Sample, Spacing }
 import ./snapshot { Snapshot }
 
@@ -24,9 +25,6 @@ fn overdue_ticks(now: Micros, spacing: Spacing, limit: Duration) -> Int {
   min((now - spacing / 2).ceil_div(spacing), limit.micros().ceil_div(spacing))
 }
 
-// This clock keeps going while the machine is suspended, so that shows as a gap.
-fn clock_nanos() -> Int { Process.read_clock(:since_boot) }
-
 fn micros_since(origin: Int) -> Micros {
   claim last Process.read_clock(:since_boot) returned nanos and result == (nanos - origin) / 1000
 
@@ -38,6 +36,9 @@ fn sweep_in_time(edit job: Job, origin: Int, begun: Micros, spacing: Spacing) ->
   claim if succeeds and result is some(found) {
     last Job.sweep returned swept and identical(swept, found)
   }
+
+  // Its processes' lateness counts from the time that its sample will have.
+  claim before Job.sweep(_, begun_at) { begun_at == origin + begun * 1000 }
 
   // The clock is read again once the sweep is over, and it still shows the same tick.
   claim after Job.sweep returned _ { micros_since called }
@@ -51,7 +52,7 @@ fn sweep_in_time(edit job: Job, origin: Int, begun: Micros, spacing: Spacing) ->
       and not (0 <= finished - begun / spacing * spacing <= spacing / 2)
   }
 
-  swept = job.sweep()
+  swept = job.sweep(origin + begun * 1000)
   if is_punctual(begun, micros_since(origin), spacing) { swept } else { none }
 }
 
@@ -177,7 +178,7 @@ pub fn record(edit job: Job, file: io.File, spacing: Spacing, limit: Duration) -
   }
 
   // The first sweep reads every process on the machine, so it's made before the clock starts.
-  _ = job.sweep()
+  _ = job.sweep(clock_nanos())
   tally = record_samples(edit job, file, spacing, limit) catch e {
     as_cleanup(() => file.sync()) catch unsynced {
       Log.line("how-often: the recording may not survive a power cut: {unsynced}")

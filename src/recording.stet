@@ -7,13 +7,15 @@ import ./samples { Amount, Change, Ending, Header, Metric, Micros, Pid, Sample, 
 data Step { sample: Size, value: Amount? }
 
 // One process, from the first sample that has it until `end`, which is the first that doesn't. A
-// process ID that's used again belongs to another Process.
+// process ID that's used again belongs to another Process. `lateness` has the samples in which its
+// counters were read some time after the sweep began.
 pub type Process {
   pub readonly pid: Pid,
   pub readonly names: List<Text>,
   pub readonly first: Size,
   end: Size? = none,
   steps: Map<Metric, List<Step>> = Map(),
+  lateness: Map<Size, Micros> = Map(),
 }
 
 // Ticks that were recorded one after another, and the number of the first one's sample.
@@ -89,6 +91,7 @@ pub table Damage  | message: Str {
   unknown_process | "this sample changes a process that isn't running"
   began_twice     | "this sample begins a process that's already running"
   never_sampled   | "this sample both begins and ends a process"
+  read_too_late   | "this sample reads a process after its tick has ended"
   ends_too_soon   | "this line ends the recording before its last sample"
   after_the_end   | "this line comes after the end of the recording"
 }
@@ -105,7 +108,7 @@ pub fn Recording.add(edit self, sample: Sample) {
   if tick < @length() { fail Damage.out_of_order }
 
   number = @times.size
-  for change in sample.changes { @apply(change, number) }
+  for change in sample.changes { @apply(change, number, sample.at_us) }
   @times.push(sample.at_us)
   if edit @stretches.last() is some(stretch) and stretch.ticks.last + 1 == tick {
     stretch.ticks.last = tick
@@ -123,7 +126,7 @@ pub fn Recording.finish(edit self, ending: Ending) {
   @final_length = length
 }
 
-fn Recording.apply(edit self, change: Change, sample: Size) {
+fn Recording.apply(edit self, change: Change, sample: Size, at_us: Micros) {
   proved require sample == @times.size
 
   match change {
@@ -140,6 +143,10 @@ fn Recording.apply(edit self, change: Change, sample: Size) {
       if process.first == sample { fail Damage.never_sampled }
       process.end = sample
       @living.swap_remove(pid)
+    }
+    :late(pid, by_us) => {
+      if at_us % @header.spacing_us + by_us >= @header.spacing_us { fail Damage.read_too_late }
+      @processes[@index_of(pid)].lateness[sample] = by_us
     }
   }
 }
@@ -215,6 +222,11 @@ pub fn Recording.ticks_in(self, length: Duration) -> Int {
 }
 
 pub fn Recording.tick_of(self, sample: Int) -> Tick { @times[sample] / @header.spacing_us }
+
+// When the process's counters were read for this sample.
+pub fn Recording.read_time(self, process: Process, sample: Size) -> Int {
+  @times[sample] + (process.lateness.get(sample) else 0)
+}
 
 // Returns none in a gap, and before or after the recording.
 pub fn Recording.sample_at(self, tick: Int) -> Int? {

@@ -54,6 +54,8 @@ test "damage is reported with its line" {
     `{"at_us":7000,"changes":[{"set":[7,"fds",-1]}]}`,
     `{"at_us":7000,"chanqes":[]}`,
     `{"at_us":70`,
+    `{"at_us":7400,"changes":[{"late":[7,600]}]}`,
+    `{"at_us":7000,"changes":[{"late":[8,1]}]}`,
     `{"ended_us":6000}`,
   )
   expect parsed("{reused_id}\n{bad}") fails Unreadable { line: 7, .. }

@@ -29,12 +29,14 @@ pub const version = 1
 pub data Header { how_often: Int, started: Moment, spacing_us: Spacing }
   where how_often == version, "this version of the format isn't supported"
 
-// A value lasts until it's set again. It's none if it couldn't be read.
+// A value lasts until it's set again. It's none if it couldn't be read. `late` is about its own
+// sample alone, and says how long after `at_us` a process's counters were read.
 pub type Change =
   | began(pid: Pid, name: Text)
   | renamed(pid: Pid, name: Text)
   | set(pid: Pid, metric: Metric, value: Amount?)
   | ended(pid: Pid)
+  | late(pid: Pid, by_us: Micros)
 
 // `at_us` counts from the header's `started`. A tick that has no sample is a gap.
 pub data Sample { at_us: Micros, changes: List<Change> = [] }

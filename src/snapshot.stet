@@ -1,8 +1,17 @@
 // The whole job at one moment, and what changed since the last.
-import ./samples { Amount, Change, Metric, Pid }
+import ./samples { Amount, Change, Metric, Micros, Pid }
 
-// A metric that's missing from `values` couldn't be read.
-pub data Entry { start_time: Int, name: Text, values: Map<Metric, Amount> = Map() }
+// A metric that's missing from `values` couldn't be read. `late_us` is how long after the sweep
+// began its counters were read.
+pub data Entry {
+  start_time: Int,
+  name: Text,
+  values: Map<Metric, Amount> = Map(),
+  late_us: Micros = 0,
+}
+
+// A small job is read sooner than this, and it isn't worth a longer file to say how soon.
+const least_lateness_us = 1000
 
 pub type Snapshot = Map<Pid, Entry>
 
@@ -23,9 +32,17 @@ pub fn changes(before: Snapshot, after: Snapshot) -> List<Change> {
       some(known) => if known.name != entry.name { found.push(:renamed(pid, entry.name)) }
     }
 
+    var has_counter_moved = false
     for metric in Metric.all {
       value = entry.values.get(metric)
-      if value != earlier?.values.get(metric) { found.push(:set(pid, metric, value)) }
+      if value == earlier?.values.get(metric) { continue }
+      found.push(:set(pid, metric, value))
+      if metric.kind is :counter { has_counter_moved = true }
+    }
+
+    // Totals that haven't moved since the last sample were the same when this sweep began.
+    if has_counter_moved and entry.late_us >= least_lateness_us {
+      found.push(:late(pid, entry.late_us))
     }
   }
 

@@ -41,3 +41,22 @@ test "each snapshot reads back from the changes that were written" (moments: Lis
     before = after
   }
 }
+
+test "a process's lateness is written only if it matters to a rate" {
+  entry = Entry {
+    start_time: 1,
+    name: "a",
+    values: Map.of_pairs([(Metric.cpu, 5), (Metric.fds, 5)]),
+  }
+
+  for (metric, late_us, is_written) in [
+    (Metric.cpu, 1000, true),
+    (Metric.cpu, 999, false),
+    (Metric.fds, 1000, false),
+  ] {
+    var moved = Entry { ..entry, late_us }
+    moved.values[metric] = 6
+    found = changes(Map.of_pairs([(7, entry)]), Map.of_pairs([(7, moved)]))
+    expect found.has(:late(7, late_us)) == is_written
+  }
+}
