@@ -140,8 +140,8 @@ test "if no schedule meets the target, the most frequent one's misses are shown"
 }
 
 // A recording at 100ms. Each line is a process's name, with _ for a space, and then its value at
-// each tick, in this unit. There _ is a gap, ? is unreadable and - is the sample that it ends at.
-// Their IDs count from 7.
+// each tick, in this unit. There _ is a gap, ? is unreadable, - is the sample that it ends at and .
+// is one after that. Their IDs count from 7.
 fn night_of(metric: Metric, unit: Int, lines: [Str]) -> Text {
   rows = lines.map(line => line.words().list())
   var text = `{"how_often":1,"started":"2027-01-08T22:00:00Z","spacing_us":100000}` + "\n"
@@ -152,10 +152,11 @@ fn night_of(metric: Metric, unit: Int, lines: [Str]) -> Text {
       pid = 7 + index
       if tick == 0 { changes.push(:began(pid, row[0].replace("_", " "))) }
       word = row.get(1 + tick) else continue
+      if word == "." { continue }
       changes.push(match word {
         "-" => :ended(pid)
         "?" => :set(pid, metric, none)
-        "S" | "D" => :set(pid, metric, word[0])
+        "R" | "S" | "D" | "Z" => :set(pid, metric, word[0])
         else => :set(pid, metric, unit * (word.to_int() else panic("a value is a number")))
       })
     }
@@ -605,6 +606,242 @@ test "a window of the wrong kind, or in the wrong place, is refused by its line"
     expect run_command("episodes night place") == refused(
       "place, line 3: a rule can have one window, straight after its test and before `for` and `in`"
     )
+  })
+}
+
+// One recording with the metrics of several from `night_of`. The first says which ticks were
+// recorded, and when each process ends.
+fn combined(nights: [Text]) -> Text {
+  var samples = samples_in(nights[0])
+  for sample in nights[1..].flat_map(each => samples_in(each)) {
+    edit same = samples.first_where(each => each.at_us == sample.at_us) else continue
+    same.changes.append(sample.changes.filter(change => change is :set(_, _, _)))
+  }
+
+  "{nights[0].lines()[0]}\n" + samples.map(sample => json.encode(sample) + "\n").join("")
+}
+
+fn samples_in(recorded: Str) -> List<Sample> {
+  recorded.lines()[1..].map(line => json.decode<Sample>(line)) catch e { panic("{e}") }
+}
+
+test "a worker that has finished isn't short of descriptors or memory" with scenarios {
+  with_tool(() => {
+    write_file("rec", combined([
+      night_of(:state, 1, [
+        "boss S S S S S S S S S S S S S S S S",
+        "worker S S S Z Z Z Z Z -",
+        "worker S S S S S S Z Z Z Z Z -",
+        "worker S S S S S S S S S Z Z Z Z Z -",
+      ]),
+      night_of(:fds, 1, [
+        "boss 8 8 8 8 8 8 8 8 8 8",
+        "worker 8 8 8 0",
+        "worker 8 8 8 8 8 8 0",
+        "worker 8 8 8 8 8 8 8 8 8 0",
+      ]),
+      night_of(:memory, 1 << 20, [
+        "boss 20 20 20 20 20 20 20 20 20 20",
+        "worker 20 20 20 0",
+        "worker 20 20 20 20 20 20 0",
+        "worker 20 20 20 20 20 20 20 20 20 0",
+      ]),
+    ]))
+    write_file("rules", "lost: fds < 3\ntiny: memory <= 1M\nunreaped: state is zombie\n")
+    report = """
+      Recorded 4 processes every 100ms for 1.6s, from 2027-01-08T22:00:00.000Z.
+      It has no gaps.
+      No claim is made about events shorter than 100ms, or inside gaps.
+
+      lost: 0 episodes
+      tiny: 0 episodes
+      unreaped: 3 episodes
+
+      Rule      Process  PID  First seen                Length
+      unreaped  worker     8  2027-01-08T22:00:00.300Z   500ms
+      unreaped  worker     9  2027-01-08T22:00:00.600Z   500ms
+      unreaped  worker    10  2027-01-08T22:00:00.900Z   500ms
+
+      """
+    expect run_command("episodes rec rules") == CommandResult { stdout: report }
+  })
+}
+
+test "a low level is over when its process is a zombie, for `for` and windows too" with scenarios {
+  with_tool(() => {
+    write_file("rec", combined([
+      night_of(:state, 1, ["worker S S S S S S Z Z Z Z Z - .", "boss S"]),
+      night_of(:fds, 1, ["worker 8 8 8 2 2 2 0", "boss 8"]),
+      night_of(:memory, 1 << 20, [
+        "worker ?",
+        "boss 20",
+      ]),
+    ]))
+    write_file("rules", "lost: fds < 3\nlong: fds < 3 for 400ms\noften: fds < 3 50% of 800ms\n")
+    report = """
+      Recorded 2 processes every 100ms for 1.3s, from 2027-01-08T22:00:00.000Z.
+      It has no gaps.
+      No claim is made about events shorter than 100ms, or inside gaps.
+
+      lost: 1 episode
+      long: 0 episodes
+      often: 0 episodes (3 readings left out by the window)
+
+      Rule  Process  PID  First seen                Length  Met
+      lost  worker     7  2027-01-08T22:00:00.300Z   300ms    -
+
+      """
+    expect run_command("episodes rec rules") == CommandResult { stdout: report }
+  })
+}
+
+test "a zombie isn't idle, but its last growth still counts for a `>` rule" with scenarios {
+  with_tool(() => {
+    write_file("rec", combined([
+      night_of(:state, 1, ["worker R R R R R Z Z Z Z Z Z Z Z Z Z - .", "boss S"]),
+      night_of(:cpu, 1000, [
+        "worker 0 100 200 300 400 500 500 500 500 500 500 500 500 500 500 . .",
+        "boss 0 50 100 150 200 250 300 350 400 450 500 550 600 650 700 750 800",
+      ]),
+      night_of(:written, 4096, [
+        "worker 0 1 2 3 4 1284 1284 1284 1284 1284 1284 1284 1284 1284 1284 . .",
+        "boss 0 1 2 3 4 5 6 7 8 9 10 11 12 13 14 15 16",
+      ]),
+    ]))
+    write_file(
+      "rules",
+      "hung: cpu < 5%\nstalled: written < 1K/s\nbusy: cpu > 80%\nflood: written > 10M/s\n",
+    )
+    report = """
+      Recorded 2 processes every 100ms for 1.7s, from 2027-01-08T22:00:00.000Z.
+      It has no gaps.
+      No claim is made about events shorter than 100ms, or inside gaps.
+
+      hung: 0 episodes
+      stalled: 0 episodes
+      busy: 1 episode
+      flood: 1 episode
+
+      Rule   Process  PID  First seen                Length
+      busy   worker     7  2027-01-08T22:00:00.100Z  500ms+
+      flood  worker     7  2027-01-08T22:00:00.500Z   100ms
+      A + marks an episode that touches unrecorded time, and may have been longer.
+
+      """
+    expect run_command("episodes rec rules") == CommandResult { stdout: report }
+  })
+}
+
+test "a process that was only ever a zombie still matches `in`" with scenarios {
+  with_tool(() => {
+    write_file("rec", combined([
+      night_of(:state, 1, ["worker S S S S _ Z Z Z Z - .", "boss S", "helper Z Z Z Z Z Z -"]),
+      night_of(:fds, 1, [
+        "worker 8 8 2 2 _ 0",
+        "boss 8",
+        "helper 0",
+      ]),
+      night_of(:memory, 1 << 20, [
+        "worker ?",
+        "boss 20",
+        "helper 0",
+      ]),
+    ]))
+    write_file("rules", "lost: fds < 3 in worker\ngone: fds < 3 in helper\n")
+    report = """
+      Recorded 3 processes every 100ms for 1.1s, from 2027-01-08T22:00:00.000Z.
+      It has 1 gap: 100ms in all, and 100ms at the longest.
+      No claim is made about events shorter than 100ms, or inside gaps.
+
+      lost: 1 episode
+      gone: 0 episodes
+
+      Rule  Process  PID  First seen                Length
+      lost  worker     7  2027-01-08T22:00:00.200Z  200ms+
+      A + marks an episode that touches unrecorded time, and may have been longer.
+
+      """
+    expect run_command("episodes rec rules") == CommandResult { stdout: report }
+  })
+}
+
+test "workers that have finished don't sway the recommendation" with scenarios {
+  with_tool(() => {
+    write_file("rec", combined([
+      night_of(:state, 1, [
+        "boss S S S S S S S S S S S S S S S S S S S S",
+        "worker S S S S S S S S S S Z -",
+        "worker S S S S S S S S S S S S S S Z Z -",
+      ]),
+      night_of(:fds, 1, [
+        "boss 8 8 8 2 2 2 2 2 8 8 8 8 8 8 8",
+        "worker 8 8 8 8 8 8 8 8 8 8 0",
+        "worker 8 8 8 8 8 8 8 8 8 8 8 8 8 8 0",
+      ]),
+      night_of(:memory, 1 << 20, [
+        "boss ? ? ? ? ? ? ? ? ? ? ? ? ? ? ?",
+        "worker 20 20 20 20 20 20 20 20 20 20 0",
+        "worker 20 20 20 20 20 20 20 20 20 20 20 20 20 20 0",
+      ]),
+    ]))
+    write_file("rules", "lost: fds < 3\n")
+    report = """
+      Recorded 3 processes every 100ms for 2s, from 2027-01-08T22:00:00.000Z.
+      It has no gaps.
+      No claim is made about events shorter than 100ms, or inside gaps.
+
+      lost: 1 episode
+
+      Episodes caught from the worst / average / best start:
+      Every  Jitter  Looks/h  Starts     lost (1)  Meets 95%
+      200ms    none    18000       2  1 / 1.0 / 1        yes
+      500ms    none     7200       5  1 / 1.0 / 1        yes
+         1s    none     3600      10  0 / 0.5 / 1         no
+
+      Recommended: look every 500ms without jitter (7200 looks an hour).
+      It's the cheapest tested schedule that catches 95% of each rule's episodes from every starting offset.
+
+      Nothing is missed from any tested start when looking every 500ms without jitter.
+
+      """
+    expect run_command(
+      "replay rec rules --jitter 0 --target 95 --every 200ms --every 500ms --every 1000ms"
+    ) == CommandResult { stdout: report }
+  })
+}
+
+test "a look at a zombie can't show that its counter had stalled" with scenarios {
+  with_tool(() => {
+    write_file("rec", combined([
+      night_of(:state, 1, ["worker R R R R R R Z Z Z Z Z Z Z Z Z Z - .", "boss S"]),
+      night_of(:written, 4096, [
+        "worker 0 1 2 3 3 3 3 3 3 3 3 3 3 3 3 3 . .",
+        "boss 0 1 2 3 4 5 6 7 8 9 10 11 12 13 14 15 16 17",
+      ]),
+    ]))
+    write_file("rules", "stalled: written < 1K/s\n")
+    report = """
+      Recorded 2 processes every 100ms for 1.8s, from 2027-01-08T22:00:00.000Z.
+      It has no gaps.
+      No claim is made about events shorter than 100ms, or inside gaps.
+
+      stalled: 1 episode
+
+      Episodes caught from the worst / average / best start:
+      Every  Jitter  Looks/h  Starts  stalled (1)  Meets 95%
+      200ms    none    18000       2  0 / 0.5 / 1         no
+      300ms    none    12000       3  0 / 0.0 / 0         no
+
+      No tested schedule catches 95% of each rule's episodes from every start.
+
+      Still missed when looking every 200ms without jitter, out of 2 starts:
+      Rule     Process  PID  First seen                Length  Missed  Unknown  At worst start
+      stalled  worker     7  2027-01-08T22:00:00.400Z   200ms       1        0  missed
+      The worst start for stalled is at offset 0s, and catches 0 of 1.
+
+      """
+    expect run_command("replay rec rules --jitter 0 --target 95 --every 200ms --every 300ms")
+      == CommandResult { exit_code: 1, stdout: report }
   })
 }
 
@@ -1480,8 +1717,9 @@ test "however a recording ends, it lasts until then, and its gaps are just the t
 // When each sample of the recording named new was taken, in seconds and whole tenths.
 fn sample_times() -> Text {
   text = read_file("new") else panic("there's a recording")
-  samples = text.lines()[1..].map(line => json.decode<Sample>(line)) catch e { panic("{e}") }
-  samples.map(sample => "{sample.at_us / 1_000_000}.{sample.at_us / 100_000 % 10}").join(" ")
+  samples_in(text)
+    .map(sample => "{sample.at_us / 1_000_000}.{sample.at_us / 100_000 % 10}")
+    .join(" ")
 }
 
 test "a sweep that begins on time is dropped if it ends late, in its own tick or a later one"
