@@ -223,3 +223,19 @@ test "CPU episodes agree with the model" (
       .map(spell => (spell.seen[0], spell.seen.size, spell.seen == spell.ticks))
   expect finding.left_out == night.left_out(trouble)
 }
+
+test "any rule's episodes and counts agree with the model, whenever processes become zombies" (
+  seconds: [Second; 12],
+  trouble: Trouble,
+) {
+  night = Night.new(seconds)
+  finding = find(parsed(night.recording_text()), rules.parse(model.rules_text([trouble]))[0])
+  expect finding.episodes.map(
+    each => (Int(each.extent.first()), each.extent.seen_ticks(), each.extent.is_exact())
+  )
+    == night.spells(trouble)
+      .map(spell => (spell.seen[0], spell.seen.size, spell.seen == spell.ticks))
+  expect finding.processes == night.lives_named(trouble.name).size
+  expect finding.unreadable == night.unreadable(trouble)
+    and finding.left_out == night.left_out(trouble)
+}

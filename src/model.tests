@@ -14,6 +14,7 @@ pub table Cell | amount: Int {
   renamed      | 9  // from worker to sort, or back
   replaced     | 3  // by a new process with the same ID
   reset        | 0  // Its faults go back to zero.
+  zombie       | 0
   unreadable   | 0
   gone         | 0
 }
@@ -116,7 +117,7 @@ pub fn rules_text(troubles: [Trouble]) -> Text {
   text
 }
 
-data Reading { fds: Int, faults: Int, is_stopped: Bool, threads: Int }
+data Reading { fds: Int, faults: Int, state: u8, threads: Int }
 
 fn Reading.cpu_us(self) -> Int { @faults * 5000 }
 
@@ -161,7 +162,8 @@ fn Life.show(edit self, tick: Int, cell: Cell) {
   if cell is :unreadable { return }
   faults = if cell is :reset { 0 } else { (@readings.values().last()?.faults else 0) + cell.amount }
   threads = if cell.amount == 3 { 2 } else { 1 }
-  @readings[tick] = Reading { fds: cell.amount, faults, is_stopped: cell.amount == 9, threads }
+  state: u8 = if cell is :zombie { 'Z' } else if cell.amount == 9 { 'T' } else { 'S' }
+  @readings[tick] = Reading { fds: cell.amount, faults, state, threads }
 }
 
 // The night as a recorder might have written it.
@@ -197,7 +199,7 @@ fn Life.changes(self, previous: Int, tick: Int) -> List<Change> {
   changes.push(:set(@pid, :threads, reading?.threads))
   changes.push(:set(@pid, :faults, reading?.faults))
   changes.push(:set(@pid, :cpu, reading.map(each => each.cpu_us())))
-  changes.push(:set(@pid, :state, reading.map(each => if each.is_stopped { 84 } else { 83 })))
+  changes.push(:set(@pid, :state, reading.map(each => Int(each.state))))
   changes
 }
 
@@ -213,15 +215,21 @@ fn Sign.holds(self, value: Int, limit: Int) -> Bool {
     or (value == limit and self is :at_least | :at_most)
 }
 
-// A process can't have existed on the far side of a sample that lacks it.
-fn Night.may_exist(self, life: Life, tick: Int) -> Bool {
+// A process can't have existed on the far side of a sample that lacks it. For a rule with `<` or
+// `<=`, it has also ended once it has been seen as a zombie.
+fn Night.may_exist(self, life: Life, trouble: Trouble, tick: Int) -> Bool {
+  was_zombie = life.readings.any((at, reading) => at <= tick and reading.state == 'Z')
+  if was_zombie and trouble.subject is not :state and trouble.sign is :below | :at_most {
+    return false
+  }
+
   born = life.names.keys()[0]
   @times.all((at, _) => life.names.has(at) or not (min(tick, born) <= at <= max(tick, born)))
 }
 
 // Whether reading the counter at these two ticks raises the alarm.
 fn Night.alarm(self, life: Life, trouble: Trouble, earlier: Int, later: Int) -> Seen {
-  if not @may_exist(life, earlier) or not @may_exist(life, later) { return :no }
+  if not @may_exist(life, trouble, earlier) or not @may_exist(life, trouble, later) { return :no }
   before = life.readings.get(earlier) else return :cant_tell
   after = life.readings.get(later) else return :cant_tell
   if after.faults < before.faults { return :cant_tell }
@@ -242,17 +250,34 @@ fn Night.excess(self, life: Life, trouble: Trouble, earlier: Int, later: Int) ->
 }
 
 fn Night.is_in_trouble(self, life: Life, trouble: Trouble, tick: Int) -> Seen {
-  if not @may_exist(life, tick) { return :no }
+  if not @may_exist(life, trouble, tick) { return :no }
   reading = life.readings.get(tick) else return :cant_tell
   match trouble.subject {
     :fds => seen_if(trouble.sign.holds(reading.fds, trouble.limit.amount))
-    :state => seen_if(reading.is_stopped)
+    :state => seen_if(reading.state == 'T')
     :faults | :cpu => if life.readings.has(tick - 1) {
       @alarm(life, trouble, tick - 1, tick)
     } else {
       :cant_tell
     }
   }
+}
+
+// The ticks at which the process has a value for this rule, or for a counter, a rate.
+fn Night.reading_ticks(self, life: Life, trouble: Trouble) -> List<Int> {
+  life.readings.keys().filter(
+    tick => @may_exist(life, trouble, tick)
+      and @is_in_trouble(life, trouble, tick) is not :cant_tell
+  )
+}
+
+// How many of the rule's samples couldn't be read.
+pub fn Night.unreadable(self, trouble: Trouble) -> Int {
+  @lives_named(trouble.name).sum(
+    life => life.names.count(
+      (tick, _) => @may_exist(life, trouble, tick) and not life.readings.has(tick)
+    )
+  )
 }
 
 // The ticks between two that are known to be free of trouble, those of them that were recorded, and
@@ -274,7 +299,7 @@ fn highest(balances: [Int]) -> Int { balances.max() else panic("there's a balanc
 
 // The ticks of each CPU episode. It searches afresh for each beginning and each end.
 fn Night.cpu_episodes(self, life: Life, trouble: Trouble) -> List<List<Int>> {
-  rated = life.readings.keys().filter(tick => @is_in_trouble(life, trouble, tick) is not :cant_tell)
+  rated = @reading_ticks(life, trouble)
   direction = if trouble.sign is :below | :at_most { -1 } else { 1 }
   gains = rated.map(tick => direction * @excess(life, trouble, tick - 1, tick))
   balances = List.filled_by(rated.size + 1, count => gains[..count].sum())
@@ -308,8 +333,7 @@ fn Night.is_bad(self, life: Life, trouble: Trouble, share: Share, ticks: [Int]) 
 
 // The ticks of each episode of a rule with a window. It adds up every window afresh.
 fn Night.window_episodes(self, life: Life, trouble: Trouble, window: Window) -> List<List<Int>> {
-  readings =
-    life.readings.keys().filter(tick => @is_in_trouble(life, trouble, tick) is not :cant_tell)
+  readings = @reading_ticks(life, trouble)
   var stretches = List<List<Int>>()
   for end in window.width.readings..=readings.size {
     ticks = readings[end - window.width.readings..end]
