@@ -53,6 +53,8 @@
 - A window skips a gap of any length, so its readings can be far apart in time.
 - A process is a zombie only once all its threads have ended. One that a debugger has stopped is
   stopped.
+- For a rule with `<` or `<=`, what a process did between its last living sample and its first as a
+  zombie is lost. Any other rule counts it.
 - A rate needs two samples of the same process, and a slower sampler needs two looks at it. What a
   process did before the first look or after the last is lost.
 - A rate goes by when that process was read, which in a large job is some time after its sample's.

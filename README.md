@@ -62,6 +62,10 @@ what happened between looks, so its episode is caught if the *average* between t
 meets the test. A slow schedule can therefore catch every `faults > 0/s` in a long-lived process,
 and yet lose a short `cpu > 80%` in the average.
 
+For a rule with `<` or `<=`, a process has ended at the first sample that shows it as a *zombie*, which
+has finished but hasn't been reaped. So it isn't taken to be idle, or short of descriptors or memory.
+That goes for windows, the counts on the rule's line and replaying too. It still matches `in`.
+
 `state` is that of a process's first living thread, and not of the rest. If a rule tests for
 running, sleeping or disk-wait, its line counts the processes that it covers that were ever recorded
 with more than one thread, as in `(only one thread was watched in 2 processes)`.
@@ -176,6 +180,8 @@ the layout, each number and time, and the exit code. So is all of the list that 
 - Proved: a tick stands for the sample that was taken in it. A gap, an unreadable value and growth
   across a gap are unknown. A rate is the growth over the time between the two reads of that process,
   as the recording gives it, and is compared exactly.
+- Proved: for a rule with `<` or `<=`, a process's values and its life end at the first sample that
+  shows it as a zombie, and no other rule loses any values. What follows is about those that are left.
 - Proved: one spell of trouble is one episode, which reaches each way until a sample shows that it
   has ended. No tick of a process is in two of a rule's episodes, none is made up, and none is lost
   unless `for` or `in` leaves it out. If the rule has a window or a CPU balance, that says which ticks
@@ -218,4 +224,5 @@ the layout, each number and time, and the exit code. So is all of the list that 
   whether today's schedule meets the target, and that the second table repeats none of today's rows.
 
 Finding and replaying are also compared with a slow model (src/model.tests), as far as the printed
-tables. It draws several processes and rules, with windows, gaps, late samples and reused IDs.
+tables. It draws several processes and rules, with windows, gaps, late samples, slow sweeps,
+zombies and reused IDs.

@@ -1,7 +1,7 @@
 // Applies the rules to a recording.
 import ./balance
 import ./extents { Extent, Mark, Status }
-import ./grid { Span }
+import ./grid { Span, far }
 import ./recording { Process, Recording }
 import ./rules { Rate, RateTest, Rule }
 import ./samples { Amount }
@@ -34,6 +34,8 @@ pub data Finding {
   left_out: Int = 0,
   partly_watched: Int = 0,
 }
+
+const zombie: Amount = 'Z'
 
 // No moment of a process's trouble is in two episodes.
 pub spec fn are_distinct(episodes: [Episode]) -> Bool {
@@ -119,14 +121,66 @@ spec fn is_safe_load(
     }
 }
 
+// If the rule takes the process to have ended as a zombie, how many samples it had before that.
+fn samples_before_zombie(recording: Recording, rule: Rule, process: Process) -> Size? {
+  if not rule.ends_at_zombie() { return none }
+  recording.values(process, :state).find_where(state => state == zombie)
+}
+
+// The values of the rule's metric, until the process has ended for that rule.
+fn values_for(recording: Recording, rule: Rule, process: Process) -> List<Amount?> {
+  spec recorded = recording.values(process, rule.metric)
+  spec states = recording.values(process, :state)
+  claim result.is_prefix_of(recorded)
+
+  // A rule with `<` or `<=` loses the values from the first zombie on, and no other rule loses any.
+  claim if rule.test is :look(:level(:below | :at_most, _))
+      or (rule.test is :rate(test) and test.comparison is :below | :at_most) {
+    (every at in 0..result.size { states.get(at) != some(some(zombie)) })
+      and (result.size == recorded.size or states.get(result.size) == some(some(zombie)))
+  } else {
+    result == recorded
+  }
+
+  var values = recording.values(process, rule.metric)
+  if samples_before_zombie(recording, rule, process) is some(count) { values.truncate(count) }
+  values
+}
+
+// The ticks at which the process may have existed, until it has ended for this rule. If it was only
+// ever a zombie, it has no values to make episodes from, so this doesn't matter.
+fn life_for(recording: Recording, rule: Rule, process: Process) -> Span {
+  proved require process.is_within(recording.times.size)
+  spec size = values_for(recording, rule, process).size
+
+  // It has just the samples that have those values, and goes on until the next.
+  claim if size > 0 {
+    every sample, time in recording.times {
+      result.has(time / recording.header.spacing_us) == (0 <= sample - process.first < size)
+    }
+  }
+
+  claim result.first == recording.possible_life(process).first
+  claim size == 0
+    or result.last == far
+    or recording.was_taken(process.first + size, result.last + 1)
+
+  var life = recording.possible_life(process)
+  if samples_before_zombie(recording, rule, process) is some(count) and count > 0 {
+    life.last = recording.tick_of(process.first + count) - 1
+  }
+
+  life
+}
+
 fn find_in_process(recording: Recording, rule: Rule, index: Size) -> Finding {
   require index < recording.processes.size
   spec chosen = recording.processes[index]
-  spec readings = recording.values(chosen, rule.metric)
+  spec readings = values_for(recording, rule, chosen)
   spec sampled = mark_samples(recording, rule, chosen, readings)
   spec spells = extents.find(
     mark_trouble(recording, rule, chosen, readings, sampled),
-    recording.possible_life(chosen),
+    life_for(recording, rule, chosen),
   )
 
   // The episodes are the spells of trouble that are long enough, if the rule is about this process.
@@ -167,7 +221,7 @@ fn find_in_process(recording: Recording, rule: Rule, index: Size) -> Finding {
       :rate(test) => episode.counter is some(counter)
         and counter.test == test
         and counter.process == index
-        and counter.life == recording.possible_life(chosen)
+        and counter.life == life_for(recording, rule, chosen)
         and counter.first_sample == chosen.first
         and counter.totals == readings
     }
@@ -175,11 +229,11 @@ fn find_in_process(recording: Recording, rule: Rule, index: Size) -> Finding {
 
   process = recording.processes[index]
   if not rule.covers(process.names) { return Finding { rule } }
-  values = recording.values(process, rule.metric)
+  values = values_for(recording, rule, process)
   unreadable = values.count(value => value is none)
   at_face_value = mark_samples(recording, rule, process, values)
   marks = mark_trouble(recording, rule, process, values, at_face_value)
-  life = recording.possible_life(process)
+  life = life_for(recording, rule, process)
   left_out = extents.count_left_out(at_face_value, marks)
   counter = if rule.test is :rate(test) {
     Frozen.of(Counter { test, process: index, life, first_sample: process.first, totals: values })
@@ -214,17 +268,51 @@ fn find_in_process(recording: Recording, rule: Rule, index: Size) -> Finding {
     )
   }
 
-  episodes = found
-    .filter(extent => recording.duration_of(extent.seen_ticks()) >= rule.min_duration)
-    .map(extent => Episode {
-      process: index,
-      extent,
-      met: extents.met_during(at_face_value, extent.reach),
-      counter,
-    })
-
+  kept = found.filter(extent => recording.duration_of(extent.seen_ticks()) >= rule.min_duration)
+  episodes = episodes_from(kept, at_face_value, index, counter)
   partly_watched = if is_partly_watched(recording, rule, process) { 1 } else { 0 }
   Finding { rule, episodes, processes: 1, unreadable, left_out, partly_watched }
+}
+
+fn episodes_from(
+  spells: [Extent],
+  at_face_value: [Mark],
+  process: Size,
+  counter: Frozen<Counter>?,
+) -> List<Episode> {
+  proved require extents.are_in_turn(spells)
+  proved require every at, mark in at_face_value {
+    every later in at + 1..at_face_value.size { mark.tick < at_face_value[later].tick }
+  }
+
+  proved require every extent in spells {
+    (every tick: Int {
+      if extent.seen.has(tick) { extent.reach.has(tick) }
+    })
+      and every mark in at_face_value {
+        if mark.status is :met and extent.reach.has(mark.tick) { extent.seen.has(mark.tick) }
+      }
+  }
+
+  claim result.map(episode => episode.extent) == spells
+  claim are_distinct(result)
+  claim every episode in result {
+    episode.process == process and identical(episode.counter, counter)
+  }
+
+  claim every episode in result {
+    every tick: Int {
+      episode.met.has(tick)
+        == (episode.extent.seen.has(tick) and extents.was_met(tick, at_face_value))
+    }
+  }
+
+  spells.map(extent => Episode {
+    process,
+    extent,
+    met: extents.met_during(at_face_value, extent.reach),
+    counter,
+  })
 }
 
 // A recording has the state of only one of a process's threads.

@@ -61,7 +61,7 @@ spec fn has_all_trouble(extent: Extent, marks: [Mark]) -> Bool {
   }
 }
 
-spec fn are_in_turn(extents: [Extent]) -> Bool {
+pub spec fn are_in_turn(extents: [Extent]) -> Bool {
   every at, extent in extents {
     every later in at + 1..extents.size { extent.reach.last < extents[later].reach.first }
   }

@@ -85,6 +85,15 @@ pub fn Rule.allows_for_lag(self) -> Bool {
   @metric is :cpu and @test is :rate(test) and test.amount > 0
 }
 
+// A zombie holds and does nothing, so it's under any limit without being in trouble.
+pub fn Rule.ends_at_zombie(self) -> Bool {
+  match @test {
+    :look(:state(_)) => false
+    :look(:level(comparison, _)) => comparison is :below | :at_most
+    :rate(test) => test.comparison is :below | :at_most
+  }
+}
+
 // The kernel keeps only this much of a program's name, even if that cuts a character in two.
 const kernel_name_bytes = 15
 
