@@ -55,7 +55,16 @@ comment that start with `#`. An *episode* is one spell in which one process meet
 | memory | `memory > 2G` | resident bytes, where K, M and G are powers of 1,024 |
 | cpu | `cpu > 80%` | a counter, as a share of one core |
 | faults | `faults > 10/m` | a counter of major page faults, for each `/s`, `/m` or `/h` |
-| read, written | `written > 50M/s` | counters of bytes, including those to pipes and sockets |
+| read, written | `written > 50M/s` | counters of the bytes in `read` and `write` calls. **Not for network traffic:** see below |
+
+**`read` and `written` can't be trusted for network traffic.** They're the kernel's totals, `rchar` and
+`wchar` in /proc/PID/io.
+- They count the bytes that pass through `read`, `write`, their variants such as `pread` and `writev`,
+  and `sendfile`. That's on any file, pipe, terminal or socket, whether or not a disk is touched.
+- They miss `send`, `recv` and their variants such as `sendto` and `recvmsg`, which are the usual calls
+  for a socket. They also miss files that are mapped into memory (`mmap`), `splice` and io_uring.
+
+So a flood on a socket or to a mapped file can give `0 episodes`, with no note.
 
 A look catches a state, fds, threads or memory episode by landing in it. A cumulative counter keeps
 what happened between looks, so its episode is caught if the *average* between two consecutive looks
