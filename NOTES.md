@@ -1,11 +1,5 @@
 # Notes
 
-## Open questions about the spec
-- With `--now`, today's misses are to take the place of the recommended schedule's. But that one can
-  miss an episode that today's always catches, as when we look more often than we need to, and rule 5
-  says that it's shown. So in just that case a second table follows today's, with only those episodes.
-  Do you want it, or should rule 5 give way to `--now`?
-
 ## Rules that must always hold
 1. A fixed schedule's worst case really is its worst: every starting offset on the grid is tried.
 2. An episode counts once, however many looks catch it.
