@@ -53,7 +53,7 @@
   process did before the first look or after the last is lost.
 - A rate goes by when that process was read, which in a large job is some time after its sample's.
   Recordings from before those times were kept go by the samples' own.
-- The time of a read is usually known to 2ms, and at worst to 5ms, which counts toward rule 8's 30ms.
+- The time of a read is usually known to 1ms, and at worst to 5ms, which counts toward rule 8's 30ms.
   If five tries can't do as well as that, the process's counters are unreadable in that sample.
 - A counter catches an episode when its average between two consecutive looks meets the rule, and
   the episode was recorded between them, if only in a dip. A look that merely lands in a burst

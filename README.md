@@ -178,6 +178,10 @@ the layout, each number and time, and the exit code. So is all of the list that 
 - Proved: the program starts and signals no process, and changes files only by creating, adding to
   and syncing a new one. Unless it's killed, it syncs the file after its last write, even if an error
   ends the recording.
+- Proved: unless an error or a kill ends it, the recorder counts every tick that it was too late to
+  sample, up to `--for`, and the last line that it writes is for the last tick that it counted. A
+  recording's gaps are just its ticks that have no sample. That no extra tick is counted, and that the
+  last line is read back, are only tested.
 - Proved: the job begins with just the processes that you named, and each is one that /proc lists.
 - Only tested: reading /proc, following the job and telling when it has ended. That's on real jobs,
   and on a fake /proc where IDs are reused, and processes come and go in the middle of a sweep.

@@ -1,4 +1,6 @@
 # Reviews
+The first review's bug, and the second's three bugs and its gap 2, have since been dealt with. The
+other gaps are still open.
 
 ## 2027-01-09, at 4f5403f
 One bug, and five gaps for the owner to decide on.
