@@ -144,7 +144,8 @@ little to each sweep, so 1ms is too fine where there are several hundred. Eight 
 processes made a 190 MB file, and replaying its 57,000 episodes took 17 seconds. A finer grid has more
 starts to try, so at 1ms, 2,400 episodes took 22 seconds, and 36,000 take minutes. An hour's window
 finds a night's episodes as quickly as a second's. Its episodes can be far longer, which added three
-seconds to the replay in the worst case that we tried.
+seconds to the replay in the worst case that we tried. In a large job, the file also says how late each
+busy process was read. With that on every reading, the same night took 70% longer to replay.
 
 ### What today's schedule misses
     tmp/how-often replay tmp/demo.jsonl demo/rules --target 80 --now 5s
