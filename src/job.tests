@@ -159,7 +159,7 @@ test "a job goes on until its last step ends, whatever happens in the middle of 
   for _ in 0..2 {
     proc.plan(moves[4].filter(move => move is not :job(_)))
     with Fs = edit proc { _ = job.sweep(0) }
-    if job.is_over() { return }
+    if job.is_over() { break }
   }
 
   expect job.is_over()
