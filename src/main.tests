@@ -4,14 +4,13 @@ import server/scenarios {
   CommandResult, main_host, read_file, run_command, set_disk_fault, start_command, wait, write_file,
 }
 import time
+import ./end_to_end/tables { listed_periods, miss_tables, rows_under }
 import ./fake_proc { FakeProcess, install_kernel }
-import ./model { Night, Second, Seen, Trouble, Troubles }
 import ./samples { Change, Metric, Sample }
-import ./schedule { Schedule }
 
 // A worker has a spike at 0.1s, is stopped from 0.3s to 0.7s with a gap in between, and is busy in
 // the tick before 0.9s.
-const night = """
+pub const night = """
   \{"how_often":1,"started":"2027-01-08T01:00:00Z","spacing_us":100000}
   \{"at_us":0,"changes":[\{"began":[7,"worker"]},\{"set":[7,"fds",3]},\{"set":[7,"state",83]},\{"set":[7,"cpu",0]}]}
   \{"at_us":100000,"changes":[\{"set":[7,"fds",250]}]}
@@ -29,11 +28,11 @@ const night = """
 
 const trouble = "spike: fds > 100\nstuck: state is stopped\nbusy: cpu > 40%\n"
 
-fn with_tool(scene: fn()) {
+pub fn with_tool(scene: fn()) {
   scenarios.run(main, autostart: false, files: [("night", night), ("rules", trouble)], scene)
 }
 
-fn refused(message: Str) -> CommandResult {
+pub fn refused(message: Str) -> CommandResult {
   CommandResult { exit_code: 2, stderr: "how-often: {message}\n" }
 }
 
@@ -621,7 +620,7 @@ fn combined(nights: [Text]) -> Text {
   "{nights[0].lines()[0]}\n" + samples.map(sample => json.encode(sample) + "\n").join("")
 }
 
-fn samples_in(recorded: Str) -> List<Sample> {
+pub fn samples_in(recorded: Str) -> List<Sample> {
   recorded.lines()[1..].map(line => json.decode<Sample>(line)) catch e { panic("{e}") }
 }
 
@@ -1177,11 +1176,6 @@ test "if today's schedule misses nothing, a sentence says so" with scenarios {
   })
 }
 
-// The period of each schedule whose misses are listed, or that's said to have none.
-fn listed_periods(report: Str) -> List<Str> {
-  report.split_text("when looking every ").list()[1..].map(rest => rest.cut(' ').0)
-}
-
 test "today's misses take the place of the usual ones" with scenarios {
   with_tool(() => {
     options = "--every 200ms --every 300ms --now 1s --target {each(75, 95)}"
@@ -1260,209 +1254,6 @@ test "with no episodes, --now adds nothing to the report" with scenarios {
   with_tool(() => {
     write_file("leak", "leak: fds > 999")
     expect run_command("replay night leak --now 1s") == run_command("replay night leak")
-  })
-}
-
-// What the model expects of one schedule. `answers` is by rule, then by start, then by episode.
-data Expected { tried: Schedule, answers: List<List<List<Seen>>> }
-
-fn caught_counts(starts: [List<Seen>]) -> List<Int> {
-  starts.map(row => row.count(answer => answer is :yes))
-}
-
-fn worst_start(starts: [List<Seen>]) -> Int {
-  caught_counts(starts).find_min_by(count => count) else panic("there's a start")
-}
-
-fn Expected.meets(self, percent: Int) -> Bool {
-  @answers.all(
-    starts => caught_counts(starts).all(count => count * 100 >= percent * starts[0].size)
-  )
-}
-
-fn Expected.table_row(self, percent: Int) -> Text {
-  jitter = if @tried.jitter == 0 { "none" } else { "{@tried.jitter}s" }
-  var row = "{@tried.period}s {jitter} {3600 / @tried.period} {@answers[0].size}"
-  for starts in @answers {
-    counts = caught_counts(starts).sorted()
-    mean = (F64(counts.sum()) / F64(counts.size)).to_fixed(1)
-    row += if starts[0].is_empty() {
-      " -"
-    } else {
-      " {counts[0]} / {mean} / {counts[counts.size - 1]}"
-    }
-  }
-
-  row + if @meets(percent) { " yes" } else { " no" }
-}
-
-fn Expected.miss_rows(self, modeled: Night, troubles: [Trouble]) -> List<Text> {
-  var rows = List<Text>()
-  for rule, starts in @answers {
-    worst = worst_start(starts)
-    for at, spell in modeled.spells(troubles[rule]) {
-      answers = starts.map(row => row[at])
-      if answers.all(answer => answer is :yes) { continue }
-      var row = "r{rule} {spell.life.last_name().name} {spell.life.pid}"
-      row += " 2027-01-08T01:00:{spell.seen[0].zero_pad(2)}.000Z {spell.seen.size}s"
-      if spell.seen != spell.ticks { row += "+" }
-      if troubles.any(each => each.window is not none) {
-        row += if spell.trouble.window is none { " -" } else { " {spell.met.size}s" }
-      }
-
-      row += " {answers.count(answer => answer is :no)} {answers.count(answer => answer is :cant_tell)} "
-      rows.push(
-        row + match answers[worst] {
-          :yes => "caught"
-          :no => "missed"
-          :cant_tell => "unknown"
-        }
-      )
-    }
-  }
-
-  rows
-}
-
-// The rule and the position of each episode that some start doesn't catch, in the table's order.
-fn Expected.uncaught(self) -> List<(Int, Int)> {
-  var found = List<(Int, Int)>()
-  for rule, starts in @answers {
-    for at in 0..starts[0].size {
-      if starts.any(row => row[at] is not :yes) { found.push((rule, at)) }
-    }
-  }
-
-  found
-}
-
-fn Expected.cured_rows(self, modeled: Night, troubles: [Trouble], best: Expected?) -> List<Text> {
-  var rows = @miss_rows(modeled, troubles)
-  for at, episode in @uncaught() {
-    rows[at] += match best {
-      none => " -"
-      some(chosen) => if chosen.uncaught().has(episode) { " no" } else { " yes" }
-    }
-  }
-
-  rows
-}
-
-fn Expected.worst_start_lines(self) -> List<Text> {
-  var lines = List<Text>()
-  for rule, starts in @answers {
-    worst = worst_start(starts)
-    caught = caught_counts(starts)[worst]
-    if caught == starts[0].size { continue }
-    lines.push(
-      "The worst start for r{rule} is at offset {worst % @tried.period}s, and catches {caught} of {starts[0].size}."
-    )
-  }
-
-  lines
-}
-
-// The rows of the table whose headings start with this word, with one space between their words.
-fn rows_under(heading: Str, report: Str) -> List<Text> {
-  lines = report.lines().map(line => line.words().list().join(" "))
-  top = lines.find_where(line => line.starts_with(heading)) else return []
-  rows = lines[top + 1..]
-  copy rows[..rows.find_where(row => row.is_empty() or row.starts_with("The worst")) else rows.size]
-}
-
-// The rows of each list of misses. The sentence that nothing is missed counts as an empty one.
-fn miss_tables(report: Str) -> List<List<Text>> {
-  report.split_text("when looking every ").list()[1..].map(rest => rows_under("Rule", rest))
-}
-
-type ShortPeriod = Int where 1 <= it <= 3
-type Position = Int where 0 <= it <= 2
-
-table Goal     | percent: Int {
-  some_of_them | 20
-  half         | 50
-  most         | 75
-  all_of_them  | 100
-}
-
-test "the table, the recommendation and its misses agree with the model" (
-  seconds: [Second; 16],
-  troubles: Troubles,
-  fastest: ShortPeriod,
-  has_jitter: Bool,
-  goal: Goal,
-  now_position: Position,
-) with scenarios {
-  set_time_limit(120s)
-  modeled = Night.new(seconds + [Second { timing: :on_time, cells: [:gone, :gone] }])
-  spells = troubles.map(each => modeled.spells(each))
-  var expected = List<Expected>()
-  periods = [fastest, fastest + 1, 5]
-  for period in periods {
-    for jitter in Set.of([0, if has_jitter { period / 2 } else { 0 }]) {
-      tried = Schedule { period, jitter }
-      answers = spells.map(each => modeled.answers(each, tried, Trials { count: 200, seed: 1 }))
-      expected.push(Expected { tried, answers })
-    }
-  }
-
-  best = expected
-    .filter(each => each.meets(goal.percent))
-    .min_by(each => (-each.tried.period, each.tried.jitter))
-  with_tool(() => {
-    write_file("drawn", modeled.recording_text())
-    write_file("wishes", model.rules_text(troubles))
-    var options = "--every 5s --every {fastest}s --every {fastest + 1}s --target {goal.percent}"
-    if not has_jitter { options += " --jitter 0" }
-    result = run_command("replay drawn wishes {options}")
-    if spells.all(each => each.is_empty()) {
-      expect result.exit_code == 1 and result.stdout.ends_with("so none is recommended.\n")
-      return
-    }
-
-    expect rows_under("Every", result.stdout) == expected.map(each => each.table_row(goal.percent))
-    shown = best else expected[0]
-    expect rows_under("Rule", result.stdout) == shown.miss_rows(modeled, troubles)
-    expect result.stdout.lines()
-        .filter(line => line.starts_with("The worst"))
-        .map(line => copy line)
-      == shown.worst_start_lines()
-    if best is some(chosen) {
-      jitter = chosen.tried.jitter
-      manner = if jitter == 0 { "without" } else { "with up to {jitter}s of" }
-      expect result.stdout.contains(
-        "Recommended: look every {chosen.tried.period}s {manner} jitter"
-      )
-      expect result.exit_code == 0
-    } else {
-      expect result.exit_code == 1 and not result.stdout.contains("Recommended")
-    }
-
-    // The same again, with one of the periods named as today's.
-    now = periods[now_position]
-    today =
-      expected.first_where(each => each.tried == Schedule { period: now }) else panic("it's tried")
-    compared =
-      run_command("replay drawn wishes {options.replace("--every {now}s", "--now {now}s")}")
-    verdict = if today.meets(goal.percent) { "meets" } else { "doesn't meet" }
-    expect compared.exit_code == result.exit_code
-    expect compared.stdout.starts_with(
-      result.stdout.split_text("\n\n").list()[..4].join("\n\n")
-        + "\nToday's schedule, every {now}s without jitter, {verdict} the target.\n\n"
-    )
-
-    var tables: List<List<Text>> = [today.cured_rows(modeled, troubles, best)]
-    if best is some(chosen) {
-      rows = chosen.miss_rows(modeled, troubles)
-      var unlisted = List<Text>()
-      for at, episode in chosen.uncaught() {
-        if not today.uncaught().has(episode) { unlisted.push(rows[at]) }
-      }
-
-      if not unlisted.is_empty() { tables.push(unlisted) }
-    }
-
-    expect miss_tables(compared.stdout) == tables
   })
 }
 
