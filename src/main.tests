@@ -4,6 +4,7 @@ import server/scenarios {
   CommandResult, main_host, read_file, run_command, set_disk_fault, start_command, wait, write_file,
 }
 import time
+import ./end_to_end/fake_job { install, sample_times, set_state, with_job }
 import ./end_to_end/tables { listed_periods, miss_tables, rows_under }
 import ./fake_proc { FakeProcess, install_kernel }
 import ./samples { Change, Metric, Sample }
@@ -620,7 +621,7 @@ fn combined(nights: [Text]) -> Text {
   "{nights[0].lines()[0]}\n" + samples.map(sample => json.encode(sample) + "\n").join("")
 }
 
-pub fn samples_in(recorded: Str) -> List<Sample> {
+fn samples_in(recorded: Str) -> List<Sample> {
   recorded.lines()[1..].map(line => json.decode<Sample>(line)) catch e { panic("{e}") }
 }
 
@@ -1308,133 +1309,6 @@ test "a reader that goes away ends the tool with 141" with scenarios {
   })
 }
 
-fn with_job(scene: fn()) {
-  with_tool(() => {
-    main_host().run_function(() => {
-      {
-        install_kernel()
-        FakeProcess { pid: 7, group: 7 }.install()
-      } catch _ {
-        panic("the disk works")
-      }
-    })
-
-    scene()
-  })
-}
-
-fn set_state(state: Str) {
-  write_file("/proc/7/stat", FakeProcess { pid: 7, group: 7, state }.stat())
-}
-
-fn orphan_warning(pid: Int) -> Text {
-  "how-often: no named process leads process {pid}'s group or session, so a worker that it starts"
-    + " as `(worker &)` can be missed. Start the job with setsid.\n"
-}
-
-fn install(fake: FakeProcess) {
-  main_host().run_function(() => fake.install() catch e { panic("{e}") })
-}
-
-test "a job that was started without setsid gets a warning before it's sampled" with scenarios {
-  with_job(() => {
-    install(FakeProcess { pid: 8, group: 5, session: 4 })
-    set_disk_fault(:stalled("/proc/8/io"))
-    process = start_command("record 8 -o new --every 1s --for 3s")
-    wait(500ms)
-    expect process.stderr() == orphan_warning(8) and read_file("new") == ""
-    set_disk_fault(:ok)
-    expect process.wait_for_exit(1m) == 0
-    expect process.stderr() == orphan_warning(8) + "how-often: recorded 3 of 3 ticks\n"
-    expect run_command("record 8 -o new") == refused("\"new\": it already exists")
-  })
-}
-
-// /proc shows 0 for a leader that's outside the recorder's container.
-table Leader | pid: Int {
-  unseen     | 0
-  script     | 5
-  seven      | 7
-  eight      | 8
-  nine       | 9
-}
-
-data Placement { group: Leader, session: Leader }
-type Named = Int where 7 <= it <= 9
-
-test "a named process's orphan is recorded, or else there's one warning that it can be missed" (
-  placements: [Placement; 3],
-  named: [Named; 3],
-) with scenarios {
-  set_time_limit(120s)
-  fakes = List.filled_by(3, at => FakeProcess {
-    pid: 7 + at,
-    group: placements[at].group.pid,
-    session: placements[at].session.pid,
-  })
-
-  with_job(() => {
-    for fake in fakes { install(fake) }
-    process = start_command("record {named[0]} {named[1]} {named[2]} -o new --every 1s --for 2s")
-    wait(100ms)
-    for fake in fakes {
-      install(FakeProcess { ..fake, pid: fake.pid + 10, name: "of{fake.pid}" })
-    }
-
-    expect process.wait_for_exit(1m) == 0
-
-    recorded = read_file("new") else panic("there's a recording")
-    var warnings = ""
-    for pid in Set.of(named) {
-      fake = fakes[pid - 7]
-      expect recorded.contains("of{pid}") or process.stderr().contains(orphan_warning(pid))
-      if not named.any(other => other == fake.group or other == fake.session) {
-        warnings += orphan_warning(pid)
-      }
-    }
-
-    expect process.stderr() == warnings + "how-often: recorded 2 of 2 ticks\n"
-  })
-}
-
-test "a stop is recorded, and the recording ends with the job" with scenarios {
-  with_job(() => {
-    process = start_command("record 7 -o new --every 1s")
-    wait(2500ms)
-    set_state("T")
-    wait(3s)
-    set_state("S")
-    wait(2s)
-    set_state("Z")
-    expect process.wait_for_exit(1m) == 0
-    expect process.stderr() == "how-often: recorded 9 of 9 ticks\n"
-    listing = run_command("episodes new rules").stdout
-    expect listing.contains("It has no gaps.") and listing.contains("stuck: 1 episode\n")
-    expect listing.ends_with("  3s\n")
-  })
-}
-
-test "a job that hands over while /proc is being read hasn't ended" with scenarios {
-  with_job(() => {
-    process = start_command("record 7 -o new --every 1s")
-    wait(1500ms)
-    install(FakeProcess { pid: 8, group: 7 })
-    set_state("Z")
-
-    // Process 8 is listed, but starts 9 and ends before it's read.
-    set_disk_fault(:stalled("/proc/8/stat"))
-    wait(600ms)
-    install(FakeProcess { pid: 9, group: 7, state: "T" })
-    write_file("/proc/8/stat", FakeProcess { pid: 8, group: 7, state: "Z" }.stat())
-    set_disk_fault(:ok)
-    wait(2400ms)
-    write_file("/proc/9/stat", FakeProcess { pid: 9, group: 7, state: "Z" }.stat())
-    expect process.wait_for_exit(1s) == 0
-    expect process.stderr() == "how-often: recorded 6 of 6 ticks\n"
-    expect run_command("episodes new rules").stdout.contains("stuck: 1 episode\n")
-  })
-}
-
 test "a recorder that's held up leaves a gap, and drops a sweep that's late in its tick"
     with scenarios {
   with_job(() => {
@@ -1503,14 +1377,6 @@ test "however a recording ends, it lasts until then, and its gaps are just the t
       some(longest) => "It has {gaps.size.with_noun("gap", "gaps")}: {gaps.sum()}s in all, and {longest}s at the longest."
     }
   })
-}
-
-// When each sample of the recording named new was taken, in seconds and whole tenths.
-fn sample_times() -> Text {
-  text = read_file("new") else panic("there's a recording")
-  samples_in(text)
-    .map(sample => "{sample.at_us / 1_000_000}.{sample.at_us / 100_000 % 10}")
-    .join(" ")
 }
 
 test "a sweep that begins on time is dropped if it ends late, in its own tick or a later one"
@@ -1630,26 +1496,6 @@ test "a steady load is judged by its real rate, wherever sweeps are held up" (
   })
 }
 
-test "a sweep that's interrupted isn't recorded as a fact about the job" with scenarios {
-  with_job(() => {
-    process = start_command("record 7 -o new --every 1s")
-    wait(1500ms)
-
-    // A member is read at the start of a sweep, and a new child at its end.
-    install(FakeProcess { pid: 8, parent: 7 })
-    set_disk_fault(:stalled("/proc/{each(7, 8)}/io"))
-    wait(600ms)
-    process.signal(:int)
-    set_disk_fault(:ok)
-    expect process.wait_for_exit(1m) == 0
-    listing = run_command("episodes new rules").stdout
-    expect not listing.contains("couldn't be read")
-
-    // There was still time to sample that tick, so it wasn't lost.
-    expect listing.contains("It has no gaps.")
-  })
-}
-
 test "a recorder that falls behind says so once, while it's still running" with scenarios {
   with_job(() => {
     process = start_command("record 7 -o new --every 1s")
@@ -1659,89 +1505,5 @@ test "a recorder that falls behind says so once, while it's still running" with 
     expect process.stderr() == "how-often: only 2 of 61 ticks so far were sampled in time\n"
     process.signal(:int)
     expect process.wait_for_exit(1s) == 0
-  })
-}
-
-test "a recording that never saw the job isn't a success" with scenarios {
-  with_job(() => {
-    set_disk_fault(:stalled("/proc/7/io"))
-    process = start_command("record 7 -o new --every 1s")
-    wait(1s)
-    set_state("Z")
-    set_disk_fault(:ok)
-    expect process.wait_for_exit(1m) == 1
-  })
-}
-
-test "whatever stops the recorder, what it has recorded can be used" with scenarios {
-  with_job(() => {
-    process = start_command("record 7 -o new --every 1s")
-    wait(2500ms)
-    match each("interrupt", "terminate", "kill", "full disk") {
-      "interrupt" => {
-        process.signal(:int)
-        expect process.wait_for_exit(1s) == 0
-      }
-      "terminate" => {
-        process.signal(:term)
-        expect process.wait_for_exit(1s) == 0
-      }
-      "kill" => {
-        process.signal(:kill)
-        expect process.wait_for_exit(1s) == 137
-      }
-      else => {
-        set_disk_fault(:full)
-        expect process.wait_for_exit(1s) == 3
-      }
-    }
-
-    expect run_command("episodes new rules").stdout
-      .starts_with("Recorded 1 process every 1s for 3s,")
-  })
-}
-
-test "a recording that has ended survives a power cut" with scenarios {
-  with_job(() => {
-    process = start_command("record 7 -o new --every 1s --for 3s")
-    if each(false, true) {
-      wait(2500ms)
-      process.signal(:int)
-    }
-
-    expect process.wait_for_exit(1m) == 0
-    main_host().edit_disk(disk => disk.restart(0))
-    expect sample_times() == "0.0 1.0 2.0"
-  })
-}
-
-test "a recording that a full disk ended survives a power cut too" with scenarios {
-  with_job(() => {
-    process = start_command("record 7 -o new --every 1s")
-    wait(2500ms)
-    set_disk_fault(:full)
-    expect process.wait_for_exit(1s) == 3
-    main_host().edit_disk(disk => disk.restart(0))
-    expect read_file("new") != "" and sample_times() == "0.0 1.0 2.0"
-  })
-}
-
-test "of two recorders with one file, the second is refused" with scenarios {
-  with_job(() => {
-    processes = [0, 1].map(_ => start_command("record 7 -o new --every 1s --for 3s"))
-    expect Set.of(processes.map(process => process.wait_for_exit(1m) else -1)) == Set.of([0, 2])
-    expect run_command("episodes new rules").stdout
-      .starts_with("Recorded 1 process every 1s for 3s,")
-  })
-}
-
-test "a recording that's refused leaves the files as they were" with scenarios {
-  with_job(() => {
-    expect run_command("record 7 -o night --for 1s") == refused("\"night\": it already exists")
-    expect run_command("record 8 -o new")
-      == refused("there's no running process with the ID 8 that can be recorded")
-    expect run_command("record 7 -o new --every 999us --for 1s").exit_code == 2
-    expect run_command("record 7 -o new --for 0s").exit_code == 2
-    expect read_file("night") == night and read_file("new") is none
   })
 }
