@@ -1,4 +1,3 @@
-import ./samples { Header, Sample }
 import ./sketches { sketch }
 
 fn scored(period: Int, jitter: Int, episodes: Int, take caught: List<Size>) -> Replay {
@@ -24,7 +23,7 @@ test "the cheapest may be slower than one that fails, and fixed wins a tie" {
 }
 
 test "a period has to fit the recording and its grid" {
-  drawn = sketch(:fds, "0".repeat(12))
+  drawn = sketch("fds" + " 0".repeat(12), 1s)
   expect default_periods(drawn) == [1, 2, 5, 10]
   expect period_of(drawn, 12s) == 12
   expect period_of(drawn, 13s) fails :too_long
@@ -32,8 +31,7 @@ test "a period has to fit the recording and its grid" {
 }
 
 test "the usual periods are rounded down to the grid, and may fill the recording" {
-  var drawn = Recording.new(Header { how_often: 1, started: Moment.epoch(), spacing_us: 300_000 })
-  drawn.add(Sample { at_us: 15 * 300_000 })
+  drawn = sketch("fds" + " _".repeat(15) + " 0", 300ms)
   expect default_periods(drawn) == [1, 3, 6, 16]
 }
 

@@ -1,74 +1,73 @@
 import ./model { Night, Second, Trouble }
-import ./samples { Change, Header, Metric, Sample }
 import ./sketches { finding_of, parsed, sketch }
 
-// The first tick and the recorded length of each episode.
-fn found(metric: Metric, picture: Str, definition: Str) -> Text {
-  finding_of(sketch(metric, picture), definition).episodes
+// The first tick and the recorded length of each episode, at a spacing of 1s.
+fn found(picture: Str, definition: Str) -> Text {
+  finding_of(sketch(picture, 1s), definition).episodes
     .map(episode => "{episode.extent.first()}+{episode.extent.seen_ticks()}")
     .join(" ")
 }
 
 test found {
-  :fds, "0990590", "fds > 5"            => "1+2 5+1"
-  :fds, "0990590", "fds > 5 for 2s"     => "1+2"
-  :fds, "0990590", "fds > 5 for 2001ms" => ""
-  :fds, "0990590", "fds > 5 in worker"  => "1+2 5+1"
-  :fds, "0990590", "fds > 5 in sort"    => ""
+  "fds 0 9 9 0 5 9 0", "fds > 5"            => "1+2 5+1"
+  "fds 0 9 9 0 5 9 0", "fds > 5 for 2s"     => "1+2"
+  "fds 0 9 9 0 5 9 0", "fds > 5 for 2001ms" => ""
+  "fds 0 9 9 0 5 9 0", "fds > 5 in worker"  => "1+2 5+1"
+  "fds 0 9 9 0 5 9 0", "fds > 5 in sort"    => ""
   // A gap doesn't count toward an episode's length.
-  :fds, "09   90", "fds > 5"            => "1+2"
-  :fds, "09   90", "fds > 5 for 3s"     => ""
+  "fds 0 9 _ _ _ 9 0", "fds > 5"            => "1+2"
+  "fds 0 9 _ _ _ 9 0", "fds > 5 for 3s"     => ""
   // The second process has the same ID, and an episode of its own.
-  :fds, "099-99", "fds > 5"             => "1+2 4+2"
+  "fds 0 9 9 - 9 9", "fds > 5"              => "1+2 4+2"
   // A rate needs the sample before, so there's none at the start or just after a gap.
-  :faults, "90990 90", "faults > 5/s"   => "2+2"
-  :faults, "0?90990", "faults > 5/s"    => "4+2"
-  :faults, "5500055", "faults < 1/s"    => "2+3"
+  "faults 9 0 9 9 0 _ 9 0", "faults > 5/s"  => "2+2"
+  "faults 0 ? 9 0 9 9 0", "faults > 5/s"    => "4+2"
+  "faults 5 5 0 0 0 5 5", "faults < 1/s"    => "2+3"
 }
 
 test "an `over` window goes by its average, and its episode by the readings that meet the test" {
-  expect found(:faults, "0090900000090", "faults > 4/s over 3s") == "2+3"
-  expect found(:faults, "0090900000090", "faults > 4/s over 2001ms") == "2+3"
-  expect found(:faults, "0090900000090", "faults > 4/s over 2s") == "2+3 11+1"
-  expect found(:faults, "0090900000090", "faults > 4/s over 2s for 3s") == "2+3"
-  expect found(:faults, "0090900", "faults > 6/s over 3s") == ""
-  expect found(:faults, "0090900", "faults >= 6/s over 3s") == "2+3"
-  expect found(:faults, "9909099", "faults < 3/s over 3s") == ""
-  expect found(:faults, "9909099", "faults <= 3/s over 3s") == "2+3"
+  expect found("faults 0 0 9 0 9 0 0 0 0 0 0 9 0", "faults > 4/s over 3s") == "2+3"
+  expect found("faults 0 0 9 0 9 0 0 0 0 0 0 9 0", "faults > 4/s over 2001ms") == "2+3"
+  expect found("faults 0 0 9 0 9 0 0 0 0 0 0 9 0", "faults > 4/s over 2s") == "2+3 11+1"
+  expect found("faults 0 0 9 0 9 0 0 0 0 0 0 9 0", "faults > 4/s over 2s for 3s") == "2+3"
+  expect found("faults 0 0 9 0 9 0 0", "faults > 6/s over 3s") == ""
+  expect found("faults 0 0 9 0 9 0 0", "faults >= 6/s over 3s") == "2+3"
+  expect found("faults 9 9 0 9 0 9 9", "faults < 3/s over 3s") == ""
+  expect found("faults 9 9 0 9 0 9 9", "faults <= 3/s over 3s") == "2+3"
 }
 
 test "bad share windows are one episode if they overlap or touch" {
-  expect found(:fds, "009090000", "fds > 5 50% of 4s") == "2+3"
-  expect found(:fds, "009090000", "fds > 5 51% of 4s") == ""
-  expect found(:fds, "00990000990000", "fds > 5 50% of 4s") == "2+8"
-  expect found(:fds, "009900000990000", "fds > 5 50% of 4s") == "2+2 9+2"
-  expect found(:fds, "0999099", "fds > 5 100% of 3s") == "1+3"
+  expect found("fds 0 0 9 0 9 0 0 0 0", "fds > 5 50% of 4s") == "2+3"
+  expect found("fds 0 0 9 0 9 0 0 0 0", "fds > 5 51% of 4s") == ""
+  expect found("fds 0 0 9 9 0 0 0 0 9 9 0 0 0 0", "fds > 5 50% of 4s") == "2+8"
+  expect found("fds 0 0 9 9 0 0 0 0 0 9 9 0 0 0 0", "fds > 5 50% of 4s") == "2+2 9+2"
+  expect found("fds 0 9 9 9 0 9 9", "fds > 5 100% of 3s") == "1+3"
 
   // An unknown tick isn't a reading, so it neither thins a window nor parts two.
-  expect found(:fds, "09 ?90", "fds > 5 100% of 2s") == "1+2"
-  expect found(:fds, "009900? 009900", "fds > 5 50% of 4s") == "2+8"
+  expect found("fds 0 9 _ ? 9 0", "fds > 5 100% of 2s") == "1+2"
+  expect found("fds 0 0 9 9 0 0 ? _ 0 0 9 9 0 0", "fds > 5 50% of 4s") == "2+8"
 }
 
 test "a window skips ticks without a rate, and a process with too few has none" {
-  expect found(:faults, "009  09?090", "faults > 8/s over 3s") == "2+3"
-  expect found(:faults, "0999", "faults > 8/s over 3s") == "1+3"
-  expect found(:faults, "0999", "faults > 8/s over {each("4s", "30000y")}") == ""
-  expect found(:faults, "099-099", "faults > 8/s over 3s") == ""
+  expect found("faults 0 0 9 _ _ 0 9 ? 0 9 0", "faults > 8/s over 3s") == "2+3"
+  expect found("faults 0 9 9 9", "faults > 8/s over 3s") == "1+3"
+  expect found("faults 0 9 9 9", "faults > 8/s over {each("4s", "30000y")}") == ""
+  expect found("faults 0 9 9 - 0 9 9", "faults > 8/s over 3s") == ""
 }
 
 test "samples that lack the metric are counted" {
-  finding = finding_of(sketch(:fds, "0??0-?"), "fds > 5")
+  finding = finding_of(sketch("fds 0 ? ? 0 - ?"), "fds > 5")
   expect finding.processes == 2 and finding.unreadable == 3
 }
 
 test "a rate uses the samples' real times, and a counter that went down has none" {
-  drawn = cpu_recording_in_ms([(0, 0), (1400, 700), (2000, 1100), (3000, 0)])
+  drawn = sketch("cpu*1000 0 700 400 =0\ntaken_late*1000 0 400 0 0", 1s)
   expect finding_of(drawn, "cpu > 60%").episodes.map(each => each.extent.first()) == [2]
   expect finding_of(drawn, "cpu < 10%").episodes.is_empty()
 }
 
 test "a slower sampler's average uses the real times of its two looks" {
-  drawn = cpu_recording_in_ms([(0, 0), (1000, 1000), (2500, 1100), (3000, 1600), (4000, 2000)])
+  drawn = sketch("cpu*1000 0 1000 100 500 400\ntaken_late*1000 0 0 500 0 0", 1s)
 
   // By the grid, these would be 55% and 45%. They're really 44% and 60%.
   counter = finding_of(drawn, "cpu > 50%").episodes[0].counter else panic("cpu is a counter")
@@ -76,29 +75,15 @@ test "a slower sampler's average uses the real times of its two looks" {
   expect counter.status_between(drawn, 2, 4) == :met
 }
 
-// A worker with these CPU totals at these times, both in microseconds.
-fn cpu_recording(spacing_us: Int, totals: [(Int, Int)]) -> Recording {
-  var drawn = Recording.new(Header { how_often: 1, started: Moment.epoch(), spacing_us })
-  for number, (at_us, cpu) in totals {
-    var changes: List<Change> = if number == 0 { [:began(7, "worker")] } else { [] }
-    changes.push(:set(7, :cpu, cpu))
-    drawn.add(Sample { at_us, changes })
-  }
-
-  drawn
-}
-
-// The same in milliseconds, at a spacing of 1s.
-fn cpu_recording_in_ms(totals: [(Int, Int)]) -> Recording {
-  cpu_recording(1_000_000, totals.map(((at_ms, cpu_ms)) => (at_ms * 1000, cpu_ms * 1000)))
-}
-
 // Twenty seconds at 100ms. The total is in steps of 10ms, and every third one is a step behind.
 fn steady_load(percent: Int) -> Recording {
-  cpu_recording(100_000, List.filled_by(200, tick => {
+  var picture = "cpu*10000"
+  for tick in 0..200 {
     steps = 1 + tick * percent / 10 - if tick % 3 == 0 { 1 } else { 0 }
-    (tick * 100_000, steps * 10_000)
-  }))
+    picture += " ={steps}"
+  }
+
+  sketch(picture)
 }
 
 test "a steady load is no episode or one, though the kernel's total lags" {
@@ -135,7 +120,9 @@ fn lagging_load(grid: Grid, limit: Int, is_higher: Bool, wobbles: [Wobble]) -> (
     totals.push((at_us, max(used_us - wobble.lag_us, earlier_total)))
   }
 
-  (cpu_recording(grid.spacing_us, totals), distance_us)
+  cpu = totals.map(((_, total)) => "={total}").join(" ")
+  lateness = totals.map(((at_us, _)) => "{at_us % grid.spacing_us}").join(" ")
+  (sketch("cpu {cpu}\ntaken_late {lateness}", grid.spacing_us * 1us), distance_us)
 }
 
 test "a lag of under 30ms neither makes an episode nor splits one" (
@@ -156,17 +143,15 @@ test "a lag of under 30ms neither makes an episode nor splits one" (
 }
 
 test "`cpu > 95%` needs 600ms of one full core, at any spacing" {
-  spacing_us = each(1000, 10_000, 100_000)
-  totals = List.filled_by(600_000 / spacing_us + 1, tick => (tick * spacing_us, tick * spacing_us))
-  expect finding_of(cpu_recording(spacing_us, totals), "cpu > 95%").episodes.size == 1
-  expect finding_of(cpu_recording(spacing_us, totals[1..]), "cpu > 95%").episodes.size == 0
+  spacing = each(1ms, 10ms, 100ms)
+  busy_ticks = " {spacing.micros()}".repeat(600ms / spacing)
+  expect finding_of(sketch("cpu 0{busy_ticks}", spacing), "cpu > 95%").episodes.size == 1
+  expect finding_of(sketch("cpu _{busy_ticks}", spacing), "cpu > 95%").episodes.size == 0
 }
 
 test "a CPU window has to pass its limit by 30ms, unless that's 0%" {
-  drawn =
-    cpu_recording(100_000, [(0, 0), (100_000, 90_000), (200_000, 190_000), (300_000, 190_000)])
-  short =
-    cpu_recording(100_000, [(0, 1), (100_000, 90_000), (200_000, 190_000), (300_000, 190_000)])
+  drawn = sketch("cpu 0 90000 100000 0")
+  short = sketch("cpu 1 89999 100000 0")
   expect finding_of(drawn, "cpu > 80% over 200ms").episodes.size == 1
   expect finding_of(short, "cpu >= 80% over 200ms").episodes.size == 0
   expect finding_of(drawn, "cpu < 65% over 200ms").episodes.size == 1
@@ -190,20 +175,20 @@ test "a lag of under 30ms makes no episode in any window" (
 
 test "a window's total growth can be more than any one total" {
   most = Int.max_value()
-  drawn = cpu_recording(1000, [(0, 0), (1000, most), (2000, 0), (3000, most)])
+  drawn = sketch("cpu 0 {most} =0 {most}", 1ms)
   expect finding_of(drawn, "cpu > 1% over 2ms").episodes.map(each => each.extent.seen_ticks())
     == [2]
 }
 
 test "the balance is exact, however large the totals and the limit" {
   most = Int.max_value()
-  drawn = cpu_recording(1 << 48, [(0, 0), (1 << 48, most), (2 << 48, 0), (3 << 48, most)])
+  drawn = sketch("cpu 0 {most} =0 {most}", (1 << 48) * 1us)
   expect finding_of(drawn, "cpu > 1%").episodes.map(each => each.extent.seen_ticks()) == [2]
   expect finding_of(drawn, "cpu < {most}%").episodes.map(each => each.extent.seen_ticks()) == [2]
 }
 
 test "one reading that's at the limit, or just past it, is no episode" {
-  drawn = cpu_recording(1000, [(0, 0), (1000, 20), (2000, each(30, 20))])
+  drawn = sketch("cpu 0 20 {each(10, 0)}", 1ms)
   expect finding_of(drawn, "cpu <= 1%").episodes.is_empty()
 }
 

@@ -6,22 +6,23 @@ import ./sketches { finding_of, parsed, sketch }
 const trials = Trials { count: 12, seed: 1 }
 
 fn score_of(picture: Str, schedule: Schedule) -> Score {
-  drawn = sketch(:fds, picture)
+  drawn = sketch(picture)
   replay(drawn, [finding_of(drawn, "fds > 5")], schedule, trials).scores[0]
 }
 
 test "a long episode counts once, however many looks catch it" {
-  expect score_of("099999999990", Schedule { period: 2 }) == Score { episodes: 1, caught: [1, 1] }
+  expect score_of("fds 0 9 9 9 9 9 9 9 9 9 9 0", Schedule { period: 2 })
+    == Score { episodes: 1, caught: [1, 1] }
 }
 
 test "trouble that keeps time with a fixed schedule is all caught or all missed" {
-  score = score_of("0900".repeat(50), Schedule { period: 4 })
+  score = score_of("fds" + " 0 9 0 0".repeat(50), Schedule { period: 4 })
   expect score.caught == [0, 50, 0, 0]
   expect (score.worst(), score.mean(), score.best(), score.worst_start()) == (0, 12.5, 50, 0)
 }
 
 test "jitter breaks that lock" {
-  score = score_of("0900".repeat(50), Schedule { period: 4, jitter: 3 })
+  score = score_of("fds" + " 0 9 0 0".repeat(50), Schedule { period: 4, jitter: 3 })
   expect score.caught.size == 12 and 0 < score.worst() and score.best() < 25
 }
 
