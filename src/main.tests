@@ -1,28 +1,17 @@
 // These tests run the real main on a simulated machine.
-import json
 import server/scenarios {
   CommandResult, main_host, read_file, run_command, set_disk_fault, start_command, wait, write_file,
 }
 import ./end_to_end/tables { listed_periods, miss_tables, rows_under }
-import ./samples { Change, Metric, Sample }
+import ./sketches { sketch_file }
 
 // A worker has a spike at 0.1s, is stopped from 0.3s to 0.7s with a gap in between, and is busy in
 // the tick before 0.9s.
-pub const night = """
-  \{"how_often":1,"started":"2027-01-08T01:00:00Z","spacing_us":100000}
-  \{"at_us":0,"changes":[\{"began":[7,"worker"]},\{"set":[7,"fds",3]},\{"set":[7,"state",83]},\{"set":[7,"cpu",0]}]}
-  \{"at_us":100000,"changes":[\{"set":[7,"fds",250]}]}
-  \{"at_us":200000,"changes":[\{"set":[7,"fds",3]}]}
-  \{"at_us":300000,"changes":[\{"set":[7,"state",84]}]}
-  \{"at_us":400000}
-  \{"at_us":600000}
-  \{"at_us":700000,"changes":[\{"set":[7,"state",83]}]}
-  \{"at_us":800000}
-  \{"at_us":900000,"changes":[\{"set":[7,"cpu",100000]}]}
-  \{"at_us":1000000}
-  \{"at_us":1100000,"changes":[\{"ended":7}]}
-
-  """
+pub const night = sketch_file("""
+  fds      3 250 3 3 3 _ 3 3 3 3   3 -
+  state    S S   S T T _ T S
+  cpu*1000 0 0   0 0 0 _ 0 0 0 100
+  """)
 
 const trouble = "spike: fds > 100\nstuck: state is stopped\nbusy: cpu > 40%\n"
 
@@ -35,7 +24,7 @@ pub fn refused(message: Str) -> CommandResult {
 }
 
 const coverage = """
-  Recorded 1 process every 100ms for 1.2s, from 2027-01-08T01:00:00.000Z.
+  Recorded 1 process every 100ms for 1.2s, from 2027-01-08T22:00:00.000Z.
   It has 1 gap: 100ms in all, and 100ms at the longest.
   No claim is made about events shorter than 100ms, or inside gaps.
 
@@ -49,10 +38,7 @@ test "a report begins with what was recorded" with scenarios {
 
 test "every gap is counted, including one before the first sample" with scenarios {
   with_tool(() => {
-    write_file(
-      "patchy",
-      [night.lines()[0], `{"at_us":100000}`, `{"at_us":500000}`, `{"at_us":800000}`, ""].join("\n"),
-    )
+    write_file("patchy", sketch_file("fds _ - _ _ _ - _ _ -"))
     expect run_command("episodes patchy rules").stdout
       .contains("It has 3 gaps: 600ms in all, and 300ms at the longest.")
   })
@@ -66,9 +52,9 @@ test "episodes are listed by rule" with scenarios {
     busy: 1 episode
 
     Rule   Process  PID  First seen                Length
-    spike  worker     7  2027-01-08T01:00:00.100Z   100ms
-    stuck  worker     7  2027-01-08T01:00:00.300Z  300ms+
-    busy   worker     7  2027-01-08T01:00:00.900Z   100ms
+    spike  worker     7  2027-01-08T22:00:00.100Z   100ms
+    stuck  worker     7  2027-01-08T22:00:00.300Z  300ms+
+    busy   worker     7  2027-01-08T22:00:00.900Z   100ms
     A + marks an episode that touches unrecorded time, and may have been longer.
 
     """
@@ -123,9 +109,9 @@ test "if no schedule meets the target, the most frequent one's misses are shown"
 
       Still missed when looking every 500ms without jitter, out of 5 starts:
       Rule   Process  PID  First seen                Length  Missed  Unknown  At worst start
-      spike  worker     7  2027-01-08T01:00:00.100Z   100ms       4        0  missed
-      stuck  worker     7  2027-01-08T01:00:00.300Z  300ms+       1        1  unknown
-      busy   worker     7  2027-01-08T01:00:00.900Z   100ms       4        1  unknown
+      spike  worker     7  2027-01-08T22:00:00.100Z   100ms       4        0  missed
+      stuck  worker     7  2027-01-08T22:00:00.300Z  300ms+       1        1  unknown
+      busy   worker     7  2027-01-08T22:00:00.900Z   100ms       4        1  unknown
       The worst start for spike is at offset 0s, and catches 0 of 1.
       The worst start for stuck is at offset 0s, and catches 0 of 1.
       The worst start for busy is at offset 0s, and catches 0 of 1.
@@ -136,43 +122,12 @@ test "if no schedule meets the target, the most frequent one's misses are shown"
   })
 }
 
-// A recording at 100ms. Each line is a process's name, with _ for a space, and then its value at
-// each tick, in this unit. There _ is a gap, ? is unreadable, - is the sample that it ends at and .
-// is one after that. Their IDs count from 7.
-fn night_of(metric: Metric, unit: Int, lines: [Str]) -> Text {
-  rows = lines.map(line => line.words().list())
-  var text = `{"how_often":1,"started":"2027-01-08T22:00:00Z","spacing_us":100000}` + "\n"
-  for tick, first_value in rows[0][1..] {
-    if first_value == "_" { continue }
-    var changes = List<Change>()
-    for index, row in rows {
-      pid = 7 + index
-      if tick == 0 { changes.push(:began(pid, row[0].replace("_", " "))) }
-      word = row.get(1 + tick) else continue
-      if word == "." { continue }
-      changes.push(match word {
-        "-" => :ended(pid)
-        "?" => :set(pid, metric, none)
-        "R" | "S" | "D" | "Z" => :set(pid, metric, word[0])
-        else => :set(pid, metric, unit * (word.to_int() else panic("a value is a number")))
-      })
-    }
-
-    text += json.encode(Sample { at_us: tick * 100_000, changes }) + "\n"
-  }
-
-  text
-}
-
-// The totals are in milliseconds.
-fn cpu_night(lines: [Str]) -> Text { night_of(:cpu, 1000, lines) }
-
 test "a steady load below the limit is no episode, and one above it is one" with scenarios {
   with_tool(() => {
-    write_file("rec", cpu_night([
-      "light 0 70 150 240 300 380 450 540 600 680 750",
-      "heavy 0 90 170 270 340 430 510 610 680 770 850",
-    ]))
+    write_file("rec", sketch_file("""
+      7 light: cpu*1000 0 70 80 90  60 80 70 90  60 80 70
+      8 heavy: cpu*1000 0 90 80 100 70 90 80 100 70 90 80
+      """))
     write_file("rules", "calm: cpu > 80% in light\nbusy: cpu > 80% in heavy\n")
     report = """
       Recorded 2 processes every 100ms for 1.1s, from 2027-01-08T22:00:00.000Z.
@@ -193,7 +148,7 @@ test "a steady load below the limit is no episode, and one above it is one" with
 
 test "a swing of exactly 30ms begins or ends an episode, and `for` counts its dips" with scenarios {
   with_tool(() => {
-    write_file("rec", cpu_night(["worker 0 0 100 100 200 290 340 440 540 600 700 800 800 800"]))
+    write_file("rec", sketch_file("cpu*1000 0 0 100 0 100 90 50 100 100 60 100 100 0 0"))
     write_file("rules", "busy: cpu > 80%\nlong: cpu > 80% for 500ms\n")
     report = """
       Recorded 1 process every 100ms for 1.4s, from 2027-01-08T22:00:00.000Z.
@@ -215,7 +170,7 @@ test "a swing of exactly 30ms begins or ends an episode, and `for` counts its di
 
 test "a `<` rule's balance runs the other way, and a limit of 0% has none" with scenarios {
   with_tool(() => {
-    write_file("rec", cpu_night(["worker 0 100 100 130 130 130 230 230 330"]))
+    write_file("rec", sketch_file("cpu*1000 0 100 0 30 0 0 100 0 100"))
     write_file("rules", "idle: cpu < 20%\nstalled: cpu <= 0%\n")
     report = """
       Recorded 1 process every 100ms for 900ms, from 2027-01-08T22:00:00.000Z.
@@ -238,7 +193,7 @@ test "a `<` rule's balance runs the other way, and a limit of 0% has none" with 
 
 test "a gap adds nothing to the balance, and ends no episode" with scenarios {
   with_tool(() => {
-    write_file("rec", cpu_night(["worker 0 0 100 200 270 _ 270 370 470 470"]))
+    write_file("rec", sketch_file("cpu*1000 0 0 100 100 70 _ 0 100 100 0"))
     write_file("rules", "busy: cpu > 80%\n")
     report = """
       Recorded 1 process every 100ms for 1s, from 2027-01-08T22:00:00.000Z.
@@ -258,10 +213,10 @@ test "a gap adds nothing to the balance, and ends no episode" with scenarios {
 
 test "an episode runs from the last of equal lows to the first of equal highs" with scenarios {
   with_tool(() => {
-    write_file("rec", cpu_night([
-      "worker 0 0 100 200 300 390 390 390 390 390 390 390 390",
-      "other 0 0 80 160 260 360 440 440 440 530 530 530 530",
-    ]))
+    write_file("rec", sketch_file("""
+      7 worker: cpu*1000 0 0 100 100 100 90  0  0 0 0  0 0 0
+      8 other:  cpu*1000 0 0 80  80  100 100 80 0 0 90 0 0 0
+      """))
     write_file("rules", "busy: cpu >= 80%\n")
     report = """
       Recorded 2 processes every 100ms for 1.3s, from 2027-01-08T22:00:00.000Z.
@@ -281,7 +236,7 @@ test "an episode runs from the last of equal lows to the first of equal highs" w
 
 test "a slower schedule takes its averages at face value" with scenarios {
   with_tool(() => {
-    write_file("rec", cpu_night(["worker 0 0 100 100 200 290 340 440 540 600 700 800 800 800"]))
+    write_file("rec", sketch_file("cpu*1000 0 0 100 0 100 90 50 100 100 60 100 100 0 0"))
     write_file("rules", "busy: cpu > 80%\n")
     report = """
       Recorded 1 process every 100ms for 1.4s, from 2027-01-08T22:00:00.000Z.
@@ -314,8 +269,7 @@ test "a slower schedule takes its averages at face value" with scenarios {
 test "what was left out follows what couldn't be read, even if there's nothing to replay"
     with scenarios {
   with_tool(() => {
-    unreadable = `{"at_us":200000,"changes":[{"set":[7,"cpu",null]}]}`
-    write_file("rec", cpu_night(["worker 0 90"]) + unreadable + "\n")
+    write_file("rec", sketch_file("cpu*1000 0 90 ?"))
     write_file("rules", "busy: cpu > 80%")
     expect run_command("{each("episodes", "replay")} rec rules").stdout.contains(
       "busy: 0 episodes (cpu couldn't be read 1 time) (1 reading left out as too near the limit)\n"
@@ -324,16 +278,12 @@ test "what was left out follows what couldn't be read, even if there's nothing t
 }
 
 test "a state rule says when only one of a process's threads was watched" with scenarios {
-  recorded = """
-    \{"how_often":1,"started":"2027-01-08T22:00:00Z","spacing_us":100000}
-    \{"at_us":0,"changes":[\{"began":[7,"java"]},\{"set":[7,"state",83]},\{"set":[7,"threads",1]},\{"began":[8,"sh"]},\{"set":[8,"state",83]},\{"set":[8,"threads",1]}]}
-    \{"at_us":100000,"changes":[\{"set":[8,"state",68]}]}
-    \{"at_us":200000,"changes":[\{"set":[7,"state",null]},\{"set":[7,"threads",40]}]}
-    \{"at_us":300000,"changes":[\{"set":[7,"state",83]},\{"set":[8,"state",83]}]}
-    \{"at_us":400000,"changes":[\{"set":[7,"state",84]}]}
-    \{"at_us":500000,"changes":[\{"set":[7,"state",83]},\{"set":[7,"threads",1]}]}
-
-    """
+  recorded = sketch_file("""
+    7 java: state   S S ?  S  T  S
+            threads 1 1 40 40 40 1
+    8 sh:   state   S D D  S
+            threads 1
+    """)
   report = """
     Recorded 2 processes every 100ms for 600ms, from 2027-01-08T22:00:00.000Z.
     It has no gaps.
@@ -362,10 +312,10 @@ test "a state rule says when only one of a process's threads was watched" with s
 
 test "chunks are one episode over a window, and `for` counts its dips" with scenarios {
   with_tool(() => {
-    write_file("rec", night_of(:written, 4096, [
-      "end_of_day 0 0 0 1 1 2 2 3 3 4 4 4 4 4 4 4 4 5 5 5 5 5 5",
-      "helper 0 1 2 3 -",
-    ]))
+    write_file("rec", sketch_file("""
+      7 end of day: written*4096 0 0 0 1 0 1 0 1 0 1 0 0 0 0 0 0 0 1 0 0 0 0 0
+      8 helper:     written*4096 0 1 1 1 -
+      """))
     write_file(
       "rules",
       """
@@ -401,9 +351,10 @@ test "chunks are one episode over a window, and `for` counts its dips" with scen
 
 test "a share window is rounded up to whole ticks, and needs all of its share" with scenarios {
   with_tool(() => {
-    states = night_of(:state, 1, ["saver S S S D D S S S S D D S S S S S D D S S S S S D S S S"])
-    began = `{"began":[7,"saver"]}`
-    write_file("rec", states.replace(began, began + `,{"set":[7,"threads",2]}`))
+    write_file("rec", sketch_file("""
+      7 saver: state   S S S D D S S S S D D S S S S S D D S S S S S D S S S
+               threads 2
+      """))
     write_file(
       "rules",
       """
@@ -434,11 +385,11 @@ test "a share window is rounded up to whole ticks, and needs all of its share" w
 
 test "a CPU window takes the place of the balance, and still allows for lag" with scenarios {
   with_tool(() => {
-    write_file("rec", cpu_night([
-      "steady 0 70 160 230 320 400 489 579 659 739 809",
-      "busy 0 0 100 200 250 350 430 430 430 430 430",
-      "idle 0 50 50 50 70 70 70 120 170 220 270",
-    ]))
+    write_file("rec", sketch_file("""
+      7 steady: cpu*1000 0 70 90  70  90 80  89 90 80 80 70
+      8 busy:   cpu*1000 0 0  100 100 50 100 80 0  0  0  0
+      9 idle:   cpu*1000 0 50 0   0   20 0   0  50 50 50 50
+      """))
     write_file(
       "rules",
       """
@@ -469,9 +420,9 @@ test "a CPU window takes the place of the balance, and still allows for lag" wit
 
 test "a schedule that lands only in a share episode's dips misses it" with scenarios {
   with_tool(() => {
-    write_file("rec", night_of(:fds, 1, [
-      "pool 5 5 5 300 5 300 5 300 5 300 5 5 5 5 5 5 5 300 300 5 5 5 5 5",
-    ]))
+    write_file("rec", sketch_file("""
+      7 pool: fds 5 5 5 300 5 300 5 300 5 300 5 5 5 5 5 5 5 300 300 5 5 5 5 5
+      """))
     write_file(
       "rules",
       """
@@ -508,9 +459,9 @@ test "a schedule that lands only in a share episode's dips misses it" with scena
 
 test "a share window skips unrecorded time, and a look there is unknown" with scenarios {
   with_tool(() => {
-    write_file("rec", night_of(:fds, 1, [
-      "pool 5 5 5 5 300 _ _ _ 5 300 ? 5 5 5 5 300 300 300 300 300 5 5 5 5",
-    ]))
+    write_file("rec", sketch_file("""
+      7 pool: fds 5 5 5 5 300 _ _ _ 5 300 ? 5 5 5 5 300 300 300 300 300 5 5 5 5
+      """))
     write_file(
       "rules",
       """
@@ -547,9 +498,9 @@ test "a share window skips unrecorded time, and a look there is unknown" with sc
 
 test "an `over` episode is caught by the average between two looks" with scenarios {
   with_tool(() => {
-    write_file("rec", night_of(:written, 4096, [
-      "loader 0 0 0 1 1 2 2 3 3 4 4 4 4 4 4 4 4 4 4 5 5 5 6 6 6 6 6 6 6 6",
-    ]))
+    write_file("rec", sketch_file("""
+      7 loader: written*4096 0 0 0 1 0 1 0 1 0 1 0 0 0 0 0 0 0 0 0 1 0 0 1 0 0 0 0 0 0 0
+      """))
     write_file(
       "rules",
       """
@@ -588,9 +539,9 @@ test "the tables have a Met column even if the rule with a window has no episode
   with_tool(() => {
     write_file("rules", "spike: fds > 100\nleak: fds > 999 1% of 1s")
     expect rows_under("Rule", run_command("episodes night rules").stdout)
-      == ["spike worker 7 2027-01-08T01:00:00.100Z 100ms -"]
+      == ["spike worker 7 2027-01-08T22:00:00.100Z 100ms -"]
     expect rows_under("Rule", run_command("replay night rules --every 200ms --jitter 0").stdout)
-      == ["spike worker 7 2027-01-08T01:00:00.100Z 100ms - 1 0 missed"]
+      == ["spike worker 7 2027-01-08T22:00:00.100Z 100ms - 1 0 missed"]
   })
 }
 
@@ -606,44 +557,22 @@ test "a window of the wrong kind, or in the wrong place, is refused by its line"
   })
 }
 
-// One recording with the metrics of several from `night_of`. The first says which ticks were
-// recorded, and when each process ends.
-fn combined(nights: [Text]) -> Text {
-  var samples = samples_in(nights[0])
-  for sample in nights[1..].flat_map(each => samples_in(each)) {
-    edit same = samples.first_where(each => each.at_us == sample.at_us) else continue
-    same.changes.append(sample.changes.filter(change => change is :set(_, _, _)))
-  }
-
-  "{nights[0].lines()[0]}\n" + samples.map(sample => json.encode(sample) + "\n").join("")
-}
-
-fn samples_in(recorded: Str) -> List<Sample> {
-  recorded.lines()[1..].map(line => json.decode<Sample>(line)) catch e { panic("{e}") }
-}
-
 test "a worker that has finished isn't short of descriptors or memory" with scenarios {
   with_tool(() => {
-    write_file("rec", combined([
-      night_of(:state, 1, [
-        "boss S S S S S S S S S S S S S S S S",
-        "worker S S S Z Z Z Z Z -",
-        "worker S S S S S S Z Z Z Z Z -",
-        "worker S S S S S S S S S Z Z Z Z Z -",
-      ]),
-      night_of(:fds, 1, [
-        "boss 8 8 8 8 8 8 8 8 8 8",
-        "worker 8 8 8 0",
-        "worker 8 8 8 8 8 8 0",
-        "worker 8 8 8 8 8 8 8 8 8 0",
-      ]),
-      night_of(:memory, 1 << 20, [
-        "boss 20 20 20 20 20 20 20 20 20 20",
-        "worker 20 20 20 0",
-        "worker 20 20 20 20 20 20 0",
-        "worker 20 20 20 20 20 20 20 20 20 0",
-      ]),
-    ]))
+    write_file("rec", sketch_file("""
+      7 boss:    state          S  S  S  S  S  S  S  S  S  S  S S S S S S
+                 fds            8  8  8  8  8  8  8  8  8  8
+                 memory*1048576 20 20 20 20 20 20 20 20 20 20
+      8 worker:  state          S  S  S  Z  Z  Z  Z  Z  -
+                 fds            8  8  8  0
+                 memory*1048576 20 20 20 0
+      9 worker:  state          S  S  S  S  S  S  Z  Z  Z  Z  Z -
+                 fds            8  8  8  8  8  8  0
+                 memory*1048576 20 20 20 20 20 20 0
+      10 worker: state          S  S  S  S  S  S  S  S  S  Z  Z Z Z Z -
+                 fds            8  8  8  8  8  8  8  8  8  0
+                 memory*1048576 20 20 20 20 20 20 20 20 20 0
+      """))
     write_file("rules", "lost: fds < 3\ntiny: memory <= 1M\nunreaped: state is zombie\n")
     report = """
       Recorded 4 processes every 100ms for 1.6s, from 2027-01-08T22:00:00.000Z.
@@ -666,14 +595,12 @@ test "a worker that has finished isn't short of descriptors or memory" with scen
 
 test "a low level is over when its process is a zombie, for `for` and windows too" with scenarios {
   with_tool(() => {
-    write_file("rec", combined([
-      night_of(:state, 1, ["worker S S S S S S Z Z Z Z Z - .", "boss S"]),
-      night_of(:fds, 1, ["worker 8 8 8 2 2 2 0", "boss 8"]),
-      night_of(:memory, 1 << 20, [
-        "worker ?",
-        "boss 20",
-      ]),
-    ]))
+    write_file("rec", sketch_file("""
+      7 worker: state S S S S S S Z Z Z Z Z - -
+                fds   8 8 8 2 2 2 0
+      8 boss:   state S
+                fds   8
+      """))
     write_file("rules", "lost: fds < 3\nlong: fds < 3 for 400ms\noften: fds < 3 50% of 800ms\n")
     report = """
       Recorded 2 processes every 100ms for 1.3s, from 2027-01-08T22:00:00.000Z.
@@ -694,17 +621,14 @@ test "a low level is over when its process is a zombie, for `for` and windows to
 
 test "a zombie isn't idle, but its last growth still counts for a `>` rule" with scenarios {
   with_tool(() => {
-    write_file("rec", combined([
-      night_of(:state, 1, ["worker R R R R R Z Z Z Z Z Z Z Z Z Z - .", "boss S"]),
-      night_of(:cpu, 1000, [
-        "worker 0 100 200 300 400 500 500 500 500 500 500 500 500 500 500 . .",
-        "boss 0 50 100 150 200 250 300 350 400 450 500 550 600 650 700 750 800",
-      ]),
-      night_of(:written, 4096, [
-        "worker 0 1 2 3 4 1284 1284 1284 1284 1284 1284 1284 1284 1284 1284 . .",
-        "boss 0 1 2 3 4 5 6 7 8 9 10 11 12 13 14 15 16",
-      ]),
-    ]))
+    write_file("rec", sketch_file("""
+      7 worker: state        R R   R   R   R   Z    Z  Z  Z  Z  Z  Z  Z  Z  Z  -  -
+                cpu*1000     0 100 100 100 100 100  0  0  0  0  0  0  0  0  0
+                written*4096 0 1   1   1   1   1280 0  0  0  0  0  0  0  0  0
+      8 boss:   state        S
+                cpu*1000     0 50  50  50  50  50   50 50 50 50 50 50 50 50 50 50 50
+                written*4096 0 1   1   1   1   1    1  1  1  1  1  1  1  1  1  1  1
+      """))
     write_file(
       "rules",
       "hung: cpu < 5%\nstalled: written < 1K/s\nbusy: cpu > 80%\nflood: written > 10M/s\n",
@@ -731,19 +655,14 @@ test "a zombie isn't idle, but its last growth still counts for a `>` rule" with
 
 test "a process that was only ever a zombie still matches `in`" with scenarios {
   with_tool(() => {
-    write_file("rec", combined([
-      night_of(:state, 1, ["worker S S S S _ Z Z Z Z - .", "boss S", "helper Z Z Z Z Z Z -"]),
-      night_of(:fds, 1, [
-        "worker 8 8 2 2 _ 0",
-        "boss 8",
-        "helper 0",
-      ]),
-      night_of(:memory, 1 << 20, [
-        "worker ?",
-        "boss 20",
-        "helper 0",
-      ]),
-    ]))
+    write_file("rec", sketch_file("""
+      7 worker: state S S S S _ Z Z Z Z - -
+                fds   8 8 2 2 _ 0
+      8 boss:   state S
+                fds   8
+      9 helper: state Z Z Z Z Z Z -
+                fds   0
+      """))
     write_file("rules", "lost: fds < 3 in worker\ngone: fds < 3 in helper\n")
     report = """
       Recorded 3 processes every 100ms for 1.1s, from 2027-01-08T22:00:00.000Z.
@@ -764,23 +683,14 @@ test "a process that was only ever a zombie still matches `in`" with scenarios {
 
 test "workers that have finished don't sway the recommendation" with scenarios {
   with_tool(() => {
-    write_file("rec", combined([
-      night_of(:state, 1, [
-        "boss S S S S S S S S S S S S S S S S S S S S",
-        "worker S S S S S S S S S S Z -",
-        "worker S S S S S S S S S S S S S S Z Z -",
-      ]),
-      night_of(:fds, 1, [
-        "boss 8 8 8 2 2 2 2 2 8 8 8 8 8 8 8",
-        "worker 8 8 8 8 8 8 8 8 8 8 0",
-        "worker 8 8 8 8 8 8 8 8 8 8 8 8 8 8 0",
-      ]),
-      night_of(:memory, 1 << 20, [
-        "boss ? ? ? ? ? ? ? ? ? ? ? ? ? ? ?",
-        "worker 20 20 20 20 20 20 20 20 20 20 0",
-        "worker 20 20 20 20 20 20 20 20 20 20 20 20 20 20 0",
-      ]),
-    ]))
+    write_file("rec", sketch_file("""
+      7 boss:   state S S S S S S S S S S S S S S S S S S S S
+                fds   8 8 8 2 2 2 2 2 8 8 8 8 8 8 8
+      8 worker: state S S S S S S S S S S Z -
+                fds   8 8 8 8 8 8 8 8 8 8 0
+      9 worker: state S S S S S S S S S S S S S S Z Z -
+                fds   8 8 8 8 8 8 8 8 8 8 8 8 8 8 0
+      """))
     write_file("rules", "lost: fds < 3\n")
     report = """
       Recorded 3 processes every 100ms for 2s, from 2027-01-08T22:00:00.000Z.
@@ -809,13 +719,12 @@ test "workers that have finished don't sway the recommendation" with scenarios {
 
 test "a look at a zombie can't show that its counter had stalled" with scenarios {
   with_tool(() => {
-    write_file("rec", combined([
-      night_of(:state, 1, ["worker R R R R R R Z Z Z Z Z Z Z Z Z Z - .", "boss S"]),
-      night_of(:written, 4096, [
-        "worker 0 1 2 3 3 3 3 3 3 3 3 3 3 3 3 3 . .",
-        "boss 0 1 2 3 4 5 6 7 8 9 10 11 12 13 14 15 16 17",
-      ]),
-    ]))
+    write_file("rec", sketch_file("""
+      7 worker: state        R R R R R R Z Z Z Z Z Z Z Z Z Z - -
+                written*4096 0 1 1 1 0 0 0 0 0 0 0 0 0 0 0 0
+      8 boss:   state        S
+                written*4096 0 1 1 1 1 1 1 1 1 1 1 1 1 1 1 1 1 1
+      """))
     write_file("rules", "stalled: written < 1K/s\n")
     report = """
       Recorded 2 processes every 100ms for 1.8s, from 2027-01-08T22:00:00.000Z.
@@ -842,26 +751,13 @@ test "a look at a zombie can't show that its counter had stalled" with scenarios
   })
 }
 
-// A worker that has a spike for one second in every four, 100 times.
-fn clockwork() -> Text {
-  var text = `{"how_often":1,"started":"2027-01-08T01:00:00Z","spacing_us":1000000}` + "\n"
-  text += `{"at_us":0,"changes":[{"began":[7,"worker"]},{"set":[7,"fds",3]}]}` + "\n"
-  for tick in 1..400 {
-    fds = if tick % 4 == 1 { 250 } else { 3 }
-    text += "\{\"at_us\":{tick}000000,\"changes\":[\{\"set\":[7,\"fds\",{fds}]}]}\n"
-  }
-
-  text
-}
-
 test "a jittered recommendation comes with its warning, a sure choice and its misses"
     with scenarios {
   set_time_limit(120s)
   with_tool(() => {
-    write_file("clockwork", clockwork())
+    write_file("rec", sketch_file("fds" + " 3 250 3 3".repeat(100), 1s))
     write_file("spike", "spike: fds > 100")
-    text =
-      run_command("replay clockwork spike --every 1s --every 4s --jitter 100 --target 5").stdout
+    text = run_command("replay rec spike --every 1s --every 4s --jitter 100 --target 5").stdout
     expect text.contains("Recommended: look every 4s with up to 3s of jitter (900 looks an hour).")
     expect text.contains("in all 200 of its random runs. Another run could do worse.")
     expect text.contains("The cheapest sure choice is to look every 1s without jitter.")
@@ -872,10 +768,10 @@ test "a jittered recommendation comes with its warning, a sure choice and its mi
 test "the sure choice is the cheapest fixed schedule that meets the same target" with scenarios {
   with_tool(() => {
     // Looking every 3s catches a third of the spikes, but every 4s can miss them all.
-    write_file("clockwork", clockwork().lines()[..121].join("\n") + "\n")
+    write_file("rec", sketch_file("fds" + " 3 250 3 3".repeat(30), 1s))
     write_file("spike", "spike: fds > 100")
     text = run_command(
-      "replay clockwork spike --every 1s --every 2s --every 3s --every 4s --jitter 100 --target 1"
+      "replay rec spike --every 1s --every 2s --every 3s --every 4s --jitter 100 --target 1"
     ).stdout
     expect text.contains("Recommended: look every 4s with up to 3s of jitter")
     expect text.contains("The cheapest sure choice is to look every 3s without jitter.")
@@ -916,11 +812,9 @@ test "the line about today's schedule follows all the recommendation's notes" wi
 }
 
 // The worker has spikes of 100ms, 300ms, 500ms and 1.2s.
-fn four_spikes() -> Text {
-  night_of(:fds, 100, [
-    "worker 0 0 3 0 0 0 0 0 3 3 3 0 0 0 0 3 3 3 3 3 0 0 0 0 0 3 3 3 3 3 3 3 3 3 3 3 3 0 0 0",
-  ])
-}
+const four_spikes = sketch_file(
+  "fds*100 0 0 3 0 0 0 0 0 3 3 3 0 0 0 0 3 3 3 3 3 0 0 0 0 0 3 3 3 3 3 3 3 3 3 3 3 3 0 0 0"
+)
 
 fn replay_spikes(recorded: Str, options: Str) -> CommandResult {
   write_file("rec", recorded)
@@ -959,7 +853,7 @@ test "today's misses are marked as cured or not" with scenarios {
       The worst start for spike is at offset 100ms, and catches 1 of 4.
 
       """
-    expect replay_spikes(four_spikes(), "--target 75 --every 200ms --every 300ms --now 1s")
+    expect replay_spikes(four_spikes, "--target 75 --every 200ms --every 300ms --now 1s")
       == CommandResult { stdout: four_spikes_overview + report }
   })
 }
@@ -989,7 +883,7 @@ test "today's period joins the usual ones, and can be recommended" with scenario
       The worst start for spike is at offset 0s, and catches 2 of 4.
 
       """
-    expect replay_spikes(four_spikes(), "--target 50 --now 600ms")
+    expect replay_spikes(four_spikes, "--target 50 --now 600ms")
       == CommandResult { stdout: four_spikes_overview + report }
   })
 }
@@ -1015,7 +909,7 @@ test "a period that --every and --now both name is tried once" with scenarios {
 
       """
     expect replay_spikes(
-      four_spikes(),
+      four_spikes,
       "--target 75 --every 200ms --every 300ms --every 1s --now 300ms",
     ) == CommandResult { stdout: four_spikes_overview + report }
   })
@@ -1042,29 +936,17 @@ test "if nothing is recommended, no miss is called cured or not" with scenarios 
       The worst start for spike is at offset 100ms, and catches 1 of 4.
 
       """
-    expect replay_spikes(four_spikes(), "--every 200ms --every 500ms --now 1s")
+    expect replay_spikes(four_spikes, "--every 200ms --every 500ms --now 1s")
       == CommandResult { exit_code: 1, stdout: four_spikes_overview + report }
   })
 }
 
 test "today's table keeps the Met column and the closing lines" with scenarios {
   with_tool(() => {
-    var recorded = """
-      \{"how_often":1,"started":"2027-01-08T22:00:00Z","spacing_us":100000}
-      \{"at_us":0,"changes":[\{"began":[7,"saver"]},\{"set":[7,"state",83]},\{"began":[8,"writer"]},\{"set":[8,"written",0]}]}
-
-      """
-    for tick in 1..40 {
-      if tick == 27 { continue }
-      is_waiting = tick is 4 | 5 | 7 | 8 | 10 | 11 | 24..=26
-      changes: List<Change> = [
-        :set(7, :state, if is_waiting { 'D' } else { 'S' }),
-        :set(8, :written, (tick - 13).clamp(0, 3) * 307_200),
-      ]
-      recorded += json.encode(Sample { at_us: tick * 100_000, changes }) + "\n"
-    }
-
-    write_file("rec", recorded)
+    write_file("rec", sketch_file("""
+      7 saver: state S S S S D D S D D S D D S S S S S S S S S S S S D D D _ S S S S S S S S S S S S
+      8 writer: written*307200 0 0 0 0 0 0 0 0 0 0 0 0 0 0 1 1 1
+      """))
     write_file(
       "rules",
       "slow: state is disk-wait 50% of 400ms in saver\nflood: written > 1M/s in writer\n",
@@ -1138,17 +1020,14 @@ test "of all the schedules' misses, only today's have the Cured column" with sce
       The worst start for spike is at offset 0s, and catches 0 of 4.
 
       """
-    expect replay_spikes(
-      four_spikes(),
-      "--target 75 --every 300ms --every 2s --now 1s --all-misses",
-    ) == CommandResult { stdout: four_spikes_overview + report }
+    expect replay_spikes(four_spikes, "--target 75 --every 300ms --every 2s --now 1s --all-misses")
+      == CommandResult { stdout: four_spikes_overview + report }
   })
 }
 
 test "if today's schedule misses nothing, a sentence says so" with scenarios {
   with_tool(() => {
-    recorded =
-      night_of(:fds, 100, ["worker 0 0 0 3 3 3 3 3 0 0 0 0 0 0 3 3 3 3 3 3 3 0 0 0 0 0 0 0 0 0"])
+    recorded = sketch_file("fds*100 0 0 0 3 3 3 3 3 0 0 0 0 0 0 3 3 3 3 3 3 3 0 0 0 0 0 0 0 0 0")
     report = """
       Recorded 1 process every 100ms for 3s, from 2027-01-08T22:00:00.000Z.
       It has no gaps.
@@ -1177,7 +1056,7 @@ test "if today's schedule misses nothing, a sentence says so" with scenarios {
 test "today's misses take the place of the usual ones" with scenarios {
   with_tool(() => {
     options = "--every 200ms --every 300ms --now 1s --target {each(75, 95)}"
-    expect listed_periods(replay_spikes(four_spikes(), options).stdout) == ["1s"]
+    expect listed_periods(replay_spikes(four_spikes, options).stdout) == ["1s"]
   })
 }
 
@@ -1189,7 +1068,7 @@ test "a faster schedule today doesn't hide what the recommended one would miss" 
       ("200ms", "500ms", "200ms 500ms"),
       ("200ms", "300ms", "200ms"),
     ] {
-      report = replay_spikes(four_spikes(), "--target 50 --every {every} --now {now}").stdout
+      report = replay_spikes(four_spikes, "--target 50 --every {every} --now {now}").stdout
       expect report.contains("Recommended: look every {every} ")
       expect listed_periods(report).join(" ") == listed
     }
@@ -1199,7 +1078,7 @@ test "a faster schedule today doesn't hide what the recommended one would miss" 
 test "the recommended schedule's table doesn't repeat today's, and says so" with scenarios {
   with_tool(() => {
     options = "--target 50 --every 500ms"
-    expect replay_spikes(four_spikes(), "{options} --now 200ms").stdout.ends_with("""
+    expect replay_spikes(four_spikes, "{options} --now 200ms").stdout.ends_with("""
       Still missed when looking every 200ms without jitter, out of 2 starts:
       Rule   Process  PID  First seen                Length  Missed  Unknown  At worst start  Cured
       spike  worker     7  2027-01-08T22:00:00.200Z   100ms       1        0  missed          no
@@ -1214,9 +1093,9 @@ test "the recommended schedule's table doesn't repeat today's, and says so" with
       """)
 
     // The table is whole if today's has no rows, or if every schedule's misses were asked for.
-    whole = replay_spikes(four_spikes(), options).stdout.split_text("\n\n").list()[4]
+    whole = replay_spikes(four_spikes, options).stdout.split_text("\n\n").list()[4]
     for more in ["--now 100ms", "--now 200ms --all-misses"] {
-      report = replay_spikes(four_spikes(), "{options} {more}").stdout
+      report = replay_spikes(four_spikes, "{options} {more}").stdout
       expect report.ends_with(whole) and listed_periods(report).size == 2
     }
   })
@@ -1226,7 +1105,7 @@ test "a slower schedule today doesn't hide it either" with scenarios {
   with_tool(() => {
     // Every 200ms can land only in the first episode's dips, which every 300ms can't. But
     // every 300ms can step over both of the others, and so falls short.
-    write_file("rec", night_of(:fds, 1, ["pool 0 0 0 9 0 9 0 9 0 0 0 0 9 9 0 0 0 0 9 9 0 0 0 0"]))
+    write_file("rec", sketch_file("7 pool: fds 0 0 0 9 0 9 0 9 0 0 0 0 9 9 0 0 0 0 9 9 0 0 0 0"))
     write_file("rules", "spike: fds > 5 50% of 200ms")
     report = run_command("replay rec rules --jitter 0 --target 60 --every 200ms --now 300ms").stdout
     expect report.contains("Recommended: look every 200ms ")
@@ -1258,7 +1137,7 @@ test "with no episodes, --now adds nothing to the report" with scenarios {
 test "a quiet recording recommends nothing" with scenarios {
   with_tool(() => {
     write_file("leak", "leak: fds > 999")
-    write_file("bare", "{night.lines()[0]}\n")
+    write_file("bare", sketch_file(""))
     result = run_command("replay {each("night", "bare")} leak")
     expect result.exit_code == 1 and result.stdout.ends_with("so none is recommended.\n")
   })
