@@ -1,5 +1,5 @@
 import ./schedule { Schedule }
-import ./sketches { finding_of, parsed, sketch }
+import ./sketches { finding_of, sketch }
 
 // The first episode's outcome at each offset: c for caught, m for missed and u for unknown.
 fn outcomes(picture: Str, definition: Str, period: Int) -> Text {

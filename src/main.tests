@@ -1,8 +1,6 @@
 // Runs the real main on a simulated machine. The tests here are of its input and its output as
 // such. The rest are in end_to_end/, in a file for each subject, and share what's public here.
-import server/scenarios {
-  CommandResult, main_host, read_file, run_command, set_disk_fault, start_command, wait, write_file,
-}
+import server/scenarios { CommandResult, run_command, start_command, write_file }
 import ./sketches { sketch_file }
 
 // A worker has a spike at 0.1s, is stopped from 0.3s to 0.7s with a gap in between, and is busy in
@@ -39,6 +37,36 @@ test "a torn last line is left out, with a warning" with scenarios {
       stdout: run_command("episodes night rules").stdout,
       stderr: "how-often: the recording's last line is incomplete, and was left out\n",
     }
+  })
+}
+
+test "a last line with no newline is left out, even if the rest of it is there" with scenarios {
+  with_tool(() => {
+    write_file("rec", sketch_file("fds 8 8 8 8 8 300").trim_end())
+    write_file("rules", "spike: fds > 200\n")
+    report = """
+      Recorded 1 process every 100ms for 500ms, from 2027-01-08T22:00:00.000Z.
+      It has no gaps.
+      No claim is made about events shorter than 100ms, or inside gaps.
+
+      spike: 0 episodes
+
+      There are no episodes to judge a schedule by, so none is recommended.
+
+      """
+    expect run_command("replay rec rules") == CommandResult {
+      exit_code: 1,
+      stdout: report,
+      stderr: "how-often: the recording's last line is incomplete, and was left out\n",
+    }
+  })
+}
+
+test "a sample after the recording's ending is refused" with scenarios {
+  with_tool(() => {
+    write_file("rec", sketch_file("fds 8 8 8 8 8 _ _ _") + `{"at_us":800000,"changes":[]}` + "\n")
+    expect run_command("episodes rec rules")
+      == refused("rec, line 8: this line comes after the end of the recording")
   })
 }
 

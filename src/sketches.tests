@@ -22,7 +22,7 @@ import json
 import ./episodes { Finding }
 import ./recording { Recording }
 import ./rules
-import ./samples { Change, Ending, Metric, Sample }
+import ./samples { Ending, Metric, Sample }
 
 // The recording's file.
 pub fn sketch_file(picture: Str, spacing: Duration = 100ms) -> Text {

@@ -146,3 +146,38 @@ test "a slower schedule takes its averages at face value" with scenarios {
     ) == CommandResult { stdout: report }
   })
 }
+
+test "a read that's known to have been late makes no episode" with scenarios {
+  with_tool(() => {
+    write_file("rec", sketch_file("""
+      7 timed:   cpu*1000       0 100 100 140 60 100 100
+                 read_late*1000 0 0   0   40
+      8 untimed: cpu*1000       0 100 100 140 60 100 100
+      """))
+    write_file(
+      "rules",
+      """
+        over: cpu > 100%
+        averaged: cpu > 100% over 200ms
+        busy: cpu > 20% in timed
+        """,
+    )
+    report = """
+      Recorded 2 processes every 100ms for 700ms, from 2027-01-08T22:00:00.000Z.
+      It has no gaps.
+      No claim is made about events shorter than 100ms, or inside gaps.
+
+      over: 1 episode
+      averaged: 1 episode
+      busy: 1 episode
+
+      Rule      Process  PID  First seen                Length    Met
+      over      untimed    8  2027-01-08T22:00:00.300Z   100ms      -
+      averaged  untimed    8  2027-01-08T22:00:00.300Z   100ms  100ms
+      busy      timed      7  2027-01-08T22:00:00.100Z  600ms+      -
+      A + marks an episode that touches unrecorded time, and may have been longer.
+
+      """
+    expect run_command("episodes rec rules") == CommandResult { stdout: report }
+  })
+}

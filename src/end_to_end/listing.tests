@@ -88,3 +88,42 @@ test "a state rule says when only one of a process's threads was watched" with s
     expect run_command("replay rec rules").stdout.lines()[..8] == report.lines()[..8]
   })
 }
+
+test "`in` goes by any name that a process had, and by its first 15 bytes" with scenarios {
+  with_tool(() => {
+    write_file("rec", sketch_file("""
+      7 sh:              fds  8  300 300  300 -
+                         name sh sh  sort
+      7 gzip:            fds  -  -   -    -   300 300 8
+      8 settlement-work: fds  8  8   8    8   8   300 8 8
+      """))
+    write_file(
+      "rules",
+      """
+        spike: fds > 200
+        script: fds > 200 in sh
+        long: fds > 200 in settlement-worker-a
+        typo: fds > 200 in srot
+        """,
+    )
+    report = """
+      Recorded 3 processes every 100ms for 800ms, from 2027-01-08T22:00:00.000Z.
+      It has no gaps.
+      No claim is made about events shorter than 100ms, or inside gaps.
+
+      spike: 3 episodes
+      script: 1 episode
+      long: 1 episode
+      typo: no process matches this rule
+
+      Rule    Process          PID  First seen                Length
+      spike   sort               7  2027-01-08T22:00:00.100Z   300ms
+      spike   gzip               7  2027-01-08T22:00:00.400Z   200ms
+      spike   settlement-work    8  2027-01-08T22:00:00.500Z   100ms
+      script  sort               7  2027-01-08T22:00:00.100Z   300ms
+      long    settlement-work    8  2027-01-08T22:00:00.500Z   100ms
+
+      """
+    expect run_command("episodes rec rules") == CommandResult { stdout: report }
+  })
+}

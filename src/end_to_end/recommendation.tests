@@ -108,3 +108,68 @@ test "a period or a target that can't be judged is refused" with scenarios {
     expect run_command("replay night rules --target 100.01").exit_code == 2
   })
 }
+
+test "a look in the gap at the end of a recording is unknown" with scenarios {
+  with_tool(() => {
+    write_file("rec", sketch_file("state S S T T T T S S S S T T _ _ _ _ _ _ _ _"))
+    write_file("rules", "stuck: state is stopped\n")
+    report = """
+      Recorded 1 process every 100ms for 2s, from 2027-01-08T22:00:00.000Z.
+      It has 1 gap: 800ms in all, and 800ms at the longest.
+      No claim is made about events shorter than 100ms, or inside gaps.
+
+      stuck: 2 episodes
+
+      Episodes caught from the worst / average / best start:
+      Every  Jitter  Looks/h  Starts    stuck (2)  Meets 50%
+      200ms    none    18000       2  2 / 2.0 / 2        yes
+      400ms    none     9000       4  1 / 1.5 / 2        yes
+         1s    none     3600      10  0 / 0.6 / 1         no
+
+      Recommended: look every 400ms without jitter (9000 looks an hour).
+      It's the cheapest tested schedule that catches 50% of each rule's episodes from every starting offset.
+
+      Still missed when looking every 400ms without jitter, out of 4 starts:
+      Rule   Process  PID  First seen                Length  Missed  Unknown  At worst start
+      stuck  worker     7  2027-01-08T22:00:01.000Z  200ms+       0        2  unknown
+      The worst start for stuck is at offset 0s, and catches 1 of 2.
+      A + marks an episode that touches unrecorded time, and may have been longer.
+      Unknown means that a look fell in unrecorded time. It never counts as caught.
+
+      """
+    expect run_command(
+      "replay rec rules --jitter 0 --target 50 --every 200ms --every 400ms --every 1s"
+    ) == CommandResult { stdout: report }
+  })
+}
+
+test "a late read thins a slower schedule's average" with scenarios {
+  with_tool(() => {
+    write_file("rec", sketch_file("""
+      7 loader: written        0 0 0 0 2200 0 0 0 0 0
+                read_late*1000 0 0 0 0 40
+      """))
+    write_file("rules", "flood: written > 10000/s\n")
+    report = """
+      Recorded 1 process every 100ms for 1s, from 2027-01-08T22:00:00.000Z.
+      It has no gaps.
+      No claim is made about events shorter than 100ms, or inside gaps.
+
+      flood: 1 episode
+
+      Episodes caught from the worst / average / best start:
+      Every  Jitter  Looks/h  Starts    flood (1)  Meets 95%
+      100ms    none    36000       1  1 / 1.0 / 1        yes
+      200ms    none    18000       2  0 / 0.5 / 1         no
+
+      Recommended: look every 100ms without jitter (36000 looks an hour).
+      It's the cheapest tested schedule that catches 95% of each rule's episodes from every starting offset.
+      That's the recording's own spacing, which sees every recorded episode by definition. Record more finely to judge it.
+
+      Nothing is missed from any tested start when looking every 100ms without jitter.
+
+      """
+    expect run_command("replay rec rules --jitter 0 --every 100ms --every 200ms")
+      == CommandResult { stdout: report }
+  })
+}

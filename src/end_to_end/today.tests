@@ -349,3 +349,43 @@ test "with no episodes, --now adds nothing to the report" with scenarios {
     expect run_command("replay night leak --now 1s") == run_command("replay night leak")
   })
 }
+
+test "a slower recommended schedule gets a table of what only it misses" with scenarios {
+  with_tool(() => {
+    write_file(
+      "rec",
+      sketch_file("fds 8 8 300 8 8 8 8 300 300 300 8 8 8 8 300 300 300 300 300 300 8 8 8 8"),
+    )
+    write_file("rules", "spike: fds > 200\n")
+    report = """
+      Recorded 1 process every 100ms for 2.4s, from 2027-01-08T22:00:00.000Z.
+      It has no gaps.
+      No claim is made about events shorter than 100ms, or inside gaps.
+
+      spike: 3 episodes
+
+      Episodes caught from the worst / average / best start:
+      Every  Jitter  Looks/h  Starts    spike (3)  Meets 30%
+      200ms    none    18000       2  2 / 2.5 / 3        yes
+      500ms    none     7200       5  1 / 1.8 / 3        yes
+
+      Recommended: look every 500ms without jitter (7200 looks an hour).
+      It's the cheapest tested schedule that catches 30% of each rule's episodes from every starting offset.
+      Today's schedule, every 200ms without jitter, meets the target.
+
+      Still missed when looking every 200ms without jitter, out of 2 starts:
+      Rule   Process  PID  First seen                Length  Missed  Unknown  At worst start  Cured
+      spike  worker     7  2027-01-08T22:00:00.200Z   100ms       1        0  missed          no
+      The worst start for spike is at offset 100ms, and catches 2 of 3.
+
+      Still missed when looking every 500ms without jitter, out of 5 starts:
+      Rule   Process  PID  First seen                Length  Missed  Unknown  At worst start
+      spike  worker     7  2027-01-08T22:00:00.700Z   300ms       2        0  missed
+      The worst start for spike is at offset 0s, and catches 1 of 3.
+      This schedule's other misses are in today's table.
+
+      """
+    expect run_command("replay rec rules --jitter 0 --target 30 --every 500ms --now 200ms")
+      == CommandResult { stdout: report }
+  })
+}

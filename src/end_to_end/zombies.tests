@@ -196,3 +196,28 @@ test "a look at a zombie can't show that its counter had stalled" with scenarios
       == CommandResult { exit_code: 1, stdout: report }
   })
 }
+
+test "a process that's exiting can be short of memory just before it's a zombie" with scenarios {
+  with_tool(() => {
+    write_file("rec", sketch_file("""
+      7 boss:   state          S    S    S    S    S S S S
+                memory*1048576 20
+      8 worker: state          S    S    S    S    R Z -
+                memory*1048576 2048 2048 2048 2048 0
+      """))
+    write_file("rules", "tiny: memory < 1M\nlasting: memory < 1M for 300ms\n")
+    report = """
+      Recorded 2 processes every 100ms for 800ms, from 2027-01-08T22:00:00.000Z.
+      It has no gaps.
+      No claim is made about events shorter than 100ms, or inside gaps.
+
+      tiny: 1 episode
+      lasting: 0 episodes
+
+      Rule  Process  PID  First seen                Length
+      tiny  worker     8  2027-01-08T22:00:00.400Z   100ms
+
+      """
+    expect run_command("episodes rec rules") == CommandResult { stdout: report }
+  })
+}
