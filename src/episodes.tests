@@ -1,6 +1,29 @@
 import ./model { Night, Second, Trouble }
 import ./sketches { finding_of, parsed, sketch }
 
+// Expects each rule's episodes and counts to be the model's. Returns the night's recording and what
+// was found in it, for a test that goes on to replay them.
+pub fn find_as_modeled(night: Night, troubles: [Trouble]) -> (Recording, List<Finding>) {
+  recorded = parsed(night.recording_text())
+  findings = rules.parse(model.rules_text(troubles)).map(rule => find(recorded, rule))
+  for at, trouble in troubles {
+    finding = findings[at]
+    spells = night.spells(trouble)
+    expect finding.episodes.map(episode => recorded.processes[episode.process].pid)
+      == spells.map(spell => spell.life.pid)
+    expect finding.episodes.map(
+      episode => (Int(episode.extent.first()), episode.extent.seen_ticks())
+    ) == spells.map(spell => (spell.seen[0], spell.seen.size))
+    expect finding.episodes.map(episode => (episode.met.size(), episode.extent.is_exact()))
+      == spells.map(spell => (spell.met.size, spell.seen == spell.ticks))
+    expect finding.processes == night.lives_named(trouble.name).size
+    expect finding.unreadable == night.unreadable(trouble)
+    expect finding.left_out == night.left_out(trouble)
+  }
+
+  (recorded, findings)
+}
+
 // The first tick and the recorded length of each episode, at a spacing of 1s.
 fn found(picture: Str, definition: Str) -> Text {
   finding_of(sketch(picture, 1s), definition).episodes
@@ -199,28 +222,12 @@ test "CPU episodes agree with the model" (
   limit: model.Limit,
 ) {
   trouble = Trouble { subject: :cpu, sign, limit, length: :brief, name: none }
-  night = Night.new(seconds)
-  finding = find(parsed(night.recording_text()), rules.parse(model.rules_text([trouble]))[0])
-  expect finding.episodes.map(
-    each => (Int(each.extent.first()), each.extent.seen_ticks(), each.extent.is_exact())
-  )
-    == night.spells(trouble)
-      .map(spell => (spell.seen[0], spell.seen.size, spell.seen == spell.ticks))
-  expect finding.left_out == night.left_out(trouble)
+  _ = find_as_modeled(Night.new(seconds), [trouble])
 }
 
 test "any rule's episodes and counts agree with the model, whenever processes become zombies" (
   seconds: [Second; 12],
   trouble: Trouble,
 ) {
-  night = Night.new(seconds)
-  finding = find(parsed(night.recording_text()), rules.parse(model.rules_text([trouble]))[0])
-  expect finding.episodes.map(
-    each => (Int(each.extent.first()), each.extent.seen_ticks(), each.extent.is_exact())
-  )
-    == night.spells(trouble)
-      .map(spell => (spell.seen[0], spell.seen.size, spell.seen == spell.ticks))
-  expect finding.processes == night.lives_named(trouble.name).size
-  expect finding.unreadable == night.unreadable(trouble)
-    and finding.left_out == night.left_out(trouble)
+  _ = find_as_modeled(Night.new(seconds), [trouble])
 }

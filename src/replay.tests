@@ -1,7 +1,6 @@
-import ./episodes
+import ./episodes { find_as_modeled }
 import ./model { Cell, Night, Second, Seconds, Trouble, Troubles }
-import ./rules
-import ./sketches { finding_of, parsed, sketch }
+import ./sketches { finding_of, sketch }
 
 const trials = Trials { count: 12, seed: 1 }
 
@@ -9,6 +8,33 @@ fn score_of(picture: Str, schedule: Schedule) -> Score {
   drawn = sketch(picture)
   replay(drawn, [finding_of(drawn, "fds > 5")], schedule, trials).scores[0]
 }
+
+fn compare_with_model(seconds: [Second], troubles: [Trouble], schedule: Schedule) {
+  night = Night.new(seconds)
+  (recorded, findings) = find_as_modeled(night, troubles)
+  replayed = replay(recorded, findings, schedule, trials)
+  expect replayed.schedule == schedule and replayed.scores.size == troubles.size
+
+  for rule, trouble in troubles {
+    spells = night.spells(trouble)
+    answers = night.answers(spells, schedule, trials)
+    expect replayed.scores[rule] == Score {
+      episodes: spells.size,
+      caught: answers.map(row => row.count(answer => answer is :yes)),
+    }
+
+    expected_misses = List.filled_by(spells.size, at => Miss {
+      episode: at,
+      missed: answers.count(row => row[at] is :no),
+      unknown: answers.count(row => row[at] is :cant_tell),
+    })
+
+    expect misses(recorded, findings[rule].episodes, schedule, trials)
+      == expected_misses.filter(miss => answers.any(row => row[miss.episode] is not :yes))
+  }
+}
+
+type Small = Int where 0 <= it <= 5
 
 test "a long episode counts once, however many looks catch it" {
   expect score_of("fds 0 9 9 9 9 9 9 9 9 9 9 0", Schedule { period: 2 })
@@ -25,8 +51,6 @@ test "jitter breaks that lock" {
   score = score_of("fds" + " 0 9 0 0".repeat(50), Schedule { period: 4, jitter: 3 })
   expect score.caught.size == 12 and 0 < score.worst() and score.best() < 25
 }
-
-type Small = Int where 0 <= it <= 5
 
 test "episodes, scores and misses agree with a model that lists every look" (
   seconds: Seconds,
@@ -56,40 +80,4 @@ test "so do those of a window, in a process that lasts" (
     period: slack + jitter + 1,
     jitter,
   })
-}
-
-fn compare_with_model(seconds: [Second], troubles: [Trouble], schedule: Schedule) {
-  night = Night.new(seconds)
-  recorded = parsed(night.recording_text())
-  findings = rules.parse(model.rules_text(troubles)).map(rule => episodes.find(recorded, rule))
-  replayed = replay(recorded, findings, schedule, trials)
-  expect replayed.schedule == schedule and replayed.scores.size == troubles.size
-
-  for rule, trouble in troubles {
-    spells = night.spells(trouble)
-    found = findings[rule].episodes
-    expect found.map(episode => recorded.processes[episode.process].pid)
-      == spells.map(spell => spell.life.pid)
-    expect found.map(episode => (Int(episode.extent.first()), episode.extent.seen_ticks()))
-      == spells.map(spell => (spell.seen[0], spell.seen.size))
-    expect found.map(episode => (episode.met.size(), episode.extent.is_exact()))
-      == spells.map(spell => (spell.met.size, spell.seen == spell.ticks))
-
-    expect findings[rule].left_out == night.left_out(trouble)
-
-    answers = night.answers(spells, schedule, trials)
-    expect replayed.scores[rule] == Score {
-      episodes: spells.size,
-      caught: answers.map(row => row.count(answer => answer is :yes)),
-    }
-
-    expected_misses = List.filled_by(spells.size, at => Miss {
-      episode: at,
-      missed: answers.count(row => row[at] is :no),
-      unknown: answers.count(row => row[at] is :cant_tell),
-    })
-
-    expect misses(recorded, found, schedule, trials)
-      == expected_misses.filter(miss => answers.any(row => row[miss.episode] is not :yes))
-  }
 }
