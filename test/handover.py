@@ -1,8 +1,7 @@
 #!/usr/bin/env python3
 """Records real jobs whose steps each start the next and then end. The last step stops itself."""
-import os, re, signal, subprocess, time
-
-PROGRAM = os.environ["PROGRAM"]
+import os, signal, subprocess, time
+from helpers import episode_counts, run, start_recording, wait_until
 
 # It's given the number of steps that are left, and a pause for each.
 STEP = """
@@ -11,17 +10,17 @@ if [ $1 -gt 0 ]; then sh step.sh $(($1 - 1)) $2 & else echo $$ > last; kill -STO
 """
 
 
-def wait_until(condition):
-    deadline = time.monotonic() + 120
-    while not condition():
-        assert recorder.poll() is None, "record stopped while the job was running"
-        assert time.monotonic() < deadline, "the recording never showed it"
-        time.sleep(0.05)
+def check_recorder():
+    assert recorder.poll() is None, "record stopped while the job was running"
+    time.sleep(0.05)
+
+
+def has_recorded_job():
+    return os.path.exists("night") and "began" in open("night").read()
 
 
 def has_recorded_stop():
-    listing = subprocess.run([PROGRAM, "episodes", "night", "rules"], capture_output=True, text=True).stdout
-    return re.search(r"^stuck: 1 episode", listing, re.M)
+    return episode_counts(run("episodes", "night", "rules").stdout).get("stuck") == 1
 
 
 open("step.sh", "w").write(STEP)
@@ -33,11 +32,11 @@ try:
     for steps, pause in (200, ".02"), (2000, "0"):
         job = subprocess.Popen(["sh", "-c", f"read _; sh step.sh {steps} {pause} &"],
                                stdin=subprocess.PIPE, start_new_session=True)
-        recorder = subprocess.Popen([PROGRAM, "record", str(job.pid), "-o", "night"])
+        recorder = start_recording(job.pid)
         try:
-            wait_until(lambda: os.path.exists("night") and "began" in open("night").read())
+            wait_until(has_recorded_job, check_recorder, seconds=120)
             job.communicate(b"\n")
-            wait_until(has_recorded_stop)
+            wait_until(has_recorded_stop, check_recorder, seconds=120)
             os.kill(int(open("last").read()), signal.SIGCONT)
             assert recorder.wait(10) == 0
         except BaseException:

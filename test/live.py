@@ -4,8 +4,7 @@
 Each step waits until the recording shows it, so a slow machine can't change the counts.
 """
 import json, os, re, signal, subprocess, sys, time
-
-PROGRAM = os.environ["PROGRAM"]
+from helpers import episode_counts, report, start_recording, wait_until
 
 # The job's shell starts this worker, which runs each line that it's sent.
 WORKER = """
@@ -26,13 +25,6 @@ busy: cpu > 20% in odd) T (name
 """
 
 
-def wait_until(condition, meanwhile=lambda: time.sleep(0.02)):
-    deadline = time.monotonic() + 60
-    while not condition():
-        assert time.monotonic() < deadline, "the recording never showed it"
-        meanwhile()
-
-
 def latest(metric):
     """The worker's last recorded value, or -1."""
     lines = open("night").read().split("\n")[1:-1] if os.path.exists("night") else []
@@ -41,12 +33,8 @@ def latest(metric):
     return values[-1] if values else -1
 
 
-def run(command):
-    return subprocess.run([PROGRAM, command, "night", "rules"], capture_output=True, text=True, check=True).stdout
-
-
 def episodes(rule):
-    return int(re.search(rf"^{rule}: (\d+) episode", run("episodes"), re.M).group(1))
+    return episode_counts(report("episodes"))[rule]
 
 
 def tell(line):
@@ -58,7 +46,7 @@ open("rules", "w").write(RULES)
 job = subprocess.Popen(["sh", "-c", '"$0" -c "$1"; true', sys.executable, WORKER],
                        stdin=subprocess.PIPE, stdout=subprocess.PIPE, text=True, start_new_session=True)
 worker = int(job.stdout.readline())
-recorder = subprocess.Popen([PROGRAM, "record", str(job.pid), "-o", "night", "--every", "50ms", "--for", "5m"])
+recorder = start_recording(job.pid, "--every", "50ms", "--for", "5m")
 try:
     usual = len(os.listdir(f"/proc/{worker}/fd"))
     wait_until(lambda: latest("fds") == usual)
@@ -92,8 +80,8 @@ finally:
     if job.poll() is None:
         os.killpg(job.pid, signal.SIGKILL)
 
-listing = run("episodes")
+listing = report("episodes")
 assert listing.startswith("Recorded 2 processes every 50ms"), listing
 assert [episodes(rule) for rule in ("spike", "stuck", "fat")] == [3, 1, 1], listing
 assert re.search(rf"^stuck +odd\) T \(name +{worker} .*\+$", listing, re.M), listing
-assert "Recommended: look every" in run("replay")
+assert "Recommended: look every" in report("replay")

@@ -1,6 +1,7 @@
 #!/usr/bin/env python3
 """Replays eight hours of 20 flickering processes, with gaps, by a second's window and an hour's."""
-import os, re, resource, subprocess
+import os, re, resource
+from helpers import report
 
 TICKS, PROCESSES = 8 * 36000, 20
 CHUNK = 4 << 20
@@ -24,14 +25,13 @@ with open("night", "w") as night:
         night.write(f'{{"at_us":{tick * 100_000 + 80},"changes":[{",".join(changes)}]}}\n')
 
 
-def run(command, window):
+def timed_report(command, window):
     """Returns the report, and the CPU time that it took, which other scripts don't disturb."""
     with open("rules", "w") as rules:
         rules.write(f"spike: fds > 100 50% of {window}\nflood: written > 10M/s over {window}\n")
     before = resource.getrusage(resource.RUSAGE_CHILDREN).ru_utime
-    report = subprocess.run([os.environ["PROGRAM"], command, "night", "rules"],
-                            capture_output=True, text=True, check=True).stdout
-    return report, resource.getrusage(resource.RUSAGE_CHILDREN).ru_utime - before
+    text = report(command)
+    return text, resource.getrusage(resource.RUSAGE_CHILDREN).ru_utime - before
 
 
 def length(ticks):
@@ -41,7 +41,7 @@ def length(ticks):
 
 reports = {}
 for command in ["episodes", "replay"]:
-    (by_second, second_s), (by_hour, hour_s) = run(command, "1s"), run(command, "1h")
+    (by_second, second_s), (by_hour, hour_s) = timed_report(command, "1s"), timed_report(command, "1h")
     print(f"{command} took {second_s:.1f}s of CPU time for 1s, and {hour_s:.1f}s for 1h")
     assert by_second == by_hour, by_second + by_hour
     assert hour_s < 3 * second_s

@@ -1,8 +1,7 @@
 #!/usr/bin/env python3
 """Records a real process that has several threads, which /proc shows in odd ways."""
-import os, re, signal, subprocess, sys, time
-
-PROGRAM = os.environ["PROGRAM"]
+import os, re, signal, subprocess, sys
+from helpers import episode_counts, report, run, wait_until
 
 # The first thread ends, and leaves another that holds 300 descriptors and 150 MB.
 WORKER = """
@@ -23,31 +22,23 @@ undead: state is zombie
 """
 
 
-def run(*args):
-    return subprocess.run([PROGRAM, *map(str, args)], capture_output=True, text=True)
-
-
-def wait_for_state(thread, letter):
-    deadline = time.monotonic() + 60
-    while open(f"/proc/{job.pid}/task/{thread}/stat").read().rsplit(")")[-1].split()[0] != letter:
-        assert time.monotonic() < deadline, f"thread {thread} never reached state {letter}"
-        time.sleep(0.02)
+def state_of(thread):
+    return open(f"/proc/{job.pid}/task/{thread}/stat").read().rsplit(")")[-1].split()[0]
 
 
 open("rules", "w").write(RULES)
 job = subprocess.Popen([sys.executable, "-c", WORKER], stdout=subprocess.PIPE)
 try:
     thread = int(job.stdout.readline())
-    wait_for_state(job.pid, "Z")
+    wait_until(lambda: state_of(job.pid) == "Z")
     job.send_signal(signal.SIGSTOP)
-    wait_for_state(thread, "T")
+    wait_until(lambda: state_of(thread) == "T")
 
     # The job is in this script's group and session.
     recorded = run("record", job.pid, "-o", "night", "--for", "2s")
     assert recorded.returncode == 0 and re.search(rf"\b{job.pid}\b.*setsid", recorded.stderr), recorded
-    listing = run("episodes", "night", "rules").stdout
-    counts = re.findall(r"^(\w+): (\d+) episode", listing, re.M)
-    assert counts == [("spike", "1"), ("fat", "1"), ("stuck", "1"), ("undead", "0")], listing
+    listing = report("episodes")
+    assert episode_counts(listing) == {"spike": 1, "fat": 1, "stuck": 1, "undead": 0}, listing
 
     # /proc has a hidden folder for each thread, which looks just like a second process.
     for ids in [thread], [job.pid, thread]:

@@ -1,6 +1,7 @@
 #!/usr/bin/env python3
 """Replays eight hours of 20 busy processes at 100ms, and checks the spikes' scores by brute force."""
-import os, random, re, subprocess, time
+import os, random, re, time
+from helpers import episode_counts, report
 
 TICKS, PROCESSES = 8 * 36000, 20
 chance = random.Random(1)
@@ -28,23 +29,21 @@ with open("night", "w") as night:
 
 open("rules", "w").write("spike: fds > 100\nbusy: cpu > 60%\nnear: cpu > 95%\n")
 began = time.monotonic()
-report = subprocess.run([os.environ["PROGRAM"], "replay", "night", "rules"],
-                        capture_output=True, text=True, check=True).stdout
+usual = report("replay")
 print(f"replay took {time.monotonic() - began:.1f}s")
 open("rules", "w").write("spike: fds > 100\n")
-compared = subprocess.run([os.environ["PROGRAM"], *"replay night rules --every 5s --now 1m --target 80".split()],
-                          capture_output=True, text=True, check=True).stdout
+compared = report("replay", "--every", "5s", "--now", "1m", "--target", "80")
 os.remove("night")
 
-assert int(re.search(r"^busy: ([\d,]+) episodes", report, re.M)[1].replace(",", "")) > 50_000, report
-assert f"near: 0 episodes ({busy_ticks:,} readings left out as too near the limit)" in report, report
-assert f"spike: {len(spikes):,} episodes" in report, report
+assert episode_counts(usual)["busy"] > 50_000, usual
+assert f"near: 0 episodes ({busy_ticks:,} readings left out as too near the limit)" in usual, usual
+assert f"spike: {len(spikes):,} episodes" in usual, usual
 for every, period in [("1s", 10), ("10s", 100), ("1m0s", 600)]:
     caught = [0] * period
     for spike in spikes:
         for offset in {tick % period for tick in spike}:
             caught[offset] += 1
-    row = re.search(rf"^ *{every} +none +\d+ +{period} +(\d+) / ([\d.]+) / (\d+)", report, re.M)
+    row = re.search(rf"^ *{every} +none +\d+ +{period} +(\d+) / ([\d.]+) / (\d+)", usual, re.M)
     assert row.groups() == (str(min(caught)), f"{sum(caught) / period:.1f}", str(max(caught))), row.group()
 
 # Once a minute can miss any of the spikes, and every 5s is sure of just those that last that long.
