@@ -368,7 +368,7 @@ fn bad_windows(
   values: [Amount?],
   at_face_value: [Mark],
 ) -> List<Frame> {
-  claim windows.are_in_order(result, at_face_value.size)
+  claim windows.are_sliding_forward(result, at_face_value.size)
   claim if rule.window is some(window) {
     size = recording.ticks_in(window.length)
     every frame: Frame {

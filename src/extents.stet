@@ -31,7 +31,8 @@ spec fn were_all_met(seen: Ticks, marks: [Mark]) -> Bool {
   }
 }
 
-pub spec fn are_in_order(marks: [Mark], life: Span) -> Bool {
+// Each mark is at a later tick than the one before, and all are in this life.
+pub spec fn are_rising_within(marks: [Mark], life: Span) -> Bool {
   every at, mark in marks {
     life.has(mark.tick) and every later in at + 1..marks.size { mark.tick < marks[later].tick }
   }
@@ -69,7 +70,7 @@ pub spec fn are_in_turn(extents: [Extent]) -> Bool {
 
 // An episode ends only when a sample shows that it has, so a gap doesn't make two out of one.
 pub fn find(marks: [Mark], life: Span) -> List<Extent> {
-  proved require are_in_order(marks, life)
+  proved require are_rising_within(marks, life)
 
   // Trouble is never made up for a tick that's unknown, or in a gap.
   claim every extent in result { were_all_met(extent.seen, marks) }
@@ -127,25 +128,27 @@ pub fn find(marks: [Mark], life: Span) -> List<Extent> {
   extents
 }
 
-pub spec fn is_in_any(extents: [Extent], tick: Int) -> Bool {
+pub spec fn is_seen_in_any(extents: [Extent], tick: Int) -> Bool {
   any extent in extents { extent.seen.has(tick) }
 }
 
 pub spec fn trouble_outside(extents: [Extent], marks: [Mark]) -> Int {
-  marks.count(mark => mark.status is :met and not is_in_any(extents, mark.tick))
+  marks.count(mark => mark.status is :met and not is_seen_in_any(extents, mark.tick))
 }
 
 // How many samples showed trouble at face value, but are in none of the extents that `marks` give.
 pub fn count_left_out(at_face_value: [Mark], marks: [Mark]) -> Int {
   proved require marks.map(mark => mark.tick) == at_face_value.map(mark => mark.tick)
   claim every life: Span {
-    if are_in_order(marks, life) { result == trouble_outside(find(marks, life), at_face_value) }
+    if are_rising_within(marks, life) {
+      result == trouble_outside(find(marks, life), at_face_value)
+    }
   }
 
   var count = 0
   for at, mark in at_face_value {
     prove every life: Span {
-      if are_in_order(marks, life) and is_in_any(find(marks, life), mark.tick) {
+      if are_rising_within(marks, life) and is_seen_in_any(find(marks, life), mark.tick) {
         was_met(mark.tick, marks)
       }
     }

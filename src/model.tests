@@ -1,5 +1,6 @@
-// A slow model of the whole analysis, written from NOTES.md, which tries every tick and lists every
-// look. It calls only `Run.look` of the code's, and that only for the luck of a jittered schedule.
+// A slow model of the whole analysis, written from the rules in README.md and NOTES.md. It tries
+// every tick and lists every look. It calls only `Run.look` of the code's, and that only for the
+// luck of a jittered schedule.
 import json
 import ./samples { Change, Sample }
 import ./schedule { Schedule, Trials }

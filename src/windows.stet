@@ -19,7 +19,8 @@ spec fn Frame.is_window(self, marks: [Mark], size: Int) -> Bool {
     and readings_in(marks[@first..@last + 1]) == size
 }
 
-pub spec fn are_in_order(frames: [Frame], samples: Int) -> Bool {
+// Each frame is among this many samples, and neither of its ends is before the last frame's.
+pub spec fn are_sliding_forward(frames: [Frame], samples: Int) -> Bool {
   every at, frame in frames {
     frame.first <= frame.last < samples and every later in at + 1..frames.size {
       frame.first <= frames[later].first and frame.last <= frames[later].last
@@ -35,7 +36,7 @@ fn frames_of(marks: [Mark], size: Size) -> List<Frame> {
     if frame.is_window(marks, size) { result.has(frame) }
   }
 
-  claim are_in_order(result, marks.size)
+  claim are_sliding_forward(result, marks.size)
 
   readings = reading_positions(marks)
   List.filled_by(max(readings.size - size + 1, 0), number => Frame {
@@ -86,7 +87,7 @@ pub spec fn Frame.is_bad_share(self, marks: [Mark], size: Int, share: Int) -> Bo
 
 pub fn bad_by_share(marks: [Mark], size: Size, share: Share) -> List<Frame> {
   claim every frame: Frame { result.has(frame) == frame.is_bad_share(marks, size, share) }
-  claim are_in_order(result, marks.size)
+  claim are_sliding_forward(result, marks.size)
 
   counts = running_counts(marks)
   frames_of(marks, size)
@@ -101,13 +102,14 @@ pub spec fn Frame.is_bad_average(
   size: Int,
   test: RateTest,
   rates: [Rate?],
-  may_lag: Bool,
+  allows_for_lag: Bool,
 ) -> Bool {
   if not @is_window(marks, size) or rates.size != marks.size { return false }
   growth = balance.growth_in(rates[@first..@last + 1])
   elapsed_us = balance.elapsed_in(rates[@first..@last + 1])
   excess = growth * test.per_us - test.amount * elapsed_us
-  test.is_met_by(growth, elapsed_us) and if may_lag { max(excess, -excess) >= 30_000 * test.per_us }
+  test.is_met_by(growth, elapsed_us)
+    and if allows_for_lag { max(excess, -excess) >= 30_000 * test.per_us }
 }
 
 pub fn bad_by_average(
@@ -115,22 +117,22 @@ pub fn bad_by_average(
   size: Size,
   test: RateTest,
   rates: [Rate?],
-  may_lag: Bool,
+  allows_for_lag: Bool,
 ) -> List<Frame> {
   require marks.size == rates.size
   claim if test.per_us > 0 {
     every frame: Frame {
-      result.has(frame) == frame.is_bad_average(marks, size, test, rates, may_lag)
+      result.has(frame) == frame.is_bad_average(marks, size, test, rates, allows_for_lag)
     }
   }
 
-  claim are_in_order(result, marks.size)
+  claim are_sliding_forward(result, marks.size)
   claim every lags: List<Int> {
-    if may_lag and balance.is_safe_but_for_lag(test, rates, lags) { result.is_empty() }
+    if allows_for_lag and balance.is_safe_but_for_lag(test, rates, lags) { result.is_empty() }
   }
 
   balances = balance.running_balances(test, rates)
-  least: i128 = if may_lag {
+  least: i128 = if allows_for_lag {
     balance.margin(test)
   } else if test.comparison is :above | :below {
     1
@@ -148,7 +150,7 @@ pub fn bad_by_average(
   }
 
   prove every lags: List<Int> {
-    if may_lag and balance.is_safe_but_for_lag(test, rates, lags) {
+    if allows_for_lag and balance.is_safe_but_for_lag(test, rates, lags) {
       every end in 0..balances.size {
         every first in 0..end { balances[end] - balances[first] < least }
       }
@@ -158,15 +160,15 @@ pub fn bad_by_average(
   frames_of(marks, size).filter(frame => balances[frame.last + 1] - balances[frame.first] >= least)
 }
 
-pub spec fn is_in_any(frames: [Frame], at: Int) -> Bool {
+pub spec fn is_in_a_frame(frames: [Frame], at: Int) -> Bool {
   any frame in frames { frame.first <= at <= frame.last }
 }
 
 // Whether each sample is in some frame. It visits each once, however the frames overlap.
 fn cover(samples: Size, frames: [Frame]) -> List<Bool> {
-  proved require are_in_order(frames, samples)
+  proved require are_sliding_forward(frames, samples)
   claim result.size == samples
-  claim every at, is_covered in result { is_covered == is_in_any(frames, at) }
+  claim every at, is_covered in result { is_covered == is_in_a_frame(frames, at) }
 
   var is_covered = List.filled(samples, false), done: Size = 0
   for number, frame in frames {
@@ -184,7 +186,7 @@ pub spec fn are_joined(marks: [Mark], bad: [Frame], one: Int, other: Int) -> Boo
   0 <= one <= other < marks.size
     and marks[one].status is :met
     and marks[other].status is :met
-    and every at in one..=other { marks[at].status is :unknown or is_in_any(bad, at) }
+    and every at in one..=other { marks[at].status is :unknown or is_in_a_frame(bad, at) }
 }
 
 spec fn is_joined_before(marks: [Mark], bad: [Frame], at: Int, end: Int) -> Bool {
@@ -196,13 +198,13 @@ spec fn is_joined_before(marks: [Mark], bad: [Frame], at: Int, end: Int) -> Bool
 // Every reading that meets the test in a bad window is in a spell, and every spell has one.
 pub spec fn are_true_to(spells: [Extent], marks: [Mark], bad: [Frame]) -> Bool {
   (every at, mark in marks {
-    if mark.status is :met and is_in_any(bad, at) { extents.is_in_any(spells, mark.tick) }
+    if mark.status is :met and is_in_a_frame(bad, at) { extents.is_seen_in_any(spells, mark.tick) }
   }) and every spell in spells { has_bad_window(spell, marks, bad) }
 }
 
 spec fn has_bad_window(spell: Extent, marks: [Mark], bad: [Frame]) -> Bool {
   any at, mark in marks {
-    mark.status is :met and is_in_any(bad, at) and spell.seen.has(mark.tick)
+    mark.status is :met and is_in_a_frame(bad, at) and spell.seen.has(mark.tick)
   }
 }
 
@@ -222,12 +224,12 @@ pub proof fn spells_are_true(
   bad: [Frame],
   life: Span,
 ) {
-  require is_settled(settled, marks, bad), extents.are_in_order(settled, life)
+  require is_settled(settled, marks, bad), extents.are_rising_within(settled, life)
   require spells == extents.find(settled, life)
   claim are_true_to(spells, marks, bad)
 
   prove every at, mark in marks {
-    if mark.status is :met and is_in_any(bad, at) {
+    if mark.status is :met and is_in_a_frame(bad, at) {
       are_joined(marks, bad, at, at) and settled[at].status is :met
     }
   }
@@ -249,7 +251,7 @@ pub proof fn spells_are_true(
 // Marks each stretch of bad windows as trouble, from its first reading that meets the test through
 // its last.
 pub fn settle(marks: [Mark], bad: [Frame]) -> List<Mark> {
-  proved require are_in_order(bad, marks.size)
+  proved require are_sliding_forward(bad, marks.size)
   claim is_settled(result, marks, bad)
 
   is_covered = cover(marks.size, bad)
