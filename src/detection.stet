@@ -167,6 +167,9 @@ fn counter_outcome(recording: Recording, counter: Counter, extent: Extent, run: 
     }
 
     if any_interval(recording, counter, span, run, status => status is :met) { return :caught }
+
+    // This is only for speed. Most episodes have one span, and the search below would work out more
+    // looks, for every episode and every start, just to find that there's no other.
     if extent.seen.spans.size == 1 { break }
 
     // A long episode can have thousands of gaps. That has tried every span up to the next look.

@@ -163,6 +163,9 @@ pub fn parse<E>(next_line: fn() -> List<u8>? fails E) -> Recording {
   var recording = Recording.new(header), line = 1
   while next_line() is some(bytes) {
     line += 1
+
+    // Nothing tags a line as a sample or as the ending. All but one are samples, so trying that
+    // first decodes each of them once. A line that's neither is reported as a damaged sample.
     sample = json.decode_strict<Sample>(bytes) catch e {
       ending = json.decode_strict<Ending>(bytes) catch _ { fail Unreadable { line, reason: "{e}" } }
       recording.finish(ending) catch damage { fail Unreadable { line, reason: damage.message } }

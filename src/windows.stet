@@ -112,6 +112,14 @@ pub spec fn Frame.is_bad_average(
     and if allows_for_lag { max(excess, -excess) >= 30_000 * test.per_us }
 }
 
+// The least that a bad window adds to the balance. An average that's exactly at the limit adds 0,
+// which is enough for `>=` and `<=`. The balance is in whole numbers, so to be past the limit, as
+// `>` and `<` ask, is to add 1 or more.
+fn least_bad_gain(test: RateTest, allows_for_lag: Bool) -> i128 {
+  if allows_for_lag { return balance.margin(test) }
+  if test.comparison is :above | :below { 1 } else { 0 }
+}
+
 pub fn bad_by_average(
   marks: [Mark],
   size: Size,
@@ -132,14 +140,7 @@ pub fn bad_by_average(
   }
 
   balances = balance.running_balances(test, rates)
-  least: i128 = if allows_for_lag {
-    balance.margin(test)
-  } else if test.comparison is :above | :below {
-    1
-  } else {
-    0
-  }
-
+  least = least_bad_gain(test, allows_for_lag)
   prove every frame: Frame {
     if frame.is_window(marks, size) {
       balances[frame.last + 1] - balances[frame.first]
