@@ -24,8 +24,8 @@ fn Stat.has_thread_ended(self) -> Bool { @state is 'Z' | 'X' }
 
 pub fn Stat.has_exited(self) -> Bool { @has_thread_ended() and @threads <= 1 }
 
-// The IDs of the processes that started its group and its session.
-pub fn Stat.leaders(self) -> List<Pid> { [@group, @session].filter_map(id => Pid.of(id)) }
+// Each of the two has the ID of the process that started it.
+pub fn Stat.group_and_session(self) -> List<Pid> { [@group, @session].filter_map(id => Pid.of(id)) }
 
 // A process chooses its own name, which may have spaces, parentheses and any other bytes.
 fn parse_stat(line: [u8]) -> Stat? {
