@@ -1,22 +1,15 @@
 // Applies the rules to a recording.
 import ./balance
 import ./extents { Extent, Mark, Status }
-import ./grid { Span, far }
 import ./recording { Process, Recording }
 import ./rules { Rate, RateTest, Rule }
 import ./samples { Amount }
+import ./series { Series }
 import ./ticks { Ticks }
 import ./windows { Frame }
 
-// A process's counter, kept so that a slower sampler can read it too. `process` is a position in
-// the recording's list, and `totals` begins at the sample with the number `first_sample`.
-pub data Counter {
-  test: RateTest,
-  process: Size,
-  life: Span,
-  first_sample: Size,
-  totals: List<Amount?>,
-}
+// A process's counter, kept so that a slower sampler can read it too.
+pub data Counter { test: RateTest, series: Series }
 
 // One unbroken spell of one rule's trouble in one process. `process` is a position in the
 // recording's list. `met` has the extent's readings that meet the test, and the rest are its dips.
@@ -34,8 +27,6 @@ pub data Finding {
   left_out: Int = 0,
   partly_watched: Int = 0,
 }
-
-const zombie: Amount = 'Z'
 
 // No moment of a process's trouble is in two episodes.
 pub spec fn are_distinct(episodes: [Episode]) -> Bool {
@@ -121,66 +112,14 @@ spec fn is_safe_load(
     }
 }
 
-// If the rule takes the process to have ended as a zombie, how many samples it had before that.
-fn samples_before_zombie(recording: Recording, rule: Rule, process: Process) -> Size? {
-  if not rule.ends_at_zombie() { return none }
-  recording.values(process, :state).find_where(state => state == zombie)
-}
-
-// The values of the rule's metric, until the process has ended for that rule.
-fn values_for(recording: Recording, rule: Rule, process: Process) -> List<Amount?> {
-  spec recorded = recording.values(process, rule.metric)
-  spec states = recording.values(process, :state)
-  claim result.is_prefix_of(recorded)
-
-  // A rule with `<` or `<=` loses the values from the first zombie on, and no other rule loses any.
-  claim if rule.test is :look(:level(:below | :at_most, _))
-      or (rule.test is :rate(test) and test.comparison is :below | :at_most) {
-    (every at in 0..result.size { states.get(at) != some(some(zombie)) })
-      and (result.size == recorded.size or states.get(result.size) == some(some(zombie)))
-  } else {
-    result == recorded
-  }
-
-  var values = recording.values(process, rule.metric)
-  if samples_before_zombie(recording, rule, process) is some(count) { values.truncate(count) }
-  values
-}
-
-// The ticks at which the process may have existed, until it has ended for this rule. If it was only
-// ever a zombie, it has no values to make episodes from, so this doesn't matter.
-fn life_for(recording: Recording, rule: Rule, process: Process) -> Span {
-  proved require process.is_within(recording.times.size)
-  spec size = values_for(recording, rule, process).size
-
-  // It has just the samples that have those values, and goes on until the next.
-  claim if size > 0 {
-    every sample, time in recording.times {
-      result.has(time / recording.header.spacing_us) == (0 <= sample - process.first < size)
-    }
-  }
-
-  claim result.first == recording.possible_life(process).first
-  claim size == 0
-    or result.last == far
-    or recording.was_taken(process.first + size, result.last + 1)
-
-  var life = recording.possible_life(process)
-  if samples_before_zombie(recording, rule, process) is some(count) and count > 0 {
-    life.last = recording.tick_of(process.first + count) - 1
-  }
-
-  life
-}
-
 fn find_in_process(recording: Recording, rule: Rule, index: Size) -> Finding {
   require index < recording.processes.size
   spec chosen = recording.processes[index]
-  spec readings = values_for(recording, rule, chosen)
+  spec readings = Series(recording, rule, index).values
   spec sampled = mark_samples(recording, rule, chosen, readings)
   spec spells = extents.find(
     mark_trouble(recording, rule, chosen, readings, sampled),
-    life_for(recording, rule, chosen),
+    Series(recording, rule, index).life,
   )
 
   // The episodes are the spells of trouble that are long enough, if the rule is about this process.
@@ -220,23 +159,19 @@ fn find_in_process(recording: Recording, rule: Rule, index: Size) -> Finding {
       :look(_) => episode.counter is none
       :rate(test) => episode.counter is some(counter)
         and counter.test == test
-        and counter.process == index
-        and counter.life == life_for(recording, rule, chosen)
-        and counter.first_sample == chosen.first
-        and counter.totals == readings
+        and counter.series == Series(recording, rule, index)
     }
   }
 
   process = recording.processes[index]
   if not rule.covers(process.names) { return Finding { rule } }
-  values = values_for(recording, rule, process)
+  Series { life, values, .. } = Series(recording, rule, index)
   unreadable = values.count(value => value is none)
   at_face_value = mark_samples(recording, rule, process, values)
   marks = mark_trouble(recording, rule, process, values, at_face_value)
-  life = life_for(recording, rule, process)
   left_out = extents.count_left_out(at_face_value, marks)
   counter = if rule.test is :rate(test) {
-    Frozen.of(Counter { test, process: index, life, first_sample: process.first, totals: values })
+    Frozen.of(Counter { test, series: Series { process: index, life, values } })
   } else {
     none
   }
@@ -540,7 +475,7 @@ fn rate_status(test: RateTest, rate: Rate?) -> Status {
 
 // What a sampler concludes from reading the counter at these two ticks.
 pub fn Counter.status_between(self, recording: Recording, earlier: Int, later: Int) -> Status {
-  spec is_alive = @life.has(earlier) and @life.has(later)
+  spec is_alive = @series.life.has(earlier) and @series.life.has(later)
   claim if not is_alive { result is :clear }
 
   // The average is over the time that really passed between the two readings.
@@ -550,10 +485,10 @@ pub fn Counter.status_between(self, recording: Recording, earlier: Int, later: I
         is_verdict(
           result,
           @test,
-          @totals[one - @first_sample],
-          @totals[other - @first_sample],
-          recording.read_time(recording.processes[@process], other)
-            - recording.read_time(recording.processes[@process], one),
+          @series.values[one - recording.processes[@series.process].first],
+          @series.values[other - recording.processes[@series.process].first],
+          recording.read_time(recording.processes[@series.process], other)
+            - recording.read_time(recording.processes[@series.process], one),
         )
       }
     }
@@ -565,11 +500,15 @@ pub fn Counter.status_between(self, recording: Recording, earlier: Int, later: I
   }
 
   // A process's totals come and go with it, so a sampler has to meet it twice.
-  if not @life.has(earlier) or not @life.has(later) { return :clear }
+  if not @series.life.has(earlier) or not @series.life.has(later) { return :clear }
   before = recording.sample_at(earlier) else return :unknown
   after = recording.sample_at(later) else return :unknown
-  process = recording.processes[@process]
+  process = recording.processes[@series.process]
   elapsed_us = recording.read_time(process, after) - recording.read_time(process, before)
-  rate = rate_between(@totals[before - @first_sample], @totals[after - @first_sample], elapsed_us)
+  rate = rate_between(
+    @series.values[before - process.first],
+    @series.values[after - process.first],
+    elapsed_us,
+  )
   rate_status(@test, rate)
 }
