@@ -1,5 +1,6 @@
 // Whether one run of a schedule catches one episode.
-import ./episodes { Counter, Episode }
+import ./counter { Counter }
+import ./episodes { Episode }
 import ./extents { Extent, Status }
 import ./grid { Span }
 import ./recording { Recording }

@@ -1,15 +1,13 @@
 // Applies the rules to a recording.
 import ./balance
+import ./counter { Counter }
 import ./extents { Extent, Mark, Status }
+import ./rates
 import ./recording { Process, Recording }
-import ./rules { Rate, RateTest, Rule }
-import ./samples { Amount }
+import ./rules { Rule }
 import ./series { Series }
 import ./ticks { Ticks }
 import ./windows { Frame }
-
-// A process's counter, kept so that a slower sampler can read it too.
-pub data Counter { test: RateTest, series: Series }
 
 // One unbroken spell of one rule's trouble in one process. `process` is a position in the
 // recording's list. `met` has the extent's readings that meet the test, and the rest are its dips.
@@ -83,44 +81,12 @@ pub fn find(recording: Recording, rule: Rule) -> Finding {
   finding
 }
 
-// The process has no gaps, its CPU totals lag by under 30ms and never go down, and what it really
-// used in each tick is on the safe side of a limit above 0%.
-spec fn is_safe_load(
-  recording: Recording,
-  rule: Rule,
-  process: Process,
-  totals: [Amount?],
-  lags: [Int],
-) -> Bool {
-  opaque
-
-  rule.metric is :cpu
-    and rule.test is :rate(test)
-    and test.amount > 0
-    and test.per_us > 0
-    and process.first + totals.size <= recording.times.size
-    and lags.size == totals.size
-    and (every lag in lags { 0 <= lag < 30_000 })
-    and every at in 1..totals.size {
-      sample = process.first + at
-      elapsed_us = recording.read_time(process, sample) - recording.read_time(process, sample - 1)
-      recording.was_taken(sample - 1, recording.times[sample] / recording.header.spacing_us - 1)
-        and totals[at - 1] is some(before)
-        and totals[at] is some(after)
-        and before <= after
-        and not test.is_met_by((after + lags[at]) - (before + lags[at - 1]), elapsed_us)
-    }
-}
-
 fn find_in_process(recording: Recording, rule: Rule, index: Size) -> Finding {
   require index < recording.processes.size
   spec chosen = recording.processes[index]
-  spec readings = Series(recording, rule, index).values
-  spec sampled = mark_samples(recording, rule, chosen, readings)
-  spec spells = extents.find(
-    mark_trouble(recording, rule, chosen, readings, sampled),
-    Series(recording, rule, index).life,
-  )
+  spec readings = Series(recording, rule, index)
+  spec sampled = mark_samples(recording, rule, readings)
+  spec spells = extents.find(mark_trouble(recording, rule, readings, sampled), readings.life)
 
   // The episodes are the spells of trouble that are long enough, if the rule is about this process.
   claim if rule.covers(chosen.names) {
@@ -138,7 +104,7 @@ fn find_in_process(recording: Recording, rule: Rule, index: Size) -> Finding {
 
   // Every reading that meets the test in a bad window is in a spell, and every spell has one.
   claim if rule.covers(chosen.names) and rule.window is not none {
-    windows.are_true_to(spells, sampled, bad_windows(recording, rule, chosen, readings, sampled))
+    windows.are_true_to(spells, sampled, bad_windows(recording, rule, readings, sampled))
   }
 
   // `met`, which is where a look can catch an episode, has just its readings that meet the test.
@@ -150,28 +116,28 @@ fn find_in_process(recording: Recording, rule: Rule, index: Size) -> Finding {
 
   // The lag in the kernel's total never makes an episode by itself.
   claim every lags: List<Int> {
-    if is_safe_load(recording, rule, chosen, readings, lags) { result.episodes.is_empty() }
+    if rates.is_safe_load(recording, rule, readings, lags) { result.episodes.is_empty() }
   }
 
   // A slower sampler reads the same process's counter, by the same test.
   claim every episode in result.episodes {
     episode.process == index and match rule.test {
       :look(_) => episode.counter is none
-      :rate(test) => episode.counter is some(counter)
-        and counter.test == test
-        and counter.series == Series(recording, rule, index)
+      :rate(test) =>
+        episode.counter is some(counter) and counter.test == test and counter.totals == readings
     }
   }
 
   process = recording.processes[index]
   if not rule.covers(process.names) { return Finding { rule } }
-  Series { life, values, .. } = Series(recording, rule, index)
-  unreadable = values.count(value => value is none)
-  at_face_value = mark_samples(recording, rule, process, values)
-  marks = mark_trouble(recording, rule, process, values, at_face_value)
+  series = Series(recording, rule, index)
+  life = series.life
+  unreadable = series.values.count(value => value is none)
+  at_face_value = mark_samples(recording, rule, series)
+  marks = mark_trouble(recording, rule, series, at_face_value)
   left_out = extents.count_left_out(at_face_value, marks)
   counter = if rule.test is :rate(test) {
-    Frozen.of(Counter { test, series: Series { process: index, life, values } })
+    Frozen.of(Counter { test, totals: series })
   } else {
     none
   }
@@ -198,7 +164,7 @@ fn find_in_process(recording: Recording, rule: Rule, index: Size) -> Finding {
       found,
       marks,
       at_face_value,
-      bad_windows(recording, rule, chosen, readings, sampled),
+      bad_windows(recording, rule, readings, sampled),
       life,
     )
   }
@@ -262,35 +228,30 @@ fn is_partly_watched(recording: Recording, rule: Rule, process: Process) -> Bool
 fn mark_trouble(
   recording: Recording,
   rule: Rule,
-  process: Process,
-  values: [Amount?],
+  series: Series,
   at_face_value: [Mark],
 ) -> List<Mark> {
   // Only a CPU limit above 0% has a balance, and a window takes its place.
   claim if rule.window is not none {
-    result
-      == windows.settle(at_face_value, bad_windows(recording, rule, process, values, at_face_value))
+    result == windows.settle(at_face_value, bad_windows(recording, rule, series, at_face_value))
   } else if rule.metric is :cpu and rule.test is :rate(test) and test.amount > 0 {
-    result == balance.settle(at_face_value, test, rates_of(recording, process, values))
+    result == balance.settle(at_face_value, test, rates.in_each_tick(recording, series))
   } else {
     result == at_face_value
   }
 
   claim every lags: List<Int> {
-    if is_safe_load(recording, rule, process, values, lags) {
+    if rates.is_safe_load(recording, rule, series, lags) {
       every mark in result { mark.status is not :met }
     }
   }
 
   if rule.window is not none {
-    return windows.settle(
-      at_face_value,
-      bad_windows(recording, rule, process, values, at_face_value),
-    )
+    return windows.settle(at_face_value, bad_windows(recording, rule, series, at_face_value))
   }
 
   if rule.allows_for_lag() and rule.test is :rate(test) {
-    balance.settle(at_face_value, test, rates_of(recording, process, values))
+    balance.settle(at_face_value, test, rates.in_each_tick(recording, series))
   } else {
     copy at_face_value
   }
@@ -299,8 +260,7 @@ fn mark_trouble(
 fn bad_windows(
   recording: Recording,
   rule: Rule,
-  process: Process,
-  values: [Amount?],
+  series: Series,
   at_face_value: [Mark],
 ) -> List<Frame> {
   claim windows.are_sliding_forward(result, at_face_value.size)
@@ -315,7 +275,7 @@ fn bad_windows(
             at_face_value,
             size,
             test,
-            rates_of(recording, process, values),
+            rates.in_each_tick(recording, series),
             rule.metric is :cpu and test.amount > 0,
           )
         }
@@ -324,7 +284,7 @@ fn bad_windows(
   }
 
   claim every lags: List<Int> {
-    if is_safe_load(recording, rule, process, values, lags) { result.is_empty() }
+    if rates.is_safe_load(recording, rule, series, lags) { result.is_empty() }
   }
 
   window = rule.window else return []
@@ -339,75 +299,23 @@ fn bad_windows(
       at_face_value,
       size,
       test,
-      rates_of(recording, process, values),
+      rates.in_each_tick(recording, series),
       rule.allows_for_lag(),
     )
   }
 }
 
-fn rates_of(recording: Recording, process: Process, totals: [Amount?]) -> List<Rate?> {
-  claim result.size == totals.size
-
-  // Balances and windows add up the real growth and the real time since the tick before.
-  claim every at, rate in result {
-    sample = process.first + at
-    if at > 0
-        and recording.was_taken(
-          sample - 1,
-          recording.times[sample] / recording.header.spacing_us - 1,
-        )
-        and totals[at - 1] is some(before)
-        and totals[at] is some(after)
-        and before <= after {
-      rate is some(known)
-        and known.growth == after - before
-        and known.elapsed_us
-          == recording.read_time(process, sample) - recording.read_time(process, sample - 1)
-    } else {
-      rate is none
-    }
-  }
-
-  claim every rule: Rule {
-    every lags: List<Int> {
-      if is_safe_load(recording, rule, process, totals, lags) and rule.test is :rate(test) {
-        balance.is_safe_but_for_lag(test, result, lags)
-      }
-    }
-  }
-
-  List.filled_by(totals.size, at => rate_at(recording, process, totals, at))
-}
-
-// Whether this is the right conclusion from two readings of a counter.
-spec fn is_verdict(
-  status: Status,
-  test: RateTest,
-  before: Amount?,
-  after: Amount?,
-  elapsed_us: Int,
-) -> Bool {
-  if before is some(low) and after is some(high) and low <= high {
-    status is not :unknown and (status is :met) == test.is_met_by(high - low, elapsed_us)
-  } else {
-    status is :unknown
-  }
-}
-
 // What each sample says, taken at face value.
-fn mark_samples(
-  recording: Recording,
-  rule: Rule,
-  process: Process,
-  values: [Amount?],
-) -> List<Mark> {
-  claim result.size == values.size
-  claim every at, mark in result { recording.was_taken(process.first + at, mark.tick) }
+fn mark_samples(recording: Recording, rule: Rule, series: Series) -> List<Mark> {
+  require series.process < recording.processes.size
+  spec first_sample = recording.processes[series.process].first
+  claim result.size == series.values.size
+  claim every at, mark in result { recording.was_taken(first_sample + at, mark.tick) }
 
   // A mark is unknown just if the metric wasn't read.
   claim if rule.test is :look(test) {
     every at, mark in result {
-      mark.status == match values[at] {
+      mark.status == match series.values[at] {
         some(value) => if test.is_met(value) { :met } else { :clear }
         none => :unknown
       }
@@ -417,13 +325,14 @@ fn mark_samples(
   // A rate is the growth since the tick before, and is unknown if that wasn't recorded.
   claim if rule.test is :rate(test) {
     every at, mark in result {
+      process = recording.processes[series.process]
       sample = process.first + at
       if at > 0 and recording.was_taken(sample - 1, mark.tick - 1) {
-        is_verdict(
+        rates.is_verdict(
           mark.status,
           test,
-          values[at - 1],
-          values[at],
+          series.values[at - 1],
+          series.values[at],
           recording.read_time(process, sample) - recording.read_time(process, sample - 1),
         )
       } else {
@@ -432,15 +341,16 @@ fn mark_samples(
     }
   }
 
-  List.filled_by(values.size, at => {
+  process = recording.processes[series.process]
+  List.filled_by(series.values.size, at => {
     tick = recording.tick_of(process.first + at)
     status: Status = match rule.test {
-      :look(test) => if values[at] is some(value) {
+      :look(test) => if series.values[at] is some(value) {
         status_of(test.is_met(value))
       } else {
         :unknown
       }
-      :rate(test) => rate_status(test, rate_at(recording, process, values, at))
+      :rate(test) => rates.status(test, rates.in_tick(recording, series, at))
     }
 
     Mark { tick, status }
@@ -449,66 +359,4 @@ fn mark_samples(
 
 fn status_of(is_met: Bool) -> Status {
   if is_met { :met } else { :clear }
-}
-
-// Growth across a gap says nothing about this tick.
-fn rate_at(recording: Recording, process: Process, totals: [Amount?], at: Size) -> Rate? {
-  sample = process.first + at
-  if at == 0 or recording.tick_of(sample - 1) != recording.tick_of(sample) - 1 { return none }
-  elapsed_us = recording.read_time(process, sample) - recording.read_time(process, sample - 1)
-  rate_between(totals[at - 1], totals[at], elapsed_us)
-}
-
-// A counter that has gone down was reset, and nobody knows how much it had grown by then.
-fn rate_between(before: Amount?, after: Amount?, elapsed_us: Amount) -> Rate? {
-  if before is some(low) and after is some(high) and low <= high {
-    Rate { growth: high - low, elapsed_us }
-  } else {
-    none
-  }
-}
-
-fn rate_status(test: RateTest, rate: Rate?) -> Status {
-  known = rate else return :unknown
-  status_of(test.is_met(known.growth, known.elapsed_us))
-}
-
-// What a sampler concludes from reading the counter at these two ticks.
-pub fn Counter.status_between(self, recording: Recording, earlier: Int, later: Int) -> Status {
-  spec is_alive = @series.life.has(earlier) and @series.life.has(later)
-  claim if not is_alive { result is :clear }
-
-  // The average is over the time that really passed between the two readings.
-  claim every one in 0..recording.times.size {
-    every other in 0..recording.times.size {
-      if is_alive and recording.was_taken(one, earlier) and recording.was_taken(other, later) {
-        is_verdict(
-          result,
-          @test,
-          @series.values[one - recording.processes[@series.process].first],
-          @series.values[other - recording.processes[@series.process].first],
-          recording.read_time(recording.processes[@series.process], other)
-            - recording.read_time(recording.processes[@series.process], one),
-        )
-      }
-    }
-  }
-
-  // Nothing is concluded from a look that wasn't recorded.
-  claim if is_alive and not (recording.has_tick(earlier) and recording.has_tick(later)) {
-    result is :unknown
-  }
-
-  // A process's totals come and go with it, so a sampler has to meet it twice.
-  if not @series.life.has(earlier) or not @series.life.has(later) { return :clear }
-  before = recording.sample_at(earlier) else return :unknown
-  after = recording.sample_at(later) else return :unknown
-  process = recording.processes[@series.process]
-  elapsed_us = recording.read_time(process, after) - recording.read_time(process, before)
-  rate = rate_between(
-    @series.values[before - process.first],
-    @series.values[after - process.first],
-    elapsed_us,
-  )
-  rate_status(@test, rate)
 }
