@@ -20,7 +20,7 @@ spec fn holds_growth(run: Run, number: Int, span: Span) -> Bool {
 }
 
 spec fn status_at(recording: Recording, counter: Counter, run: Run, number: Int) -> Status {
-  counter.status_between(recording, run.tick_of(number - 1), run.tick_of(number))
+  counter.verdict_between(recording, run.tick_of(number - 1), run.tick_of(number))
 }
 
 // A look lands on a reading that meets the test, or an average over a recorded moment of the

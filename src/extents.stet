@@ -56,7 +56,7 @@ spec fn is_whole_spell(extent: Extent, marks: [Mark], life: Span) -> Bool {
     and are_within(extent.seen, reach.first, reach.last)
 }
 
-spec fn has_all_trouble(extent: Extent, marks: [Mark]) -> Bool {
+pub spec fn has_all_trouble(extent: Extent, marks: [Mark]) -> Bool {
   every mark in marks {
     if mark.status is :met and extent.reach.has(mark.tick) { extent.seen.has(mark.tick) }
   }

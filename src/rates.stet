@@ -9,8 +9,8 @@ import ./series { Series }
 // The rate from one of the process's samples to a later one, given their numbers in the recording.
 pub fn between(recording: Recording, totals: Series, earlier: Int, later: Int) -> Rate? {
   process = recording.processes[totals.process]
-  before = try totals.values[earlier - process.first]
-  after = try totals.values[later - process.first]
+  reads = (totals.values[earlier - process.first], totals.values[later - process.first])
+  (some(before), some(after)) = reads else return none
 
   // A counter that has gone down was reset, and nobody knows how much it had grown by then.
   if after < before { return none }
