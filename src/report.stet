@@ -1,4 +1,6 @@
 // What the operators read.
+part episode_table
+
 import time
 import unicode
 import ./advice { Target }
@@ -54,72 +56,6 @@ fn rule_summary(finding: Finding) -> Text {
 
 pub fn overview(recording: Recording, findings: [Finding]) -> Text {
   "{coverage(recording)}\n{findings.map(rule_summary).join("\n")}\n"
-}
-
-// The tables have a column named Met only if some rule has a window.
-fn has_windows(findings: [Finding]) -> Bool {
-  findings.any(finding => finding.rule.window is not none)
-}
-
-fn episode_headings(shows_met: Bool) -> List<Text> {
-  var headings: List<Text> = ["Rule", "Process", "PID", "First seen", "Length"]
-  if shows_met { headings.push("Met") }
-  headings
-}
-
-fn episode_alignments(shows_met: Bool) -> List<unicode.Align> {
-  var alignments: List<unicode.Align> = [:left, :left, :right, :left, :right]
-  if shows_met { alignments.push(:right) }
-  alignments
-}
-
-const inexact_legend =
-  "A + marks an episode that touches unrecorded time, and may have been longer.\n"
-
-fn episode_cells(
-  recording: Recording,
-  finding: Finding,
-  episode: Episode,
-  shows_met: Bool,
-) -> List<Text> {
-  process = recording.processes[episode.process]
-  first_seen = recording.header.started + recording.duration_of(episode.extent.first())
-  length = length_text(recording, episode.extent.seen_ticks())
-  var cells: List<Text> = [
-    finding.rule.name,
-    process.name(),
-    "{process.pid}",
-    time.format_ms(first_seen),
-    if episode.extent.is_exact() { length } else { length + "+" },
-  ]
-  if shows_met {
-    cells.push(
-      if finding.rule.window is none { "-" } else { length_text(recording, episode.met.size()) }
-    )
-  }
-
-  cells
-}
-
-pub fn episode_list(recording: Recording, findings: [Finding]) -> Text {
-  shows_met = has_windows(findings)
-  var text = overview(recording, findings)
-  var rows: List<List<Text>> = [episode_headings(shows_met)]
-  for finding in findings {
-    for episode in finding.episodes {
-      rows.push(episode_cells(recording, finding, episode, shows_met))
-    }
-  }
-
-  if rows.size > 1 {
-    text += "\n" + unicode.format_table(rows, episode_alignments(shows_met))
-  }
-
-  if findings.any(finding => finding.episodes.any(episode => not episode.extent.is_exact())) {
-    text += inexact_legend
-  }
-
-  text
 }
 
 // Everything that `replay` has worked out.
@@ -207,10 +143,6 @@ fn Study.verdict_on_today(self, replayed: Replay) -> Text {
   "Today's schedule, {@schedule_text(replayed.schedule)}, {verdict} the target.\n"
 }
 
-fn Study.episode_cells(self, finding: Finding, episode: Episode) -> List<Text> {
-  episode_cells(@recording, finding, episode, has_windows(@findings))
-}
-
 fn Study.cured_cell(self, episode: Episode, chosen: Size?) -> Text {
   claim result == match chosen {
     none => "-"
@@ -226,10 +158,15 @@ fn Study.cured_cell(self, episode: Episode, chosen: Size?) -> Text {
 }
 
 fn Study.miss_cells(self, finding: Finding, miss: Miss, worst: schedule.Run) -> List<Text> {
-  claim @episode_cells(finding, finding.episodes[miss.episode]).is_prefix_of(result)
+  claim episode_cells(
+    episode_columns(@findings),
+    @recording,
+    finding,
+    finding.episodes[miss.episode],
+  ).is_prefix_of(result)
 
   episode = finding.episodes[miss.episode]
-  var cells = @episode_cells(finding, episode)
+  var cells = episode_cells(episode_columns(@findings), @recording, finding, episode)
   cells.push("{miss.missed}")
   cells.push("{miss.unknown}")
   cells.push(detection.outcome(@recording, episode, worst).name)
@@ -268,7 +205,11 @@ fn Study.miss_list(self, position: Size, chosen: Size?, listed_already: Schedule
     every episode in finding.episodes {
       not @needs_row(episode, @replays[position].schedule, listed_already)
         or any unicode.format_table(rows, _) returned listed {
-          result.contains(listed) and has_row_for(rows, @episode_cells(finding, episode))
+          result.contains(listed)
+            and has_row_for(
+              rows,
+              episode_cells(episode_columns(@findings), @recording, finding, episode),
+            )
         }
     }
   }
@@ -279,7 +220,7 @@ fn Study.miss_list(self, position: Size, chosen: Size?, listed_already: Schedule
     @today != position or every row in rows[1..] {
       any finding in @findings {
         any episode in finding.episodes {
-          @episode_cells(finding, episode).is_prefix_of(row)
+          episode_cells(episode_columns(@findings), @recording, finding, episode).is_prefix_of(row)
             and row.last() == @cured_cell(episode, chosen)
         }
       }
@@ -290,7 +231,8 @@ fn Study.miss_list(self, position: Size, chosen: Size?, listed_already: Schedule
   tried = replayed.schedule
   shows_cured = @today == position
   var rows: List<List<Text>> = [
-    episode_headings(has_windows(@findings)) + ["Missed", "Unknown", "At worst start"],
+    episode_columns(@findings).map(column => copy column.heading)
+      + ["Missed", "Unknown", "At worst start"],
   ]
   if shows_cured { rows[0].push("Cured") }
   var worst_starts = "", has_inexact = false, has_unknown = false, has_repeats = false
@@ -298,7 +240,7 @@ fn Study.miss_list(self, position: Size, chosen: Size?, listed_already: Schedule
     invariant every done in @findings[..at] {
       every episode in done.episodes {
         not @needs_row(episode, tried, listed_already)
-          or has_row_for(rows, @episode_cells(done, episode))
+          or has_row_for(rows, episode_cells(episode_columns(@findings), @recording, done, episode))
       }
     }
 
@@ -322,7 +264,15 @@ fn Study.miss_list(self, position: Size, chosen: Size?, listed_already: Schedule
     worst_starts += " {length_text(@recording, worst.offset)}, and catches {score.worst()} of {score.episodes}.\n"
     for number, miss in misses {
       invariant every done in misses[..number] {
-        has_row_for(rows, @episode_cells(finding, finding.episodes[done.episode]))
+        has_row_for(
+          rows,
+          episode_cells(
+            episode_columns(@findings),
+            @recording,
+            finding,
+            finding.episodes[done.episode],
+          ),
+        )
       }
 
       episode = finding.episodes[miss.episode]
@@ -341,7 +291,10 @@ fn Study.miss_list(self, position: Size, chosen: Size?, listed_already: Schedule
 
   var text = "\nStill missed when looking {@schedule_text(tried)}, out of {tried.start_count(@trials)} starts:\n"
   spec table_start = text.size
-  listed = unicode.format_table(rows, episode_alignments(has_windows(@findings)) + [:right, :right])
+  listed = unicode.format_table(
+    rows,
+    episode_columns(@findings).map(column => column.alignment) + [:right, :right],
+  )
   text += listed + worst_starts
   if has_inexact { text += inexact_legend }
   if has_unknown { text += unknown_legend }
