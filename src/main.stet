@@ -179,7 +179,7 @@ fn periods_to_try(recorded: Recording, asked: [Duration]) -> List<Period> {
 
 fn compare_schedules(recording_file: cli.File, rules_file: cli.File, options: ReplayOptions) -> u8 {
   // The report is about the files that were named, and has every rule and every schedule.
-  claim before report.Study.text(study, _, _) {
+  claim before report.Study.text(study, _) {
     (last load_recording(recording_file) returned loaded and identical(study.recording, loaded))
       and (last load_rules(rules_file) returned all_rules
         and study.findings == all_rules.map(rule => episodes.find(study.recording, rule)))
@@ -188,16 +188,16 @@ fn compare_schedules(recording_file: cli.File, rules_file: cli.File, options: Re
   }
 
   // Its scores are true, and it recommends the cheapest that meets the operators' own target.
-  claim before report.Study.text(study, choice, _) {
+  claim before report.Study.text(study, _) {
     study.target == options.target
-      and choice == advice.cheapest(study.replays, options.target)
+      and study.chosen == advice.cheapest(study.replays, options.target)
       and every replayed in study.replays {
         replayed.is_true_to(study.recording, study.findings, study.trials)
       }
   }
 
   // Today's schedule is the fixed one with the period that --now gave.
-  claim before report.Study.text(study, _, _) {
+  claim before report.Study.text(study, _) {
     match options.now {
       none => study.today is none
       some(every) => study.today is some(at)
@@ -238,10 +238,11 @@ fn compare_schedules(recording_file: cli.File, rules_file: cli.File, options: Re
     replays,
     trials,
     target: options.target,
+    chosen,
     today,
   }
 
-  print(study.text(chosen, options.all_misses))
+  print(study.text(options.all_misses))
   if chosen is none { no_result } else { succeeded }
 }
 
