@@ -1,7 +1,7 @@
 // Applies the rules to a recording, and makes episodes of the spells of trouble.
 import ./balance
 import ./counter { Counter }
-import ./evidence { Evidence, Judgment }
+import ./evidence { Evidence }
 import ./extents { Extent, Mark }
 import ./rates
 import ./recording { Process, Recording }
@@ -132,7 +132,7 @@ fn finding_from(take evidence: Evidence) -> Finding {
     }
   }
 
-  Judgment { spells, left_out } = evidence.judge()
+  var judgment = evidence.judge()
   Evidence { recording, rule, series, at_face_value } = take evidence
   index = series.process
   process = recording.processes[index]
@@ -144,9 +144,9 @@ fn finding_from(take evidence: Evidence) -> Finding {
     none
   }
 
-  kept = spells.filter(spell => recording.duration_of(spell.seen_ticks()) >= rule.min_duration)
-  episodes = episodes_from(kept, at_face_value, index, counter)
-  Finding { rule, episodes, processes: 1, unreadable, left_out, partly_watched }
+  judgment.spells.retain(spell => recording.duration_of(spell.seen_ticks()) >= rule.min_duration)
+  episodes = episodes_from(judgment.spells, at_face_value, index, counter)
+  Finding { rule, episodes, processes: 1, unreadable, left_out: judgment.left_out, partly_watched }
 }
 
 fn episodes_from(

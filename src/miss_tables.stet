@@ -77,32 +77,36 @@ fn MissColumn.cell(self, study: Study, row: MissRow) -> Text {
   }
 }
 
-fn TableKind.columns(self) -> List<MissColumn> {
-  if self is :todays {
-    [:missed, :unknown, :at_worst_start, :cured]
-  } else {
-    [:missed, :unknown, :at_worst_start]
+// One table's columns.
+data Layout { left: List<EpisodeColumn>, right: List<MissColumn> }
+
+fn Study.layout(self, kind: TableKind) -> Layout {
+  var right: List<MissColumn> = [:missed, :unknown, :at_worst_start]
+  if kind is :todays { right.push(:cured) }
+  Layout { left: episode_columns(@findings), right }
+}
+
+fn Layout.headings(self) -> List<Text> {
+  @left.map(column => copy column.heading) + @right.map(column => copy column.heading)
+}
+
+fn Layout.alignments(self) -> List<unicode.Align> {
+  @left.map(column => column.alignment) + @right.map(column => column.alignment)
+}
+
+fn Layout.cells(self, study: Study, row: MissRow) -> List<Text> {
+  claim episode_cells(@left, study.recording, row.finding, row.episode).is_prefix_of(result)
+  claim if @right.last() == :cured { result.last() == study.cured_cell(row.episode) }
+  claim if not @right.has(:cured) { Study.cured_cell never called }
+
+  var cells = List<Text>()
+  cells.reserve(@left.size + @right.size)
+  for column in @left {
+    cells.push(column.cell(study.recording, row.finding, row.episode))
   }
-}
 
-fn Study.miss_headings(self, kind: TableKind) -> List<Text> {
-  episode_columns(@findings).map(column => copy column.heading)
-    + kind.columns().map(column => copy column.heading)
-}
-
-fn Study.miss_alignments(self, kind: TableKind) -> List<unicode.Align> {
-  episode_columns(@findings).map(column => column.alignment)
-    + kind.columns().map(column => column.alignment)
-}
-
-fn Study.miss_cells(self, kind: TableKind, row: MissRow) -> List<Text> {
-  claim episode_cells(episode_columns(@findings), @recording, row.finding, row.episode)
-    .is_prefix_of(result)
-  claim if kind is :todays { result.last() == @cured_cell(row.episode) }
-  claim if kind is not :todays { Study.cured_cell never called }
-
-  episode_cells(episode_columns(@findings), @recording, row.finding, row.episode)
-    + kind.columns().map(column => column.cell(self, row))
+  for column in @right { cells.push(column.cell(study, row)) }
+  cells
 }
 
 spec fn Study.is_always_caught(self, episode: Episode, tried: Schedule) -> Bool {
@@ -196,20 +200,23 @@ fn Study.miss_text(self, listed: MissTable) -> Text {
   }
 
   tried = @replays[listed.position].schedule
-  missed = @miss_rows(@replays[listed.position])
-  rows = missed.filter(row => @belongs_in(listed.kind, row))
+  var rows = @miss_rows(@replays[listed.position])
+  all_misses = rows.size
+  rows.retain(row => @belongs_in(listed.kind, row))
   if rows.is_empty() {
     if listed.kind is :beyond_todays(_) { return "" }
     return "\nNothing is missed from any tested start when looking {@schedule_text(tried)}.\n"
   }
 
-  lines = [@miss_headings(listed.kind)] + rows.map(row => @miss_cells(listed.kind, row))
-  grid = unicode.format_table(lines, @miss_alignments(listed.kind))
+  layout = @layout(listed.kind)
+  var lines = rows.map(row => layout.cells(self, row))
+  lines.insert(0, layout.headings())
+  grid = unicode.format_table(lines, layout.alignments())
   var text = "\nStill missed when looking {@schedule_text(tried)}"
   text += ", out of {tried.start_count(@trials)} starts:\n"
   spec grid_start = text.size
   text += grid + @notes_on(rows)
-  if rows.size < missed.size {
+  if rows.size < all_misses {
     text += "This schedule's other misses are in today's table.\n"
   }
 

@@ -7,7 +7,8 @@ import ./samples { Amount }
 import ./series { Series }
 
 // The rate from one of the process's samples to a later one, given their numbers in the recording.
-pub fn between(recording: Recording, totals: Series, earlier: Int, later: Int) -> Rate? {
+// This and `in_tick` run for every sample or look, where a call costs about a tenth of the time.
+pub inline fn between(recording: Recording, totals: Series, earlier: Int, later: Int) -> Rate? {
   process = recording.processes[totals.process]
   reads = (totals.values[earlier - process.first], totals.values[later - process.first])
   (some(before), some(after)) = reads else return none
@@ -19,7 +20,7 @@ pub fn between(recording: Recording, totals: Series, earlier: Int, later: Int) -
 }
 
 // The rate in the tick of the total at this position. Growth across a gap says nothing about it.
-pub fn in_tick(recording: Recording, totals: Series, at: Size) -> Rate? {
+pub inline fn in_tick(recording: Recording, totals: Series, at: Size) -> Rate? {
   sample = recording.processes[totals.process].first + at
   if at == 0 or recording.tick_of(sample - 1) != recording.tick_of(sample) - 1 { return none }
   between(recording, totals, sample - 1, sample)
