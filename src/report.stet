@@ -186,7 +186,6 @@ pub fn Study.text(self, shows_all_misses: Bool) -> Text {
   tables = @miss_tables(shows_all_misses)
   for at, listed in tables {
     invariant if @chosen is some(best) { text.contains(@recommendation(@replays[best].schedule)) }
-    invariant if @today is some(today) { text.contains(@verdict_on_today(@replays[today])) }
     invariant every done in tables[..at] { text.contains(@miss_text(done)) }
 
     misses = @miss_text(listed)

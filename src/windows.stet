@@ -147,6 +147,7 @@ pub fn bad_by_average(
         == balance.gain_in(test, rates[frame.first..frame.last + 1])
     }
   } by {
+    // What the ticks add up to the window's end is what they add before it, and then in it.
     balance.gain_splits(test, rates, frame.first, frame.last + 1)
   }
 
